@@ -1,0 +1,21 @@
+# Notes
+
+## Open questions
+- **Does "only additions" allow adding a negative?** Inside a region, each height is a running sum.
+  But to carry on across a seam, the sums have to start from differences of heights that are
+  already restored. Those are taken by adding the two's complement, so an adder that can flip bits
+  is enough. The rule is read as being about heights: finding the oval's outline, cutting codes out
+  of bytes and the checksum use other arithmetic.
+- **What is the laboratory's file format?** The spec gives none. A grid is taken to be raw signed
+  32-bit little-endian numbers, row by row, with the oval centered in it.
+- **Do the points outside the oval matter?** They're kept, apart from the heights, so that nothing
+  is lost if the laboratory's oval isn't quite the one that the command was given.
+- **How fast is the cutter?** The spec doesn't say, so its pace and its buffer are options.
+
+## Rules that must always hold
+1. I get every height back exactly, even where the differences overflow 32 bits.
+2. Whatever lies outside the oval makes no difference to how my lens is predicted.
+3. A region is split only when its pieces and their headers are smaller than the whole.
+4. My heights are restored by additions alone.
+5. The cutter never waits: rows come out in order, each without unpacking the ones after it.
+6. A damaged file is refused before any of it reaches the cutter.
