@@ -1,0 +1,80 @@
+// Which points of a grid belong to the lens.
+//
+// The points inside the oval are of two kinds. A point is in the *core* if every point that a
+// difference of any order could read is inside too. The others are the *rim*, a thin band along the
+// oval's top and left.
+
+// The most times that a region is differenced in each direction. It's also how far a difference
+// reaches to the left of its point, and above it.
+pub const max_order = 3
+
+// A packed file has 16 bits for each side.
+pub const max_side = 65_535
+
+pub type Side = Int where 1 <= it <= max_side
+pub type Coordinate = Int where 0 <= it <= max_side
+
+// The columns or rows from start up to end, which isn't included.
+pub data Span { start: Coordinate, end: Coordinate } where start <= end
+
+pub fn Span.size(self) -> Coordinate { @end - @start }
+
+pub fn Span.is_empty(self) -> Bool { @start == @end }
+
+pub fn Span.has(self, at: Int) -> Bool { @start <= at < @end }
+
+// Returns the part of this span that's also in the other. Even if it's empty, it lies in this one.
+pub fn Span.overlap(self, other: Span) -> Span {
+  claim every at: Int { result.has(at) == (@has(at) and other.has(at)) }
+  claim @start <= result.start and result.end <= @end
+
+  start = other.start.clamp(@start, @end)
+  Span { start, end: other.end.clamp(start, @end) }
+}
+
+// An ellipse of this width and height, centered in a grid. It may be larger than the grid.
+pub data Oval { columns: Side, rows: Side, width: Side, height: Side }
+
+// Returns the oval that touches all four sides of a grid.
+pub fn Oval.inscribed(columns: Side, rows: Side) -> Oval {
+  Oval { columns, rows, width: columns, height: rows }
+}
+
+// Returns the columns of row y that are inside the ellipse, or on it.
+pub fn Oval.inside(self, y: Coordinate) -> Span {
+  // Distances are in half steps, since the center may lie between two points.
+  from_center = (2 * y + 1 - @rows).abs()
+  if from_center > @height { return Span { start: 0, end: 0 } }
+
+  height_squared = u64(@height * @height)
+  room = height_squared - u64(from_center * from_center)
+  reach = Int((u64(@width * @width) * room / height_squared).isqrt())
+  start = max(@columns - reach, 0) / 2
+  Span { start, end: @columns - start }
+}
+
+// One row of an oval. Its rim is what's inside but not in the core.
+pub data RowShape { inside: Span, core: Span }
+  where inside.start <= core.start and core.end <= inside.end
+
+pub fn Oval.row_shape(self, y: Coordinate) -> RowShape {
+  claim result.inside == @inside(y)
+
+  // No difference at a point of the core can read a point outside the oval.
+  claim result.core.is_empty()
+    or y >= max_order and every up in 0..=max_order {
+      @inside(y - up).start <= result.core.start - max_order
+        and result.core.end <= @inside(y - up).end
+    }
+
+  inside = @inside(y)
+  no_core = RowShape { inside, core: Span { start: inside.end, end: inside.end } }
+  if y < max_order { return no_core }
+
+  common = inside.overlap(@inside(y - 1)).overlap(@inside(y - 2)).overlap(@inside(y - 3))
+  if common.size() <= max_order { return no_core }
+
+  RowShape { inside, core: Span { start: common.start + max_order, end: common.end } }
+}
+
+pub fn Oval.row_shapes(self) -> List<RowShape> { List.filled_by(@rows, y => @row_shape(y)) }
