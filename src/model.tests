@@ -1,5 +1,7 @@
 // Slow and obvious versions of the rules, for tests to compare with. They share only plain data
 // types with the real code.
+import random
+import ./grid { Grid }
 import ./oval { Oval }
 
 pub type SmallSide = Int where 1 <= it <= 48
@@ -27,5 +29,47 @@ pub fn is_inside(oval: Oval, x: Int, y: Int) -> Bool {
 pub fn is_core(oval: Oval, x: Int, y: Int) -> Bool {
   every left in 0..=3 {
     every up in 0..=3 { is_inside(oval, x - left, y - up) }
+  }
+}
+
+pub type NoiseBits = Int where 0 <= it <= 32
+
+// A cubic, with some noise, that's added to the points from one corner down and to the right.
+pub data Patch { left: SmallSide, top: SmallSide, weights: [i8; 6], noise_bits: NoiseBits? }
+
+pub type Patches = List<Patch> where it.size <= 4
+
+// A surface that's smooth in places and has seams, so that its best plan has several regions.
+pub data Surface { shape: SmallOval, level: i32, patches: Patches, seed: u16 }
+
+pub fn Surface.grid(self) -> Grid {
+  var rng = random.new(@seed)
+  Grid.filled_by(@shape.oval(), (x, y) => {
+    var height = Int(@level)
+    for patch in @patches {
+      if x + 1 < patch.left or y + 1 < patch.top { continue }
+      for i, term in [x, y, x * x, x * y, y * y * y, x * x * y] {
+        height += patch.weights[i] * term
+      }
+
+      if patch.noise_bits is some(bits) { height += rng.below(1 << bits) }
+    }
+
+    i32.wrap(height)
+  })
+}
+
+// Takes the differences exactly, and keeps the low 32 bits only at the end.
+pub fn residual(grid: Grid, x: Int, y: Int, across: Int, down: Int) -> i32 {
+  i32.wrap(exact_residual(grid, x, y, across, down))
+}
+
+fn exact_residual(grid: Grid, x: Int, y: Int, across: Int, down: Int) -> Int {
+  if across > 0 {
+    exact_residual(grid, x, y, across - 1, down) - exact_residual(grid, x - 1, y, across - 1, down)
+  } else if down > 0 {
+    exact_residual(grid, x, y, 0, down - 1) - exact_residual(grid, x, y - 1, 0, down - 1)
+  } else {
+    grid.points[y * grid.oval.columns + x]
   }
 }

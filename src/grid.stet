@@ -1,0 +1,38 @@
+// A height map in memory, and its raw form: signed 32-bit little-endian numbers, row by row.
+import ./oval { Coordinate, Oval }
+
+pub const bytes_per_point = 4
+
+// The points outside the oval are here too, and may hold anything.
+pub data Grid { oval: Oval, points: List<i32> } where points.size == oval.columns * oval.rows
+
+pub fn Grid.filled_by(oval: Oval, point_at: fn(Int, Int) -> i32) -> Grid {
+  count = oval.columns * oval.rows
+  Grid { oval, points: List.filled_by(count, i => point_at(i % oval.columns, i / oval.columns)) }
+}
+
+pub inline fn Grid.row(self, y: Coordinate) -> [i32] {
+  @points[y * @oval.columns..(y + 1) * @oval.columns]
+}
+
+pub fn raw_size(oval: Oval) -> Size { oval.columns * oval.rows * bytes_per_point }
+
+pub simd fn to_raw(points: [i32], edit raw: [u8]) {
+  require raw.size == points.size * bytes_per_point
+
+  for i, point in points { raw.store_le32(i * bytes_per_point, u32.wrap(point)) }
+}
+
+pub fn from_raw(raw: [u8]) -> List<i32> {
+  require raw.size % bytes_per_point == 0
+
+  raw.load_le32s(word => i32.wrap(word))
+}
+
+expect from_raw([1, 2, 0, 0, 0xfe, 0xff, 0xff, 0xff]) == [513, -2]
+
+test "raw points read back the same" (points: List<i32>) {
+  var raw = List.filled(points.size * bytes_per_point, u8(0))
+  to_raw(points, edit raw)
+  expect from_raw(raw) == points
+}
