@@ -1,0 +1,126 @@
+// The tree that divides a grid into regions, and how it's stored.
+import cursor/low_bits
+import ./coding { Coding }
+import ./oval { Oval, Span }
+
+// The smallest regions are *cells* of this many points each way, and every seam runs between cells.
+pub const cell_size = 8
+
+// A whole region is marked by a 0, and a split by a 1 and then its axis.
+pub const whole_mark_bits = 1
+pub const split_mark_bits = 2
+
+// What a split divides in two.
+pub type Axis = columns | rows
+
+pub type Tree = whole(Coding) | split(Axis, Tree, Tree)
+
+pub data Area { columns: Span, rows: Span }
+
+pub data Region { area: Area, coding: Coding }
+
+// Returns none for a single cell. If the cells are odd in number, the first half has one more.
+pub fn halves(span: Span) -> (Span, Span)? {
+  claim (result is none) == (span.size() <= cell_size)
+  claim if result is some((first, second)) {
+    span.start == first.start < first.end and first.end == second.start < second.end == span.end
+  }
+
+  cells = span.size().ceil_div(cell_size)
+  if cells <= 1 { return none }
+  middle = span.start + cells.ceil_div(2) * cell_size
+  (Span { start: span.start, end: middle }, Span { start: middle, end: span.end })
+}
+
+pub fn Area.of_grid(oval: Oval) -> Area {
+  Area { columns: Span { start: 0, end: oval.columns }, rows: Span { start: 0, end: oval.rows } }
+}
+
+pub fn Area.split(self, axis: Axis) -> (Area, Area)? {
+  match axis {
+    :columns => {
+      (left, right) = try halves(@columns)
+      (Area { ..self, columns: left }, Area { ..self, columns: right })
+    }
+    :rows => {
+      (top, bottom) = try halves(@rows)
+      (Area { ..self, rows: top }, Area { ..self, rows: bottom })
+    }
+  }
+}
+
+// Returns the regions that the tree divides an area into, in the order of their top rows.
+pub fn Tree.regions(self, area: Area) -> List<Region> {
+  var regions = List<Region>()
+  @add_regions(area, edit regions)
+  regions.sort_by_int(region => region.area.rows.start)
+  regions
+}
+
+fn Tree.add_regions(self, area: Area, edit regions: List<Region>) {
+  match self {
+    :whole(coding) => regions.push(Region { area, coding })
+    :split(axis, first, second) => {
+      pieces = area.split(axis) else panic("a tree never splits a single cell")
+      first.add_regions(pieces.0, edit regions)
+      second.add_regions(pieces.1, edit regions)
+    }
+  }
+}
+
+pub fn Tree.write(self, edit out: low_bits.Writer) {
+  match self {
+    :whole(coding) => {
+      out.put(0, whole_mark_bits)
+      coding.write_header(edit out)
+    }
+    :split(axis, first, second) => {
+      out.put(1 | (Int(axis) << 1), split_mark_bits)
+      first.write(edit out)
+      second.write(edit out)
+    }
+  }
+}
+
+// Returns none if a header is impossible, or a single cell is split. Each split halves a side, so
+// no input can make this recurse more than 26 deep.
+pub fn Tree.read(area: Area, edit input: low_bits.Reader) -> Tree? {
+  if input.unsigned(1) == 0 { return :whole(try Coding.read_header(edit input)) }
+  axis = Axis.all[input.unsigned(1)]
+  (first, second) = try area.split(axis)
+  :split(axis, try Tree.read(first, edit input), try Tree.read(second, edit input))
+}
+
+// Finds the regions that each row crosses, as the rows are visited from top to bottom.
+pub type Sweep {
+  // How many of the regions have been reached.
+  reached: Size,
+  // For each column of cells, the last region reached that has its left side there.
+  starting_at: List<Size>,
+}
+
+pub fn Sweep.new(oval: Oval) -> Sweep {
+  Sweep { reached: 0, starting_at: List.filled(oval.columns.ceil_div(cell_size), 0) }
+}
+
+// Visits the regions that cross these columns of row y, from left to right, each with its share.
+pub inline fn Sweep.cross<E>(
+  edit self,
+  regions: [Region],
+  y: Int,
+  columns: Span,
+  visit: fn(Region, Span) fails E,
+) {
+  while regions.get(@reached) is some(region) and region.area.rows.start <= y {
+    @starting_at[region.area.columns.start / cell_size] = @reached
+    @reached += 1
+  }
+
+  var x = 0
+  while x < columns.end {
+    region = regions[@starting_at[x / cell_size]]
+    share = region.area.columns.overlap(columns)
+    if not share.is_empty() { visit(region, share) }
+    x = region.area.columns.end
+  }
+}

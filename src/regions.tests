@@ -1,0 +1,57 @@
+import random
+import ./differences { Order }
+import ./model
+
+fn random_tree(area: Area, edit rng: random.Rng) -> Tree {
+  axis = Axis.all[rng.below(2)]
+  if rng.below(5) > 0 and area.split(axis) is some((first, second)) {
+    return :split(axis, random_tree(first, edit rng), random_tree(second, edit rng))
+  }
+
+  order = Order.from_number(rng.below(16))
+  :whole(Coding { order, width: rng.below(33), base: i32.wrap(rng.below(1 << 32)) })
+}
+
+expect halves(Span { start: 8, end: 16 }) is none
+
+expect halves(Span { start: 8, end: 25 })
+  == (Span { start: 8, end: 24 }, Span { start: 24, end: 25 })
+
+test "a tree reads back the same" (small: model.SmallOval, seed: u16) {
+  area = Area.of_grid(small.oval())
+  var rng = random.new(seed), out = low_bits.Writer()
+  tree = random_tree(area, edit rng)
+  tree.write(edit out)
+  written = out.finish()
+  var input = low_bits.reader(written)
+  expect Tree.read(area, edit input) == tree
+}
+
+test "a tree that splits a single cell is refused" {
+  var input = low_bits.reader([0xff; 100])
+  expect Tree.read(Area.of_grid(Oval.inscribed(65_535, 65_535)), edit input) is none
+}
+
+test "a sweep gives each point to the one region that holds it" (
+  small: model.SmallOval,
+  seed: u16,
+) {
+  oval = small.oval()
+  var rng = random.new(seed), sweep = Sweep(oval)
+  regions = random_tree(Area.of_grid(oval), edit rng).regions(Area.of_grid(oval))
+  for y in 0..oval.rows {
+    inside = oval.inside(y)
+    var next = inside.start
+    sweep.cross(regions, y, inside, (region, share) => {
+      expect share.start == next
+      for x in share.start..share.end {
+        expect regions.filter(other => other.area.columns.has(x) and other.area.rows.has(y))
+          == [region]
+      }
+
+      next = share.end
+    })
+
+    expect next == inside.end
+  }
+}
