@@ -3,6 +3,7 @@
 import random
 import ./grid { Grid }
 import ./oval { Oval }
+import ./regions { Area }
 
 pub type SmallSide = Int where 1 <= it <= 48
 
@@ -72,4 +73,19 @@ fn exact_residual(grid: Grid, x: Int, y: Int, across: Int, down: Int) -> Int {
   } else {
     grid.points[y * grid.oval.columns + x]
   }
+}
+
+pub fn core_residuals(grid: Grid, area: Area, across: Int, down: Int) -> List<i32> {
+  core_points(grid.oval, area).map(((x, y)) => residual(grid, x, y, across, down))
+}
+
+fn core_points(oval: Oval, area: Area) -> List<(Int, Int)> {
+  var points = List<(Int, Int)>()
+  for y in area.rows.start..area.rows.end {
+    for x in area.columns.start..area.columns.end {
+      if is_core(oval, x, y) { points.push((x, y)) }
+    }
+  }
+
+  points
 }
