@@ -89,3 +89,35 @@ fn core_points(oval: Oval, area: Area) -> List<(Int, Int)> {
 
   points
 }
+
+// Each point's sixteen residuals, by row and column. A point that isn't in the core has none.
+pub type Costs { residuals: List<List<List<i32>>> }
+
+pub fn Costs.new(grid: Grid) -> Costs {
+  Costs {
+    residuals: List.filled_by(grid.oval.rows, y => List.filled_by(grid.oval.columns, x => {
+      count = if is_core(grid.oval, x, y) { 16 } else { 0 }
+      List.filled_by(count, order => residual(grid, x, y, order / 4, order % 4))
+    })),
+  }
+}
+
+// Returns the fewest bits that an area can take as one region, with its mark and its header.
+pub fn Costs.whole_bits(self, area: Area) -> Int {
+  sizes = List.filled_by(16, order => {
+    var values = List<Int>()
+    for row in @residuals[area.rows.start..area.rows.end] {
+      for point in row[area.columns.start..area.columns.end] {
+        if not point.is_empty() { values.push(point[order]) }
+      }
+    }
+
+    (low, high) = (values.min() else 0, values.max() else 0)
+    var width = 0, base_bits = 1
+    while high - low >= 1 << width { width += 1 }
+    while not (-(1 << (base_bits - 1)) <= low < 1 << (base_bits - 1)) { base_bits += 1 }
+    1 + 4 + 6 + 5 + base_bits + values.size * width
+  })
+
+  sizes.sorted()[0]
+}
