@@ -1,0 +1,23 @@
+type Filler = i32 where -1 <= it <= 1
+
+fn runs_of(pieces: [List<i32>]) -> List<u8> {
+  var writer = Writer()
+  for piece in pieces { writer.add(piece) }
+  writer.finish()
+}
+
+expect runs_of([]) == []
+expect runs_of([[7, 7], [], [7, -2]]) == [3, 7, 0, 0, 0, 1, 0xfe, 0xff, 0xff, 0xff]
+
+test "runs read back in the pieces that were added" (fillers: List<List<Filler>>) {
+  pieces = fillers.map(piece => piece.map(filler => i32(filler)))
+  runs = runs_of(pieces)
+  var reader = Reader(runs)
+  for piece in pieces {
+    var points = List.filled(piece.size, i32(99))
+    reader.fill(edit points)
+    expect points == piece
+  }
+
+  expect reader.is_at_end()
+}
