@@ -1,0 +1,60 @@
+// The frame around a packed lens. FORMAT.md describes the whole file.
+must not panic
+
+import crc
+import cursor
+import ./oval { Oval, Side }
+
+const magic = "LENS"
+const version = 1
+const checksum_size = 4
+
+pub table Damaged | message: LogLine {
+  not_a_lens      | "it isn't a packed lens"
+  unknown_version | "it's in a version of the format that this program doesn't know"
+  wrong_checksum  | "it's damaged or cut short"
+  malformed       | "its checksum is right, but its contents are malformed"
+}
+
+// `core` has the tree of regions, and then their codes.
+pub data Sections { oval: Oval, outside: [u8], rim: [u8], core: [u8] }
+
+pub fn Sections.seal(self) -> List<u8> {
+  var out = copy magic.bytes
+  out.push(version)
+  for side in [@oval.columns, @oval.rows, @oval.width, @oval.height] { out.put_le16(u16(side)) }
+  for section in [@outside, @rim, @core] { cursor.put_length_prefixed(edit out, section) }
+  out.put_le32(crc.crc32(0, out))
+  out
+}
+
+pub fn open(packed: [u8]) -> Sections fails Damaged {
+  // Only a file whose checksum is right is ever opened.
+  claim if succeeds {
+    packed.le32(packed.size - 4) == crc.crc32(0, packed[..packed.size - 4])
+  }
+
+  if not packed.starts_with(magic) { fail :not_a_lens }
+  body = packed[..packed.size - checksum_size]
+  if packed.load_le32(body.size) != crc.crc32(0, body) { fail :wrong_checksum }
+  read_sections(body) catch cursor.Error(_) { fail :malformed }
+}
+
+fn read_sections(body: [u8]) -> Sections {
+  var input = cursor.new(body)
+  _ = input.bytes(magic.size)
+  if input.u8() != version { fail Damaged.unknown_version }
+
+  (columns, rows) = (read_side(edit input), read_side(edit input))
+  (width, height) = (read_side(edit input), read_side(edit input))
+  outside = input.length_prefixed()
+  rim = input.length_prefixed()
+  core = input.length_prefixed()
+  if not input.is_at_end() { fail Damaged.malformed }
+
+  Sections { oval: Oval { columns, rows, width, height }, outside, rim, core }
+}
+
+fn read_side(edit input: cursor.Cursor) -> Side {
+  Side.of(input.le16()) else fail Damaged.malformed
+}
