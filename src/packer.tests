@@ -1,0 +1,39 @@
+import random
+import ./model
+import ./oval { Oval }
+
+test "a small plane, worked by hand" {
+  plane = Grid.filled_by(Oval { columns: 5, rows: 4, width: 9, height: 9 }, (x, y) => {
+    i32(10 + x + 2 * y)
+  })
+
+  packed = pack(plane)
+  sections = container.open(packed)
+  expect sections.outside == []
+  expect sections.rim == [20, 2, 0, 0, 0, 24, 2, 0, 0, 0, 28, 2, 0, 0, 0, 32, 2, 0]
+
+  // One region, differenced twice down, with a width and a base of 0.
+  expect sections.core == [0b00_10_0, 0, 0]
+}
+
+test "what's outside the oval changes nothing that's stored for the inside" (
+  surface: model.Surface,
+  seed: u16,
+) {
+  grid = surface.grid()
+  var rng = random.new(seed)
+  littered = Grid.filled_by(grid.oval, (x, y) => {
+    if model.is_inside(grid.oval, x, y) { grid.row(y)[x] } else { i32.wrap(rng.below(1 << 32)) }
+  })
+
+  (first, second) = (pack(grid), pack(littered))
+  expect container.open(first).rim == container.open(second).rim
+  expect container.open(first).core == container.open(second).core
+}
+
+test "the core takes the space that its plan counted on" (surface: model.Surface) {
+  grid = surface.grid()
+  packed = pack(grid)
+  planned = planner.plan(grid, grid.oval.row_shapes())
+  expect container.open(packed).core.size == planned.bits.ceil_div(8)
+}
