@@ -5,12 +5,14 @@ import ./container { Damaged }
 import ./grid { Grid, bytes_per_point }
 import ./oval { Oval, Side }
 import ./packer
+import ./samples { Design }
 import ./unpacker { Unpacker }
 
 // Packs a lens's height map without loss. A raw grid is signed 32-bit little-endian, row by row.
 type Command =
   | pack(raw: cli.FileOrDash, packed: cli.FileOrDash, Shape)  // pack a raw grid
   | unpack(packed: cli.FileOrDash, raw: cli.FileOrDash)       // restore a raw grid
+  | sample(design: Design, raw: cli.FileOrDash, Shape)        // make up a raw grid to try
 
 data Shape {
   columns: Side,       // how many points are in a row
@@ -50,6 +52,7 @@ fn run(command: Command) {
   match command {
     :pack(raw, packed, shape) => pack(raw.path(), packed.path(), shape.oval())
     :unpack(packed, raw) => unpack(packed.path(), raw.path())
+    :sample(design, raw, shape) => write_grid(raw.path(), samples.lens(design, shape.oval()))
   }
 }
 
@@ -108,4 +111,14 @@ fn read_grid(input: Path?, oval: Oval) -> Grid {
 
   if reader.fill(1) > 0 { fail WrongSize { oval } }
   Grid { oval, points }
+}
+
+fn write_grid(output: Path?, lens: Grid) {
+  var raw = List.filled(lens.oval.columns * bytes_per_point, u8(0))
+  io.save_or_print(output, add => {
+    for y in 0..lens.oval.rows {
+      grid.to_raw(lens.row(y), edit raw)
+      add(raw)
+    }
+  })
 }

@@ -77,3 +77,13 @@ test "a lens can be unpacked while it's packed again" with scenarios {
     check_concurrent("pack bowl.raw bowl.lens --columns 12 --rows 20", "unpack bowl.lens out")
   })
 }
+
+test "each sample is written, packed and restored" with scenarios {
+  design = each(Design.all)
+  with_tool(() => {
+    expect run_command("sample {design.name} in --columns 250 --rows 150") == CommandResult {}
+    expect run_command("pack in packed --columns 250 --rows 150") == CommandResult {}
+    expect run_command("unpack packed out") == CommandResult {}
+    expect read_file_bytes("out") == raw_of(samples.lens(design, Oval.inscribed(250, 150)))
+  })
+}
