@@ -6,19 +6,26 @@ import ./grid { Grid, bytes_per_point }
 import ./oval { Oval, Side }
 import ./packer
 import ./samples { Design }
+import ./summary
 import ./unpacker { Unpacker }
 
 // Packs a lens's height map without loss. A raw grid is signed 32-bit little-endian, row by row.
 type Command =
   | pack(raw: cli.FileOrDash, packed: cli.FileOrDash, Shape)  // pack a raw grid
   | unpack(packed: cli.FileOrDash, raw: cli.FileOrDash)       // restore a raw grid
-  | sample(design: Design, raw: cli.FileOrDash, Shape)        // make up a raw grid to try
+  | info(packed: cli.FileOrDash, Detail)                      // show how a lens was packed
+  // make up a toric, progressive or bifocal lens
+  | sample(design: Design, raw: cli.FileOrDash, Shape)
 
 data Shape {
   columns: Side,       // how many points are in a row
   rows: Side,          // how many rows there are
   oval_width: Side?,   // the centered oval's width in points, if it isn't the grid's
   oval_height: Side?,  // its height in points, if it isn't the grid's
+}
+
+data Detail {
+  regions: Bool,  // list every region instead
 }
 
 Command is cli.Cli
@@ -52,6 +59,7 @@ fn run(command: Command) {
   match command {
     :pack(raw, packed, shape) => pack(raw.path(), packed.path(), shape.oval())
     :unpack(packed, raw) => unpack(packed.path(), raw.path())
+    :info(packed, detail) => show_info(packed.path(), detail)
     :sample(design, raw, shape) => write_grid(raw.path(), samples.lens(design, shape.oval()))
   }
 }
@@ -87,6 +95,13 @@ fn unpack(input: Path?, output: Path?) {
       add(raw)
     }
   })
+}
+
+fn show_info(input: Path?, detail: Detail) {
+  packed = io.reader_or_stdin(input).read_all()
+  io.write_stdout(
+    if detail.regions { summary.regions_table(packed) } else { summary.overview(packed) }
+  )
 }
 
 fn check_distinct(input: Path?, output: Path?) {

@@ -87,3 +87,12 @@ test "each sample is written, packed and restored" with scenarios {
     expect read_file_bytes("out") == raw_of(samples.lens(design, Oval.inscribed(250, 150)))
   })
 }
+
+test "info prints an overview, or the regions" with scenarios {
+  packed = packer.pack(bowl())
+  with_tool(() => {
+    expect run_command("info bowl.lens") == CommandResult { stdout: summary.overview(packed) }
+    expect run_command("info bowl.lens --regions")
+      == CommandResult { stdout: summary.regions_table(packed) }
+  })
+}

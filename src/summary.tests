@@ -1,0 +1,32 @@
+import ./oval { Oval }
+import ./packer
+
+// The top half is rough from column to column, and the bottom half from row to row.
+fn two_halves() -> List<u8> {
+  oval = Oval { columns: 32, rows: 24, width: 40, height: 32 }
+  packer.pack(grid.Grid.filled_by(oval, (x, y) => i32((if y < 13 { x } else { y }).pow(5) % 101)))
+}
+
+// The core has two splits of 2 bits, regions of 17, 20 and 17 bits, and 232 codes of 7 bits.
+expect overview(two_halves()) == """
+  grid     32 by 24
+  oval     40 by 32
+  packed   491 bytes, 16.0% of the raw grid
+  outside  12 points in 40 bytes
+  rim      159 points in 218 bytes
+  core     597 points in 211 bytes
+
+  across  down  regions  points
+       0     0        1     232
+       0     1        1     139
+       1     0        1     226
+
+  """
+
+expect regions_table(two_halves()) == """
+  left  top  columns  rows  across  down  bits  base
+     0    0       32     8       0     1     0     0
+     0    8       32     8       0     0     7     6
+     0   16       32     8       1     0     0     0
+
+  """
