@@ -2,6 +2,7 @@
 import cli
 import io
 import ./container { Damaged }
+import ./cutter { BufferRows, Cutter, RowTime }
 import ./grid { Grid, bytes_per_point }
 import ./oval { Oval, Side }
 import ./packer
@@ -12,8 +13,9 @@ import ./unpacker { Unpacker }
 // Packs a lens's height map without loss. A raw grid is signed 32-bit little-endian, row by row.
 type Command =
   | pack(raw: cli.FileOrDash, packed: cli.FileOrDash, Shape)  // pack a raw grid
-  | unpack(packed: cli.FileOrDash, raw: cli.FileOrDash)       // restore a raw grid
-  | info(packed: cli.FileOrDash, Detail)                      // show how a lens was packed
+  | unpack(packed: cli.FileOrDash, raw: cli.FileOrDash)  // restore a raw grid
+  | cut(packed: cli.FileOrDash, Pace)  // time unpacking against a simulated cutter
+  | info(packed: cli.FileOrDash, Detail)  // show how a lens was packed
   // make up a toric, progressive or bifocal lens
   | sample(design: Design, raw: cli.FileOrDash, Shape)
 
@@ -22,6 +24,11 @@ data Shape {
   rows: Side,          // how many rows there are
   oval_width: Side?,   // the centered oval's width in points, if it isn't the grid's
   oval_height: Side?,  // its height in points, if it isn't the grid's
+}
+
+data Pace {
+  row_time: RowTime = 1ms,       // how long the cutter spends on a row
+  buffer_rows: BufferRows = 64,  // how many rows it can hold
 }
 
 data Detail {
@@ -40,6 +47,7 @@ WrongSize is Shown {
 }
 
 type OutputIsInput {}
+type FellBehind {}
 
 fn main() -> u8 {
   command = cli.read<Command>("lenspack") catch e { return cli.report(e) }
@@ -49,6 +57,7 @@ fn main() -> u8 {
       WrongSize(reason) => io.report(1, "lenspack: {reason}")
       OutputIsInput(_) => io.report(2, "lenspack: the output would replace the input")
       io.Error(reason) => io.report(2, "lenspack: {reason}")
+      FellBehind(_) => io.report(3, "lenspack: unpacking didn't stay ahead of the cutter")
     }
   }
 
@@ -59,6 +68,7 @@ fn run(command: Command) {
   match command {
     :pack(raw, packed, shape) => pack(raw.path(), packed.path(), shape.oval())
     :unpack(packed, raw) => unpack(packed.path(), raw.path())
+    :cut(packed, pace) => cut(packed.path(), pace)
     :info(packed, detail) => show_info(packed.path(), detail)
     :sample(design, raw, shape) => write_grid(raw.path(), samples.lens(design, shape.oval()))
   }
@@ -95,6 +105,24 @@ fn unpack(input: Path?, output: Path?) {
       add(raw)
     }
   })
+}
+
+// Unpacks for real, and gives the simulation each row's time. The first row's includes the
+// checksum and the tree.
+fn cut(input: Path?, pace: Pace) {
+  packed = io.reader_or_stdin(input).read_all()
+  var previous = Clock.monotonic()
+  var unpacker = Unpacker(container.open(packed)), work = List<Duration>()
+  for _ in 0..unpacker.oval.rows {
+    unpacker.advance()
+    now = Clock.monotonic()
+    work.push(now - previous)
+    previous = now
+  }
+
+  verdict = Cutter { row_time: pace.row_time, buffer_rows: pace.buffer_rows }.judge(work)
+  io.write_stdout(verdict.report)
+  if not verdict.stayed_ahead { fail FellBehind {} }
 }
 
 fn show_info(input: Path?, detail: Detail) {

@@ -96,3 +96,14 @@ test "info prints an overview, or the regions" with scenarios {
       == CommandResult { stdout: summary.regions_table(packed) }
   })
 }
+
+// The clock here is simulated, so the scripts in test/ are what show the real pace.
+test "cut reports on every row, and refuses an impossible cutter" with scenarios {
+  with_tool(() => {
+    outcome = run_command("cut bowl.lens --row-time 1s --buffer-rows 2")
+    expect outcome.exit_code == 0 and outcome.stdout.starts_with("unpacked 12 rows in ")
+    expect outcome.stdout.contains("stayed ahead by at least ")
+    expect run_command("cut bowl.lens --row-time 0s").exit_code == 2
+    expect run_command("cut bowl.lens --buffer-rows 0").exit_code == 2
+  })
+}
