@@ -5,6 +5,7 @@
 // of those for each cell. So all of them are solved, from the smallest up.
 import parallel
 import ./coding { Coding }
+import ./differences { Order }
 import ./grid { Grid }
 import ./oval { RowShape, Span }
 import ./regions { Area, Axis, Tree, halves, split_mark_bits, whole_mark_bits }
@@ -22,8 +23,9 @@ data Choice { split: Axis?, bits: Size }
 // `halves` has the positions of a strip's halves, which come before it in the list of strips.
 data Strip { columns: Span, halves: (Size, Size)? }
 
-// What the best tree does with an area, if it has that area at all.
-type Step = whole(Coding) | split(Axis)
+// What the best tree does with an area, if it has that area at all. A Step is kept for every area,
+// so it holds a Coding's fields in as few bytes as they fit.
+type Step = whole(order: u8, width: u8, base: i32) | split(Axis)
 
 // A band's step for each strip, and the same for the two halves of the band, if it has any.
 data Steps { by_strip: List<Step>, halves: List<Steps> }
@@ -126,16 +128,20 @@ inline fn decide(
     coding = ranges[i].best_coding()
     by_columns = strip.halves.map(((left, right)) => Size(bits[left] + bits[right]))
     choice = choose(whole_mark_bits + coding.bits(ranges[i].count), by_columns, by_rows(i))
-    steps.push(if choice.split is some(axis) { :split(axis) } else { :whole(coding) })
+    steps.push(if choice.split is some(axis) { :split(axis) } else { Step.of_coding(coding) })
     bits[i] = choice.bits
   }
 
   Band { steps: Steps { by_strip: steps, halves: half_bands }, ranges, bits }
 }
 
+inline fn Step.of_coding(coding: Coding) -> Step {
+  :whole(u8(coding.order.number()), u8(coding.width), coding.base)
+}
+
 fn Steps.tree(self, strips: [Strip], strip: Size) -> Tree {
   match @by_strip[strip] {
-    :whole(coding) => :whole(coding)
+    :whole(order, width, base) => :whole(Coding { order: Order.from_number(order), width, base })
     :split(:rows) => :split(:rows, @halves[0].tree(strips, strip), @halves[1].tree(strips, strip))
     :split(:columns) => {
       (left, right) = strips[strip].halves else panic("only a strip that has halves is split")

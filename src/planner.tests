@@ -1,4 +1,3 @@
-import ./differences { Order }
 import ./model
 import ./oval { Oval }
 
