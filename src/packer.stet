@@ -1,13 +1,17 @@
 // Packs a grid.
+import parallel
 import cursor/low_bits
 import ./container { Sections }
 import ./differences
 import ./grid { Grid }
 import ./outside
-import ./oval { RowShape }
+import ./oval { RowShape, Span }
 import ./planner
-import ./regions { Area, Sweep, Tree }
+import ./regions { Area, Region, Sweep, Tree }
 import ./rim
+
+// The rows are coded in this many batches, which the cores share.
+const batch_count = 16
 
 pub fn pack(grid: Grid) -> List<u8> {
   shapes = grid.oval.row_shapes()
@@ -24,18 +28,38 @@ pub fn pack(grid: Grid) -> List<u8> {
   Sections { oval: grid.oval, outside: outside_bytes, rim: rim_bytes, core }.seal()
 }
 
-simd fn write_core(grid: Grid, shapes: [RowShape], tree: Tree) -> List<u8> {
+fn write_core(grid: Grid, shapes: [RowShape], tree: Tree) -> List<u8> {
+  regions = tree.regions(Area.of_grid(grid.oval))
+  batches = parallel.filled_by(batch_count, i => {
+    rows = Span { start: shapes.size * i / batch_count, end: shapes.size * (i + 1) / batch_count }
+    write_codes(grid, shapes, regions, rows)
+  })
+
+  // The batches are joined with no padding between them.
   var out = low_bits.Writer()
   tree.write(edit out)
+  for batch in batches {
+    for at in 0..batch.out.size by 4 { out.put(batch.out.load_le32(at), 32) }
+    out.put(Int(batch.buffer), batch.pending)
+  }
 
-  regions = tree.regions(Area.of_grid(grid.oval))
+  out.finish()
+}
+
+simd fn write_codes(
+  grid: Grid,
+  shapes: [RowShape],
+  regions: [Region],
+  rows: Span,
+) -> low_bits.Writer {
+  var out = low_bits.Writer()
   var sweep = Sweep(grid.oval), residuals = List.filled(grid.oval.columns, i32(0))
-  for y, shape in shapes {
-    sweep.cross(regions, y, shape.core, (region, share) => {
+  for y in rows.start..rows.end {
+    sweep.cross(regions, y, shapes[y].core, (region, share) => {
       differences.residuals(grid, y, share, region.coding.order, edit residuals)
       region.coding.write_codes(residuals[..share.size()], edit out)
     })
   }
 
-  out.finish()
+  out
 }
