@@ -43,6 +43,21 @@ pub type Patches = List<Patch> where it.size <= 4
 // A surface that's smooth in places and has seams, so that its best plan has several regions.
 pub data Surface { shape: SmallOval, level: i32, patches: Patches, seed: u16 }
 
+// Generated surfaces lean toward tiny ones, so this makes one that's sure to have many cells.
+pub fn Surface.enlarged(self) -> Surface {
+  var rng = random.new(@seed), patches = List<Patch>()
+  for _ in 0..4 {
+    var weights = [i8(0); 6]
+    for edit weight in weights { weight = i8(rng.below(2) * (rng.below(256) - 128)) }
+    noise_bits = [0, 0, 1, 2, rng.below(33)][rng.below(5)]
+    patches.push(Patch { left: 1 + rng.below(40), top: 1 + rng.below(40), weights, noise_bits })
+  }
+
+  (columns, rows) = (25 + rng.below(24), 25 + rng.below(24))
+  shape = SmallOval { columns, rows, width: 12 + rng.below(18), height: 12 + rng.below(18) }
+  Surface { ..self, shape, patches }
+}
+
 pub fn Surface.grid(self) -> Grid {
   var rng = random.new(@seed)
   Grid.filled_by(@shape.oval(), (x, y) => {

@@ -1,6 +1,7 @@
 import random
 import ./model
 import ./oval { Oval }
+import ./plain_reader
 
 test "a small plane, worked by hand" {
   plane = Grid.filled_by(Oval { columns: 5, rows: 4, width: 9, height: 9 }, (x, y) => {
@@ -20,7 +21,7 @@ test "what's outside the oval changes nothing that's stored for the inside" (
   surface: model.Surface,
   seed: u16,
 ) {
-  grid = surface.grid()
+  grid = each(surface, surface.enlarged()).grid()
   var rng = random.new(seed)
   littered = Grid.filled_by(grid.oval, (x, y) => {
     if model.is_inside(grid.oval, x, y) { grid.row(y)[x] } else { i32.wrap(rng.below(1 << 32)) }
@@ -32,8 +33,13 @@ test "what's outside the oval changes nothing that's stored for the inside" (
 }
 
 test "the core takes the space that its plan counted on" (surface: model.Surface) {
-  grid = surface.grid()
+  grid = each(surface, surface.enlarged()).grid()
   packed = pack(grid)
   planned = planner.plan(grid, grid.oval.row_shapes())
   expect container.open(packed).core.size == planned.bits.ceil_div(8)
+}
+
+test "a plain reader of the format gets every point back" (surface: model.Surface) {
+  grid = each(surface, surface.enlarged()).grid()
+  expect plain_reader.unpack(pack(grid)) == grid
 }

@@ -26,7 +26,7 @@ fn least_bits(area: Area, costs: model.Costs, edit known: Map<Area, Int>) -> Int
 }
 
 test "every split pays, and no other tree is smaller" (surface: model.Surface) {
-  grid = surface.grid()
+  grid = each(surface, surface.enlarged()).grid()
   (planned, area, costs) = (plan_of(grid), Area.of_grid(grid.oval), model.Costs(grid))
   expect planned.bits == checked_bits(planned.tree, area, costs)
   var known = Map<Area, Int>()

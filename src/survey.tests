@@ -5,7 +5,7 @@ test "each cell's ranges are those of its core points' residuals" (
   surface: model.Surface,
   order: Order,
 ) {
-  grid = surface.grid()
+  grid = each(surface, surface.enlarged()).grid()
   shapes = grid.oval.row_shapes()
   for top in 0..grid.oval.rows by cell_size {
     for left in 0..grid.oval.columns by cell_size {

@@ -15,7 +15,7 @@ fn points_of(sections: Sections) -> List<i32> {
 fn round_trip(grid: Grid) -> List<i32> { points_of(container.open(pack(grid))) }
 
 test "every point comes back" (surface: model.Surface) {
-  grid = surface.grid()
+  grid = each(surface, surface.enlarged()).grid()
   expect round_trip(grid) == grid.points
 }
 

@@ -21,3 +21,9 @@ code=0
 "$PROGRAM" cut packed.lens --row-time 1us --buffer-rows 1 > out || code=$?
 [ "$code" = 3 ]
 grep -q 'fell behind' out
+
+# The longest sides that the format allows.
+for shape in "--columns 65535 --rows 70" "--columns 70 --rows 65535"; do
+  "$PROGRAM" sample bifocal in.raw $shape
+  "$PROGRAM" pack in.raw - $shape | "$PROGRAM" unpack - - | cmp - in.raw
+done
