@@ -40,17 +40,50 @@ pub fn Oval.inscribed(columns: Side, rows: Side) -> Oval {
   Oval { columns, rows, width: columns, height: rows }
 }
 
+// The equation of an ellipse, multiplied through so that it needs no division.
+pub spec fn Oval.encloses(self, x: Int, y: Int) -> Bool {
+  (across, down) = (2 * x + 1 - @columns, 2 * y + 1 - @rows)
+  across * across * (@height * @height) <= @width * @width * (@height * @height - down * down)
+}
+
 // Returns the columns of row y that are inside the ellipse, or on it.
 pub fn Oval.inside(self, y: Coordinate) -> Span {
+  claim every x in 0..@columns { result.has(x) == @encloses(x, y) }
+
   // Distances are in half steps, since the center may lie between two points.
   from_center = (2 * y + 1 - @rows).abs()
-  if from_center > @height { return Span { start: 0, end: 0 } }
+  if from_center > @height {
+    prove @height * @height < from_center * from_center
+    prove @width * @width * (@height * @height - from_center * from_center) < 0
+    prove every x in 0..@columns { not @encloses(x, y) } by {
+      square_is_not_negative(2 * x + 1 - @columns, @height * @height)
+    }
 
-  height_squared = u64(@height * @height)
-  room = height_squared - u64(from_center * from_center)
-  reach = Int((u64(@width * @width) * room / height_squared).isqrt())
+    return Span { start: 0, end: 0 }
+  }
+
+  scale = u64(@height * @height)
+  limit = u64(@width * @width) * (scale - u64(from_center * from_center))
+  reach = Int((limit / scale).isqrt())
+  prove every x in 0..@columns { @encloses(x, y) == (-reach <= 2 * x + 1 - @columns <= reach) } by {
+    root_is_the_bound(2 * x + 1 - @columns, reach, Int(limit), Int(scale))
+  }
+
   start = max(@columns - reach, 0) / 2
   Span { start, end: @columns - start }
+}
+
+proof fn square_is_not_negative(n: Int, scale: Int) {
+  require scale > 0
+  claim n * n * scale >= 0
+}
+
+proof fn root_is_the_bound(n: Int, root: Int, limit: Int, scale: Int) {
+  require scale > 0, limit >= 0, root >= 0, root * root <= limit / scale < (root + 1) * (root + 1)
+  claim (n * n * scale <= limit) == (-root <= n <= root)
+
+  prove (n * n * scale <= limit) == (n * n <= limit / scale)
+  prove if -root <= n <= root { n * n <= root * root } else { n * n >= (root + 1) * (root + 1) }
 }
 
 // One row of an oval. Its rim is what's inside but not in the core.
