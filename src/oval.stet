@@ -53,7 +53,6 @@ pub fn Oval.inside(self, y: Coordinate) -> Span {
   // Distances are in half steps, since the center may lie between two points.
   from_center = (2 * y + 1 - @rows).abs()
   if from_center > @height {
-    prove @height * @height < from_center * from_center
     prove @width * @width * (@height * @height - from_center * from_center) < 0
     prove every x in 0..@columns { not @encloses(x, y) } by {
       square_is_not_negative(2 * x + 1 - @columns, @height * @height)
@@ -81,9 +80,6 @@ proof fn square_is_not_negative(n: Int, scale: Int) {
 proof fn root_is_the_bound(n: Int, root: Int, limit: Int, scale: Int) {
   require scale > 0, limit >= 0, root >= 0, root * root <= limit / scale < (root + 1) * (root + 1)
   claim (n * n * scale <= limit) == (-root <= n <= root)
-
-  prove (n * n * scale <= limit) == (n * n <= limit / scale)
-  prove if -root <= n <= root { n * n <= root * root } else { n * n >= (root + 1) * (root + 1) }
 }
 
 // One row of an oval. Its rim is what's inside but not in the core.
