@@ -19,3 +19,10 @@
 4. My heights are restored by additions alone.
 5. The cutter never waits: rows come out in order, each without unpacking the ones after it.
 6. A damaged file is refused before any of it reaches the cutter.
+
+## Other rules
+- An output file is replaced whole or not at all, and can't be the input.
+- A file whose checksum is right but whose contents are malformed, which `pack` never writes, is
+  refused where the fault is met. Rows before that may already have gone to a pipe.
+- The simulated cutter starts once its buffer is full. A row that's ready just as it's wanted is on
+  time.
