@@ -38,8 +38,9 @@ These hold for every call that returns.
 - Each step of a running sum undoes a difference exactly, whatever overflows, and the sums can
   start from any three neighbors, as they do at a seam.
 - A residual in a region's range fits in that region's width, and comes back from its code.
-- A row's inside points are exactly those in the ellipse. A region only codes points whose
-  neighbors, up to three to the left and three above, are all inside.
+- A row's inside points are exactly those in the ellipse. A point is set aside for the regions to
+  code only if its neighbors, up to three to the left and three above, are all inside. That the
+  packer keeps to those points is only tested.
 - Given the sizes of a whole and of its pieces, a split is chosen only if it's strictly smaller,
   and no smaller choice is passed up.
 - `unpack` starts its output only after the file's checksum has been found right, and no input can
