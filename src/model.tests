@@ -118,8 +118,13 @@ pub fn Costs.new(grid: Grid) -> Costs {
 }
 
 // Returns the fewest bits that an area can take as one region, with its mark and its header.
-pub fn Costs.whole_bits(self, area: Area) -> Int {
-  sizes = List.filled_by(16, order => {
+pub fn Costs.whole_bits(self, area: Area) -> Int { @best_header(area).region_bits }
+
+pub data Header { order: Int, width: Int, base: Int, base_bits: Int, region_bits: Int }
+
+// A tie goes to the first order.
+pub fn Costs.best_header(self, area: Area) -> Header {
+  headers = List.filled_by(16, order => {
     var values = List<Int>()
     for row in @residuals[area.rows.start..area.rows.end] {
       for point in row[area.columns.start..area.columns.end] {
@@ -131,8 +136,9 @@ pub fn Costs.whole_bits(self, area: Area) -> Int {
     var width = 0, base_bits = 1
     while high - low >= 1 << width { width += 1 }
     while not (-(1 << (base_bits - 1)) <= low < 1 << (base_bits - 1)) { base_bits += 1 }
-    1 + 4 + 6 + 5 + base_bits + values.size * width
+    region_bits = 1 + 4 + 6 + 5 + base_bits + values.size * width
+    Header { order, width, base: low, base_bits, region_bits }
   })
 
-  sizes.sorted()[0]
+  headers.sorted_by(header => header.region_bits)[0]
 }

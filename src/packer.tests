@@ -2,6 +2,8 @@ import random
 import ./model
 import ./oval { Oval }
 import ./plain_reader
+import ./plain_writer
+import ./samples { Design }
 
 test "a small plane, worked by hand" {
   plane = Grid.filled_by(Oval { columns: 5, rows: 4, width: 9, height: 9 }, (x, y) => {
@@ -42,4 +44,15 @@ test "the core takes the space that its plan counted on" (surface: model.Surface
 test "a plain reader of the format gets every point back" (surface: model.Surface) {
   grid = each(surface, surface.enlarged()).grid()
   expect plain_reader.unpack(pack(grid)) == grid
+}
+
+test "a plain packer writes the same bytes" (surface: model.Surface) {
+  grid = each(surface, surface.enlarged()).grid()
+  expect pack(grid) == plain_writer.pack(grid)
+}
+
+test "a plain packer writes the same bytes for lenses, in nanometers and in micrometers" {
+  (lens, unit) = (samples.lens(each(Design.all), Oval.inscribed(101, 75)), each(1, 1000))
+  grid = Grid { ..lens, points: lens.points.map(height => height / i32(unit)) }
+  expect pack(grid) == plain_writer.pack(grid)
 }
