@@ -4,7 +4,7 @@ import ./differences { Order }
 
 pub const max_width = 32
 
-pub type Width = Int where 0 <= it <= max_width
+pub type Width = u8 where it <= max_width
 
 // Each residual is stored as a *code* of `width` bits, which is how far it lies above `base`.
 pub data Coding { order: Order, width: Width, base: i32 }
@@ -14,9 +14,34 @@ const order_bits = 4
 const width_bits = 6
 const base_length_bits = 5
 
-// Codes that are narrow enough are moved a group at a time, as one 32-bit word.
-const group_size = 8
-const max_group_width = 32 / group_size
+// Codes that are *narrow* enough are moved a group at a time, as one 32-bit word.
+pub const group_size = 8
+pub const max_narrow_width = 32 / group_size
+
+// Moving a group of codes may touch this many bytes, counting from its first.
+pub const group_padding = 40
+
+pub type Group = [i32; group_size]
+
+type Shift = u32 where it < 32
+
+// Where each code of a narrow group begins in its word, and a mask of one code's bits.
+data Layout { shifts: [Shift; group_size], masks: [u32; group_size] }
+
+const layouts = make_layouts()
+
+fn make_layouts() -> [Layout; max_narrow_width + 1] {
+  var all = [Layout { shifts: [0; group_size], masks: [0; group_size] }; max_narrow_width + 1]
+  for width in 0..=max_narrow_width {
+    for k in 0..group_size { all[width].shifts[k] = u32(k * width) }
+    all[width].masks = [(u32(1) << width) - 1; group_size]
+  }
+
+  all
+}
+
+// The coding of a region that has no core points.
+pub inline fn Coding.empty() -> Coding { Coding { order: Order.from_number(0), width: 0, base: 0 } }
 
 // Returns the narrowest coding for residuals from low to high.
 pub inline fn Coding.fitting(order: Order, low: i32, high: i32) -> Coding {
@@ -28,7 +53,7 @@ pub inline fn Coding.fitting(order: Order, low: i32, high: i32) -> Coding {
 
   claim result.width == 0 or Int(high) - low >= 1 << (result.width - 1)
 
-  Coding { order, width: u32(Int(high) - low).bit_width(), base: low }
+  Coding { order, width: u8(u32(Int(high) - low).bit_width()), base: low }
 }
 
 inline fn Coding.code(self, residual: i32) -> u32 {
@@ -54,18 +79,21 @@ pub fn Coding.write_header(self, edit out: low_bits.Writer) {
   out.put(@base, @base_bits())
 }
 
-// Returns none if the width is impossible.
-pub fn Coding.read_header(edit input: low_bits.Reader) -> Coding? {
-  order = Order.from_number(input.unsigned(order_bits))
-  width = try Width.of(input.unsigned(width_bits))
-  base_bits = input.unsigned(base_length_bits) + 1
-  Coding { order, width, base: i32(input.signed(base_bits)) }
+// Reads the header in the lowest bits, and returns its size too. Returns none if it's impossible.
+pub inline fn Coding.read_header(bits: u64) -> (Coding, Size)? {
+  fixed_bits = order_bits + width_bits + base_length_bits
+  order = Order.from_number(Int(bits % (1 << order_bits)))
+  width = try Width.of(u8((bits >> order_bits) % (1 << width_bits)))
+  base_bits = Int((bits >> (order_bits + width_bits)) % (1 << base_length_bits)) + 1
+  unused = 32 - base_bits
+  base = (i32.wrap(bits >> fixed_bits) <<% unused) >> unused
+  (Coding { order, width, base }, fixed_bits + base_bits)
 }
 
 pub inline fn Coding.write_codes(self, residuals: [i32], edit out: low_bits.Writer) {
-  width = @width
+  width = Int(@width)
   var at: Size = 0
-  if width <= max_group_width {
+  if width <= max_narrow_width {
     while at + group_size <= residuals.size {
       var word = u32(0)
       for k in 0..group_size { word |= @code(residuals[at + k]) <<% (k * width) }
@@ -77,17 +105,46 @@ pub inline fn Coding.write_codes(self, residuals: [i32], edit out: low_bits.Writ
   for residual in residuals[at..] { out.put(@code(residual), width) }
 }
 
-pub inline fn Coding.read_codes(self, edit input: low_bits.Reader, edit residuals: [i32]) {
-  width = @width
-  var at: Size = 0
-  if width <= max_group_width {
-    mask = (u32(1) << width) - 1
-    while at + group_size <= residuals.size {
-      word = u32(input.unsigned(group_size * width))
-      for k in 0..group_size { residuals[at + k] = @residual((word >> (k * width)) & mask) }
-      at += group_size
-    }
+// Returns the residual whose code begins at this bit. Any bits past the end read as zeros.
+pub inline fn Coding.read(self, codes: [u8], position: Size) -> i32 {
+  @residual(u32.wrap(low_bits.peek_at(codes, position) & ((u64(1) << @width) - 1)))
+}
+
+// Returns the group of narrow codes that begins at the byte `at`.
+pub inline fn read_narrow(codes: [u8], at: Size, width: Width) -> Group {
+  word = codes.load_le32(at)
+  var group = [i32(0); group_size]
+  for k in 0..group_size {
+    group[k] = i32.wrap((word >> layouts[width].shifts[k]) & layouts[width].masks[k])
   }
 
-  for edit residual in residuals[at..] { residual = @residual(u32(input.unsigned(width))) }
+  group
+}
+
+// The same for codes of any width.
+pub inline fn read_wide(codes: [u8], at: Size, width: Width) -> Group {
+  (bytes, mask) = (codes[at..at + group_padding], u32((u64(1) << width) - 1))
+  var words = [u32(0); group_size], group = [i32(0); group_size]
+  for k in 0..group_size {
+    bit = k * Int(width)
+    words[k] = u32.wrap(bytes.load_le64(bit / 8) >> (bit % 8))
+  }
+
+  for k in 0..group_size { group[k] = i32.wrap(words[k] & mask) }
+  group
+}
+
+// Fills `bytes` with the bits from `position` on. Any bits past the end read as zeros.
+pub inline fn align(codes: [u8], position: Size, edit bytes: [u8]) {
+  require bytes.size % 8 == 0
+
+  (at, phase) = (position / 8, position % 8)
+  if codes.slice(at, at + bytes.size + 1) is some(source) {
+    for i in 0..bytes.size / 8 {
+      (low, high) = (source.load_le64(8 * i), source.load_le64(8 * i + 1))
+      bytes.store_le64(8 * i, (low >> phase) | (high <<% (8 - phase)))
+    }
+  } else {
+    for i, edit byte in bytes { byte = u8.wrap(low_bits.peek_at(codes, position + 8 * i)) }
+  }
 }

@@ -11,6 +11,7 @@ test "a header and its codes, worked by hand" {
 test "residuals read back at every width, in the bits that were promised" (
   order: Order,
   numbers: List<u32>,
+  slack: u8,
 ) {
   for width in 0..=max_width {
     low = -((1 << width) / 2)
@@ -23,15 +24,18 @@ test "residuals read back at every width, in the bits that were promised" (
     coding.write_codes(residuals, edit out)
     written = out.finish()
 
-    var input = low_bits.reader(written), restored = List.filled(residuals.size, i32(0))
-    expect Coding.read_header(edit input) == coding
-    coding.read_codes(edit input, edit restored)
-    expect restored == residuals
-    expect input.position == coding.bits(u32(residuals.size))
+    (header, start) = Coding.read_header(low_bits.peek_at(written, 0)) else panic("refused")
+    expect header == coding and start + residuals.size * width == coding.bits(u32(residuals.size))
+    expect List.filled_by(residuals.size, i => coding.read(written, start + i * width)) == residuals
+
+    var bytes = List.filled((residuals.size * width / 8).round_up(8) + group_padding, u8(0))
+    align(concat([written, [u8(0xff)].repeat(slack)]), start, edit bytes)
+    for i in 0..residuals.size / group_size {
+      codes = residuals.chunk(i, group_size).map(residual => residual -% coding.base)
+      expect read_wide(bytes, i * width, coding.width)[..] == codes
+      expect width > max_narrow_width or read_narrow(bytes, i * width, coding.width)[..] == codes
+    }
   }
 }
 
-test "a width of 33 is refused" {
-  var input = low_bits.reader([0b0001_0000, 0b10])
-  expect Coding.read_header(edit input) is none
-}
+test "a width of 33 is refused" { expect Coding.read_header(0b10_0001_0000) is none }

@@ -2,10 +2,10 @@
 //
 // All of this arithmetic wraps at 32 bits, and so do the sums that undo it. That's why a residual
 // never needs more bits than a height, and why an overflow loses nothing.
-import ./grid { Grid }
+import ./grid { Above, Grid, point_at }
 import ./oval { Coordinate, Span, max_order }
 
-pub type Times = Int where 0 <= it <= max_order
+pub type Times = u8 where it <= max_order
 
 // How many times to difference along a row, and along a column.
 pub data Order { across: Times, down: Times }
@@ -14,12 +14,12 @@ pub const order_count = (max_order + 1) * (max_order + 1)
 
 pub type OrderNumber = Int where 0 <= it < order_count
 
-pub inline fn Order.number(self) -> OrderNumber { @across * (max_order + 1) + @down }
+pub inline fn Order.number(self) -> OrderNumber { Int(@across) * (max_order + 1) + @down }
 
 pub inline fn Order.from_number(number: OrderNumber) -> Order {
   claim result.number() == number
 
-  Order { across: number / (max_order + 1), down: number % (max_order + 1) }
+  Order { across: u8(number / (max_order + 1)), down: u8(number % (max_order + 1)) }
 }
 
 // Subtracts by adding the complement. Unpacking takes differences at seams, and may only add.
@@ -39,8 +39,16 @@ pub inline fn difference(times: Times, a: i32, b: i32, c: i32, d: i32) -> i32 {
   }
 }
 
+// Returns the difference down column x at a raw row.
+pub inline fn down_at(x: Size, times: Times, above: Above, row: [u8]) -> i32 {
+  a = if times == 3 { point_at(above.a, x) } else { 0 }
+  b = if times >= 2 { point_at(above.b, x) } else { 0 }
+  c = if times >= 1 { point_at(above.c, x) } else { 0 }
+  difference(times, a, b, c, point_at(row, x))
+}
+
 // Calls `run` with a literal, so that each order gets its own copy of a loop with no branch in it.
-pub inline fn specialize(times: Times, run: fn(Times)) {
+inline fn specialize(times: Times, run: fn(Times)) {
   match times {
     0 => run(0)
     1 => run(1)

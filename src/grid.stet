@@ -17,10 +17,30 @@ pub inline fn Grid.row(self, y: Coordinate) -> [i32] {
 
 pub fn raw_size(oval: Oval) -> Size { oval.columns * oval.rows * bytes_per_point }
 
-pub simd fn to_raw(points: [i32], edit raw: [u8]) {
-  require raw.size == points.size * bytes_per_point
+pub inline fn point_at(raw: [u8], x: Size) -> i32 {
+  require (x + 1) * bytes_per_point <= raw.size
 
-  for i, point in points { raw.store_le32(i * bytes_per_point, u32.wrap(point)) }
+  i32.wrap(raw.load_le32(x * bytes_per_point))
+}
+
+pub inline fn set_point(edit raw: [u8], x: Size, point: i32) {
+  require (x + 1) * bytes_per_point <= raw.size
+
+  raw.store_le32(x * bytes_per_point, u32.wrap(point))
+}
+
+// The three raw rows above another, from the top down.
+pub data Above { a: [u8], b: [u8], c: [u8] }
+
+pub inline fn Above.has(self, columns: Coordinate) -> Bool {
+  size = columns * bytes_per_point
+  size <= @a.size and size <= @b.size and size <= @c.size
+}
+
+pub fn raw_of(points: [i32]) -> List<u8> {
+  var raw = List.filled(points.size * bytes_per_point, u8(0))
+  for x, point in points { set_point(edit raw, x, point) }
+  raw
 }
 
 pub fn from_raw(raw: [u8]) -> List<i32> {
@@ -32,7 +52,5 @@ pub fn from_raw(raw: [u8]) -> List<i32> {
 expect from_raw([1, 2, 0, 0, 0xfe, 0xff, 0xff, 0xff]) == [513, -2]
 
 test "raw points read back the same" (points: List<i32>) {
-  var raw = List.filled(points.size * bytes_per_point, u8(0))
-  to_raw(points, edit raw)
-  expect from_raw(raw) == points
+  expect from_raw(raw_of(points)) == points
 }

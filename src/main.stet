@@ -1,5 +1,6 @@
 // The lenspack command. Only this module uses files.
 import cli
+import clock { FineClock }
 import io
 import ./container { Damaged }
 import ./cutter { BufferRows, Cutter, RowTime }
@@ -95,14 +96,12 @@ fn unpack(input: Path?, output: Path?) {
   claim before io.save_or_print(_, _) { container.open returned _ }
 
   check_distinct(input, output)
-  packed = io.reader_or_stdin(input).read_all()
+  packed = read_packed(input)
   var unpacker = Unpacker(container.open(packed))
-  var raw = List.filled(unpacker.oval.columns * bytes_per_point, u8(0))
   io.save_or_print(output, add => {
     for _ in 0..unpacker.oval.rows {
       unpacker.advance()
-      grid.to_raw(unpacker.row, edit raw)
-      add(raw)
+      add(unpacker.row)
     }
   })
 }
@@ -110,13 +109,13 @@ fn unpack(input: Path?, output: Path?) {
 // Unpacks for real, and gives the simulation each row's time. The first row's includes the
 // checksum and the tree.
 fn cut(input: Path?, pace: Pace) {
-  packed = io.reader_or_stdin(input).read_all()
-  var previous = Clock.monotonic()
+  packed = read_packed(input)
+  var previous = micros()
   var unpacker = Unpacker(container.open(packed)), work = List<Duration>()
   for _ in 0..unpacker.oval.rows {
     unpacker.advance()
-    now = Clock.monotonic()
-    work.push(now - previous)
+    now = micros()
+    work.push((now - previous) * 1us)
     previous = now
   }
 
@@ -125,8 +124,11 @@ fn cut(input: Path?, pace: Pace) {
   if not verdict.stayed_ahead { fail FellBehind {} }
 }
 
+// This takes half as long to read as `Clock`, which is a good part of a row's time.
+fn micros() -> Int { FineClock.nanos() / 1000 }
+
 fn show_info(input: Path?, detail: Detail) {
-  packed = io.reader_or_stdin(input).read_all()
+  packed = read_packed(input)
   io.write_stdout(
     if detail.regions { summary.regions_table(packed) } else { summary.overview(packed) }
   )
@@ -136,6 +138,10 @@ fn check_distinct(input: Path?, output: Path?) {
   if input is some(from) and output is some(to) and io.is_same_file(from, to) {
     fail OutputIsInput {}
   }
+}
+
+fn read_packed(input: Path?) -> List<u8> {
+  if input is some(path) { io.open(path).read_all() } else { io.stdin().read_all() }
 }
 
 fn read_grid(input: Path?, oval: Oval) -> Grid {
@@ -157,11 +163,5 @@ fn read_grid(input: Path?, oval: Oval) -> Grid {
 }
 
 fn write_grid(output: Path?, lens: Grid) {
-  var raw = List.filled(lens.oval.columns * bytes_per_point, u8(0))
-  io.save_or_print(output, add => {
-    for y in 0..lens.oval.rows {
-      grid.to_raw(lens.row(y), edit raw)
-      add(raw)
-    }
-  })
+  io.save_or_print(output, add => for y in 0..lens.oval.rows { add(grid.raw_of(lens.row(y))) })
 }

@@ -75,6 +75,19 @@ pub fn Surface.grid(self) -> Grid {
   })
 }
 
+// Returns a surface that's left as plain noise by this order, which therefore suits it best.
+pub fn summed_noise(across: Int, down: Int, noise_bits: NoiseBits) -> Grid {
+  var rng = random.new(1), grid = Grid.filled_by(Oval.inscribed(61, 37), (_, _) => 0)
+  for y in 3..grid.oval.rows {
+    for x in 3..grid.oval.columns {
+      height = rng.below(1 << noise_bits) - residual(grid, x, y, across, down)
+      grid.points[y * grid.oval.columns + x] = i32.wrap(height)
+    }
+  }
+
+  grid
+}
+
 // Takes the differences exactly, and keeps the low 32 bits only at the end.
 pub fn residual(grid: Grid, x: Int, y: Int, across: Int, down: Int) -> i32 {
   i32.wrap(exact_residual(grid, x, y, across, down))

@@ -4,6 +4,7 @@
 // run is a varint count and then a 32-bit little-endian value.
 import cursor { Cursor }
 import leb128
+import ./grid { bytes_per_point, set_point }
 
 pub type Writer { out: List<u8> = [], value: i32 = 0, count: Size = 0 }
 
@@ -38,16 +39,18 @@ pub type Reader { input: Cursor, value: i32 = 0, count: Size = 0 }
 
 pub fn Reader.new(runs: [u8]) -> Reader { Reader { input: cursor.new(runs) } }
 
-pub fn Reader.fill(edit self, edit points: [i32]) {
+pub simd fn Reader.fill(edit self, edit raw: [u8]) {
+  size = raw.size / bytes_per_point
   var at: Size = 0
-  while at < points.size {
+  while at < size {
     if @count == 0 {
       @count = @input.varint_size()
       @value = i32.wrap(@input.le32())
     }
 
-    repeats = min(@count, points.size - at)
-    points[at..at + repeats].fill(@value)
+    repeats = min(@count, size - at)
+    value = @value
+    for x in at..at + repeats { set_point(edit raw, x, value) }
     @count -= repeats
     at += repeats
   }

@@ -14,9 +14,9 @@ test "runs read back in the pieces that were added" (fillers: List<List<Filler>>
   runs = runs_of(pieces)
   var reader = Reader(runs)
   for piece in pieces {
-    var points = List.filled(piece.size, i32(99))
+    var points = List.filled(piece.size * bytes_per_point, u8(99))
     reader.fill(edit points)
-    expect points == piece
+    expect grid.from_raw(points) == piece
   }
 
   expect reader.is_at_end()

@@ -97,13 +97,47 @@ pub fn Oval.row_shape(self, y: Coordinate) -> RowShape {
     }
 
   inside = @inside(y)
-  no_core = RowShape { inside, core: Span { start: inside.end, end: inside.end } }
-  if y < max_order { return no_core }
+  if y < max_order { return RowShape.all_rim(inside) }
+  RowShape.below(@inside(y - 3), @inside(y - 2), @inside(y - 1), inside)
+}
 
-  common = inside.overlap(@inside(y - 1)).overlap(@inside(y - 2)).overlap(@inside(y - 3))
-  if common.size() <= max_order { return no_core }
+inline fn RowShape.all_rim(inside: Span) -> RowShape {
+  RowShape { inside, core: Span { start: inside.end, end: inside.end } }
+}
+
+// Takes what's inside the oval in the three rows above, from the top down, and in the row itself.
+inline fn RowShape.below(a: Span, b: Span, c: Span, inside: Span) -> RowShape {
+  common = inside.overlap(c).overlap(b).overlap(a)
+  if common.size() <= max_order { return RowShape.all_rim(inside) }
 
   RowShape { inside, core: Span { start: common.start + max_order, end: common.end } }
 }
 
-pub fn Oval.row_shapes(self) -> List<RowShape> { List.filled_by(@rows, y => @row_shape(y)) }
+// Gives the shapes of rows in turn, and solves the ellipse only once for each.
+pub type Outline { oval: Oval, pub readonly y: Coordinate, a: Span, b: Span, c: Span }
+
+// Starts at the row y.
+pub fn Outline.new(oval: Oval, y: Coordinate) -> Outline {
+  Outline {
+    oval,
+    y,
+    a: oval.inside(max(y - 3, 0)),
+    b: oval.inside(max(y - 2, 0)),
+    c: oval.inside(max(y - 1, 0)),
+  }
+}
+
+pub fn Outline.next(edit self) -> RowShape {
+  require @y < max_side
+
+  inside = @oval.inside(@y)
+  shape = if @y < max_order { RowShape.all_rim(inside) } else { RowShape.below(@a, @b, @c, inside) }
+  self = Outline { oval: @oval, y: @y + 1, a: @b, b: @c, c: inside }
+  shape
+}
+
+pub fn Oval.row_shapes(self) -> List<RowShape> {
+  var outline = Outline(self, 0), shapes = List<RowShape>()
+  for _ in 0..@rows { shapes.push(outline.next()) }
+  shapes
+}

@@ -36,6 +36,12 @@ test "each point is where the ellipse's equation puts it" (small: model.SmallOva
   }
 }
 
+test "an outline can start at any row" (small: model.SmallOval, row: Coordinate) {
+  oval = small.oval()
+  var outline = Outline(oval, row % oval.rows)
+  for y in row % oval.rows..oval.rows { expect outline.next() == oval.row_shape(y) }
+}
+
 test "a row ends in the right place in an oval of any size" (oval: Oval, row: Coordinate) {
   y = row % oval.rows
   inside = oval.inside(y)

@@ -26,9 +26,8 @@ pub fn halves(span: Span) -> (Span, Span)? {
     span.start == first.start < first.end and first.end == second.start < second.end == span.end
   }
 
-  cells = span.size().ceil_div(cell_size)
-  if cells <= 1 { return none }
-  middle = span.start + cells.ceil_div(2) * cell_size
+  if span.size() <= cell_size { return none }
+  middle = span.start + span.size().ceil_div(2 * cell_size) * cell_size
   (Span { start: span.start, end: middle }, Span { start: middle, end: span.end })
 }
 
@@ -82,13 +81,37 @@ pub fn Tree.write(self, edit out: low_bits.Writer) {
   }
 }
 
-// Returns none if a header is impossible, or a single cell is split. Each split halves a side, so
-// no input can make this recurse more than 26 deep.
-pub fn Tree.read(area: Area, edit input: low_bits.Reader) -> Tree? {
-  if input.unsigned(1) == 0 { return :whole(try Coding.read_header(edit input)) }
-  axis = Axis.all[input.unsigned(1)]
-  (first, second) = try area.split(axis)
-  :split(axis, try Tree.read(first, edit input), try Tree.read(second, edit input))
+// Visits the regions of the tree that `core` begins with, and returns how many bits it takes.
+// Returns none if it's cut short, a header is impossible, or a single cell is split.
+pub inline fn read_tree(whole: Area, core: [u8], visit: fn(Area, Coding)) -> Size? {
+  var area = whole, waiting = List<Area>(), position: Size = 0
+  loop {
+    bits = low_bits.peek_at(core, position)
+    if bits & 1 == 1 {
+      (first, second) = try area.split(if bits & 2 == 0 { :columns } else { :rows })
+      waiting.push(second)
+      (area, position) = (first, position + split_mark_bits)
+    } else {
+      (coding, header_bits) = try Coding.read_header(bits >> whole_mark_bits)
+      position += whole_mark_bits + header_bits
+      if position > core.size * 8 { return none }
+      visit(area, coding)
+      area = waiting.pop() else return position
+    }
+  }
+}
+
+// Cuts some columns into part of a cell, whole cells and part of a cell. Any of them may be empty.
+// The middle span counts cells, and the others columns.
+pub inline fn cut_at_cells(columns: Span) -> (Span, Span, Span) {
+  Span { start, end } = columns
+  first = min(start.round_up(cell_size), end)
+  last = max(end - end % cell_size, first)
+  (
+    Span { start, end: first },
+    Span { start: first / cell_size, end: last / cell_size },
+    Span { start: last, end },
+  )
 }
 
 // Finds the regions that each row crosses, as the rows are visited from top to bottom.

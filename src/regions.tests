@@ -9,7 +9,7 @@ fn random_tree(area: Area, edit rng: random.Rng) -> Tree {
   }
 
   order = Order.from_number(rng.below(16))
-  :whole(Coding { order, width: rng.below(33), base: i32.wrap(rng.below(1 << 32)) })
+  :whole(Coding { order, width: u8(rng.below(33)), base: i32.wrap(rng.below(1 << 32)) })
 }
 
 expect halves(Span { start: 8, end: 16 }) is none
@@ -23,13 +23,14 @@ test "a tree reads back the same" (small: model.SmallOval, seed: u16) {
   tree = random_tree(area, edit rng)
   tree.write(edit out)
   written = out.finish()
-  var input = low_bits.reader(written)
-  expect Tree.read(area, edit input) == tree
+  var found = List<Region>()
+  bits = read_tree(area, written, (part, coding) => found.push(Region { area: part, coding }))
+  expect bits?.ceil_div(8) == written.size
+  expect found.sorted_by(region => region.area.rows.start) == tree.regions(area)
 }
 
 test "a tree that splits a single cell is refused" {
-  var input = low_bits.reader([0xff; 100])
-  expect Tree.read(Area.of_grid(Oval.inscribed(65_535, 65_535)), edit input) is none
+  expect read_tree(Area.of_grid(Oval.inscribed(65_535, 65_535)), [0xff; 100], (_, _) => {}) is none
 }
 
 test "a sweep gives each point to the one region that holds it" (

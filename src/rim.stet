@@ -6,6 +6,7 @@
 import cursor { Cursor }
 import leb128
 import ./differences { difference }
+import ./grid { point_at, set_point }
 import ./oval { RowShape, max_order }
 import ./sums { Sums }
 
@@ -30,22 +31,27 @@ fn residual(inside: [i32], at: Size) -> i32 {
 }
 
 // Restores the rim to the left of the core, or the whole row's if it has no core.
-pub fn read_left(edit input: Cursor, shape: RowShape, edit row: [i32]) {
+pub fn read_left(edit input: Cursor, shape: RowShape, edit row: [u8]) {
   var running = Sums {}
-  for at, edit height in row[shape.inside.start..shape.core.start] {
-    running = running.add(min(at, max_order), read_residual(edit input))
-    height = running.value
+  for x in shape.inside.start..shape.core.start {
+    running = running.add(u8(min(x - shape.inside.start, max_order)), read_residual(edit input))
+    set_point(edit row, x, running.value)
   }
 }
 
 // Restores the rim to the right of the core, once the core is restored.
-pub fn read_right(edit input: Cursor, shape: RowShape, edit row: [i32]) {
-  if shape.core.end == shape.inside.end { return }
-  for edit point in row[shape.core.end..shape.inside.end] { point = read_residual(edit input) }
-  sums.sum_across(edit row[shape.core.end - max_order..shape.inside.end], max_order)
+pub fn read_right(edit input: Cursor, shape: RowShape, edit row: [u8]) {
+  start = shape.core.end
+  if start == shape.inside.end { return }
+  var running =
+    Sums.after(point_at(row, start - 3), point_at(row, start - 2), point_at(row, start - 1))
+  for x in start..shape.inside.end {
+    running = running.add(max_order, read_residual(edit input))
+    set_point(edit row, x, running.value)
+  }
 }
 
-fn read_residual(edit input: Cursor) -> i32 {
+inline fn read_residual(edit input: Cursor) -> i32 {
   offset = input.position()
   i32.of(input.zigzag_varint()) else fail cursor.Error { offset, kind: :too_large }
 }

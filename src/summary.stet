@@ -1,18 +1,17 @@
 // Describes a packed lens: where its bytes went, and which orders were chosen.
 import unicode
 import ./coding { Coding }
-import ./container
+import ./container { Damaged, Sections }
 import ./differences { Order, order_count }
 import ./grid
 import ./oval { RowShape }
-import ./regions { Area, Region }
-import ./unpacker { Unpacker }
+import ./regions { Area, Region, read_tree }
 
 pub fn overview(packed: [u8]) -> Text {
   sections = container.open(packed)
   oval = sections.oval
   shapes = oval.row_shapes()
-  regions = Unpacker(sections).regions
+  regions = regions_of(sections)
   inside = shapes.sum(shape => Int(shape.inside.size()))
   core = shapes.sum(shape => Int(shape.core.size()))
   share_of_raw = 100.0 * F64(packed.size) / F64(grid.raw_size(oval))
@@ -30,7 +29,7 @@ pub fn overview(packed: [u8]) -> Text {
 
 // Lists every region, from the top down.
 pub fn regions_table(packed: [u8]) -> Text {
-  lines = Unpacker(container.open(packed)).regions.map(region => {
+  lines = regions_of(container.open(packed)).map(region => {
     Area { columns, rows } = region.area
     Coding { order, width, base } = region.coding
     [
@@ -46,6 +45,17 @@ pub fn regions_table(packed: [u8]) -> Text {
   })
 
   table_of(["left", "top", "columns", "rows", "across", "down", "bits", "base"], lines)
+}
+
+// Returns the regions in the order of their top rows.
+fn regions_of(sections: Sections) -> List<Region> fails Damaged {
+  var found = List<Region>()
+  _ = read_tree(Area.of_grid(sections.oval), sections.core, (area, coding) => {
+    found.push(Region { area, coding })
+  }) else fail :malformed
+
+  found.sort_by_int(region => region.area.rows.start)
+  found
 }
 
 fn orders_table(regions: [Region], shapes: [RowShape]) -> Text {

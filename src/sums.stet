@@ -1,13 +1,15 @@
 // Undoes differencing with running sums. The only operations on a height, here and in `difference`,
 // are adding and flipping bits.
-import ./differences { Order, Times, difference, specialize }
-import ./oval { Side, Span, max_order }
+import ./coding { Group, group_size }
+import ./differences { Times, difference }
+import ./grid { Above, bytes_per_point, point_at }
+import ./oval { Coordinate, max_order }
 
 // The latest value in a line, and its first and second differences.
 pub data Sums { value: i32 = 0, slope: i32 = 0, curve: i32 = 0 }
 
 // Returns the sums that carry on from three neighbors, whichever regions those came from.
-inline fn Sums.after(a: i32, b: i32, c: i32) -> Sums {
+pub inline fn Sums.after(a: i32, b: i32, c: i32) -> Sums {
   Sums { value: c, slope: difference(1, 0, a, b, c), curve: difference(2, 0, a, b, c) }
 }
 
@@ -31,67 +33,78 @@ pub proof fn adding_undoes_differencing(sums: Sums, times: Times, a: i32, b: i32
   }
 }
 
-// Restores part of a row. The line has three heights and then residuals, and ends up all heights.
-pub inline fn sum_across(edit line: [i32], across: Times) {
-  require line.size >= max_order
+// Sums that move along a row a group at a time. Each is repeated in every lane of a vector.
+pub type GroupSums { value: Group, slope: Group, curve: Group }
 
-  specialize(across, times => {
-    var sums = Sums.after(line[0], line[1], line[2])
-    for i in max_order..line.size {
-      sums = sums.add(times, line[i])
-      line[i] = sums.value
-    }
-  })
+pub inline fn GroupSums.new(sums: Sums) -> GroupSums {
+  GroupSums {
+    value: [sums.value; group_size],
+    slope: [sums.slope; group_size],
+    curve: [sums.curve; group_size],
+  }
 }
 
-// The sums that run down each column. They're in three lists so that vectors can add them.
-pub type ColumnSums { values: List<i32>, slopes: List<i32>, curves: List<i32> }
-
-pub fn ColumnSums.new(columns: Side) -> ColumnSums {
-  zeros = List.filled(columns, i32(0))
-  ColumnSums { values: zeros, slopes: zeros, curves: zeros }
+// Does what `Sums.add` would do for each residual in turn, and returns the values.
+pub inline fn GroupSums.add(edit self, times: Times, residuals: Group) -> Group {
+  var values = residuals
+  if times == 3 { values = carry_on(edit @curve, values) }
+  if times >= 2 { values = carry_on(edit @slope, values) }
+  if times >= 1 { values = carry_on(edit @value, values) }
+  values
 }
 
-// Follows a seam: starts the sums of some columns from the three rows of heights above them.
-pub inline fn ColumnSums.start(
-  edit self,
-  columns: Span,
-  order: Order,
-  above: ([i32], [i32], [i32]),
-) {
-  require columns.start >= max_order
+// Returns the running totals, and leaves the last one in every lane of `total`.
+inline fn carry_on(edit total: Group, terms: Group) -> Group {
+  var pairs = terms, fours = terms, totals = terms
+  for k in 0..group_size {
+    pairs[k] = terms[k] +% (if k % 4 >= 1 { terms[k - 1] } else { 0 })
+  }
 
-  if order.down == 0 { return }
-  (start, end) = (columns.start, columns.end)
-  (a, b, c) = (above.0[start - 3..end], above.1[start - 3..end], above.2[start - 3..end])
-  edit values = @values[start..end]
-  edit slopes = @slopes[start..end]
-  edit curves = @curves[start..end]
-  specialize(order.across, times => {
-    for i in 0..end - start {
-      sums = Sums.after(
-        difference(times, a[i], a[i + 1], a[i + 2], a[i + 3]),
-        difference(times, b[i], b[i + 1], b[i + 2], b[i + 3]),
-        difference(times, c[i], c[i + 1], c[i + 2], c[i + 3]),
-      )
+  for k in 0..group_size {
+    fours[k] = pairs[k] +% (if k % 4 >= 2 { pairs[k - 2] } else { 0 })
+  }
 
-      (values[i], slopes[i], curves[i]) = (sums.value, sums.slope, sums.curve)
-    }
-  })
+  // The halves' sums are spread in two steps, since in one they'd go through a scalar register.
+  var own_half = [i32(0); group_size], other_half = [i32(0); group_size]
+  for k in 0..group_size { own_half[k] = fours[k | 3] }
+  for k in 0..group_size { other_half[k] = own_half[k ^ 4] }
+  for k in 0..group_size {
+    totals[k] = total[k] +% fours[k] +% (if k >= 4 { other_half[k] } else { 0 })
+  }
+
+  for k in 0..group_size { total[k] = total[k] +% (own_half[k] +% other_half[k]) }
+  totals
 }
 
-// Undoes the differencing down the columns, for residuals that begin at the column `start`.
-pub inline fn ColumnSums.sum_down(edit self, start: Size, down: Times, edit line: [i32]) {
-  if down == 0 { return }
-  edit values = @values[start..start + line.size]
-  edit slopes = @slopes[start..start + line.size]
-  edit curves = @curves[start..start + line.size]
-  specialize(down, times => {
-    for i in 0..line.size {
-      sums = Sums { value: values[i], slope: slopes[i], curve: curves[i] }.add(times, line[i])
-      (line[i], values[i]) = (sums.value, sums.value)
-      if times >= 2 { slopes[i] = sums.slope }
-      if times == 3 { curves[i] = sums.curve }
-    }
-  })
+// Follows a seam: returns the sums that carry on along a row from the three points before x.
+pub inline fn before(x: Coordinate, down: Times, above: Above, row: [u8]) -> Sums {
+  require x >= max_order, above.has(x), x * bytes_per_point <= row.size
+
+  Sums.after(
+    differences.down_at(x - 3, down, above, row),
+    differences.down_at(x - 2, down, above, row),
+    differences.down_at(x - 1, down, above, row),
+  )
+}
+
+// Undoes the differencing down one column, and returns the height.
+pub inline fn add_down(
+  down: Times,
+  term: i32,
+  above: i32,
+  edit slope: i32,
+  edit curve: i32,
+) -> i32 {
+  sums = Sums { value: above, slope, curve }.add(down, term)
+  if down >= 2 { slope = sums.slope }
+  if down == 3 { curve = sums.curve }
+  sums.value
+}
+
+// Adds a term to one of the sums of each column from x on, and returns the new sums.
+pub inline fn add_to_columns(edit sums: [i32], x: Size, terms: Group) -> Group {
+  var totals = [i32(0); group_size]
+  for k in 0..group_size { totals[k] = sums[x + k] +% terms[k] }
+  for k in 0..group_size { sums[x + k] = totals[k] }
+  totals
 }

@@ -1,9 +1,27 @@
+import ./differences { Order }
+import ./grid { raw_of }
 import ./model
 
 test "cubes are restored from their constant third difference" {
-  var line: [i32; 6] = [1, 8, 27, 6, 6, 6]
-  sum_across(edit line, 3)
-  expect line == [1, 8, 27, 64, 125, 216]
+  var sums = Sums.after(1, 8, 27)
+  for cube in [64, 125, 216] {
+    sums = sums.add(3, 6)
+    expect sums.value == cube
+  }
+}
+
+test "a group is summed as its points would be, one at a time" (
+  start: Sums,
+  times: Times,
+  groups: List<Group>,
+) {
+  var singly = start, together = GroupSums(start)
+  for residuals in groups {
+    for k, value in together.add(times, residuals) {
+      singly = singly.add(times, residuals[k])
+      expect value == singly.value
+    }
+  }
 }
 
 test "sums down and across restore a block from its neighbors" (
@@ -12,17 +30,24 @@ test "sums down and across restore a block from its neighbors" (
 ) {
   grid = surface.grid()
   if grid.oval.columns <= max_order or grid.oval.rows <= max_order { return }
-  columns = Span { start: max_order, end: grid.oval.columns }
-  var sums = ColumnSums(grid.oval.columns)
-  sums.start(columns, order, (grid.row(0), grid.row(1), grid.row(2)))
+  raw = List.filled_by(grid.oval.rows, y => raw_of(grid.row(y)))
+  var columns = List.filled_by(
+    grid.oval.columns,
+    x => Sums.after(grid.row(0)[x], grid.row(1)[x], grid.row(2)[x]),
+  )
   for y in max_order..grid.oval.rows {
-    var line = copy grid.row(y)
-    for x in columns.start..columns.end {
-      line[x] = model.residual(grid, x, y, order.across, order.down)
+    above = Above { a: raw[y - 3], b: raw[y - 2], c: raw[y - 1] }
+    var sums = before(max_order, order.down, above, raw[y])
+    for x in max_order..grid.oval.columns {
+      sums = sums.add(order.across, model.residual(grid, x, y, order.across, order.down))
+      edit column = columns[x]
+      expect add_down(
+        order.down,
+        sums.value,
+        grid.row(y - 1)[x],
+        edit column.slope,
+        edit column.curve,
+      ) == grid.row(y)[x]
     }
-
-    sums.sum_down(max_order, order.down, edit line[max_order..])
-    sum_across(edit line, order.across)
-    expect line == grid.row(y)
   }
 }

@@ -84,7 +84,7 @@ inline fn measure_full_cell(grid: Grid, cell: Area, across: Times, edit ranges: 
     var low = i32.max_value(), high = i32.min_value()
     for k in 0..cell_size { low = min(low, lows[down][k]) }
     for k in 0..cell_size { high = max(high, highs[down][k]) }
-    number = Order { across, down }.number()
+    number = Order { across: u8(across), down: u8(down) }.number()
     (ranges.lows[number], ranges.highs[number]) = (low, high)
   }
 }
@@ -101,12 +101,12 @@ fn measure_by_points(grid: Grid, shapes: [RowShape], cell: Area) -> Ranges {
         var line = [i32(0); max_order + 1]
         for k in 0..=max_order {
           i = x - max_order + k
-          line[k] = difference(down, a[i], b[i], c[i], d[i])
+          line[k] = difference(u8(down), a[i], b[i], c[i], d[i])
         }
 
         for across in 0..=max_order {
-          number = Order { across, down }.number()
-          residuals[number] = difference(across, line[0], line[1], line[2], line[3])
+          number = Order { across: u8(across), down: u8(down) }.number()
+          residuals[number] = difference(u8(across), line[0], line[1], line[2], line[3])
         }
       }
 

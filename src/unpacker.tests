@@ -1,4 +1,4 @@
-import ./grid { Grid }
+import ./grid { Grid, from_raw }
 import ./model
 import ./packer { pack }
 
@@ -6,7 +6,7 @@ fn points_of(sections: Sections) -> List<i32> {
   var unpacker = Unpacker(sections), points = List<i32>()
   for _ in 0..sections.oval.rows {
     unpacker.advance()
-    points.extend(unpacker.row)
+    points.extend(from_raw(unpacker.row))
   }
 
   points
@@ -32,6 +32,11 @@ test "a smooth surface that wraps around is still small" {
   grid = Grid.filled_by(Oval.inscribed(64, 48), (x, y) => i32.wrap(99_999_989 * (x * x + y * y)))
   packed = pack(grid)
   expect container.open(packed).core.size == 3
+  expect round_trip(grid) == grid.points
+}
+
+test "every order comes back, with narrow codes and with wide ones" {
+  grid = model.summed_noise(each(0..4), each(0..4), noise_bits: each(2, 11))
   expect round_trip(grid) == grid.points
 }
 
