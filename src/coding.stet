@@ -13,6 +13,7 @@ pub data Coding { order: Order, width: Width, base: i32 }
 const order_bits = 4
 const width_bits = 6
 const base_length_bits = 5
+pub const fixed_header_bits = order_bits + width_bits + base_length_bits
 
 // Codes that are *narrow* enough are moved a group at a time, as one 32-bit word.
 pub const group_size = 8
@@ -69,25 +70,23 @@ inline fn Coding.base_bits(self) -> Int { u32.wrap(@base ^ (@base >> 31)).bit_wi
 
 // Returns the size of the header and this many codes.
 pub inline fn Coding.bits(self, count: u32) -> Size {
-  order_bits + width_bits + base_length_bits + @base_bits() + Int(count) * @width
+  fixed_header_bits + @base_bits() + Int(count) * @width
 }
 
 pub fn Coding.write_header(self, edit out: low_bits.Writer) {
-  out.put(@order.number(), order_bits)
-  out.put(@width, width_bits)
-  out.put(@base_bits() - 1, base_length_bits)
+  lengths = Int(@width) | ((@base_bits() - 1) << width_bits)
+  out.put(@order.number() | (lengths << order_bits), fixed_header_bits)
   out.put(@base, @base_bits())
 }
 
 // Reads the header in the lowest bits, and returns its size too. Returns none if it's impossible.
 pub inline fn Coding.read_header(bits: u64) -> (Coding, Size)? {
-  fixed_bits = order_bits + width_bits + base_length_bits
   order = Order.from_number(Int(bits % (1 << order_bits)))
   width = try Width.of(u8((bits >> order_bits) % (1 << width_bits)))
   base_bits = Int((bits >> (order_bits + width_bits)) % (1 << base_length_bits)) + 1
   unused = 32 - base_bits
-  base = (i32.wrap(bits >> fixed_bits) <<% unused) >> unused
-  (Coding { order, width, base }, fixed_bits + base_bits)
+  base = (i32.wrap(bits >> fixed_header_bits) <<% unused) >> unused
+  (Coding { order, width, base }, fixed_header_bits + base_bits)
 }
 
 pub inline fn Coding.write_codes(self, residuals: [i32], edit out: low_bits.Writer) {

@@ -39,6 +39,19 @@ pub inline fn difference(times: Times, a: i32, b: i32, c: i32, d: i32) -> i32 {
   }
 }
 
+// Returns the difference across at the last of a raw line's four points from x on. This is for
+// packing, so unlike `difference`, it may subtract.
+pub inline fn across_at(line: [u8], x: Size, times: Times) -> i32 {
+  (a, b) = (point_at(line, x), point_at(line, x + 1))
+  (c, d) = (point_at(line, x + 2), point_at(line, x + 3))
+  match times {
+    0 => d
+    1 => d -% c
+    2 => (d -% c) -% (c -% b)
+    else => (d -% a) +% (b -% c) +% (b -% c) +% (b -% c)
+  }
+}
+
 // Returns the difference down column x at a raw row.
 pub inline fn down_at(x: Size, times: Times, above: Above, row: [u8]) -> i32 {
   a = if times == 3 { point_at(above.a, x) } else { 0 }

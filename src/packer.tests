@@ -37,7 +37,7 @@ test "what's outside the oval changes nothing that's stored for the inside" (
 test "the core takes the space that its plan counted on" (surface: model.Surface) {
   grid = each(surface, surface.enlarged()).grid()
   packed = pack(grid)
-  planned = planner.plan(grid, grid.oval.row_shapes())
+  planned = plan(grid)
   expect container.open(packed).core.size == planned.bits.ceil_div(8)
 }
 

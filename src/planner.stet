@@ -3,149 +3,137 @@
 // Halving the rows again and again gives *bands*, and halving the columns gives *strips*. Every
 // area that a tree could have is where one band crosses one strip, and there are only about four
 // of those for each cell. So all of them are solved, from the smallest up.
-import parallel
-import ./coding { Coding }
-import ./differences { Order }
-import ./grid { Grid }
-import ./oval { RowShape, Span }
-import ./regions { Area, Axis, Tree, halves, split_mark_bits, whole_mark_bits }
-import ./survey { Ranges }
+import cpu/simd512
+import ./choices { Choice, bits_of, head_of, head_widths, or_split }
+import ./steps { Steps, Strips }
+import ./survey { Cores, Ranges }
+import ./vectors { lane_count }
+import ./window { Rows }
 
-// A band with fewer points than this isn't worth sharing between cores.
-const min_parallel_points = 1 << 15
-
-// `bits` is the size of the tree and of all its regions' codes.
-pub data Plan { tree: Tree, bits: Size }
-
-// What to do with one area, and the bits that it then takes, with all its marks and headers.
-data Choice { split: Axis?, bits: Size }
-
-// `halves` has the positions of a strip's halves, which come before it in the list of strips.
-data Strip { columns: Span, halves: (Size, Size)? }
-
-// What the best tree does with an area, if it has that area at all. A Step is kept for every area,
-// so it holds a Coding's fields in as few bytes as they fit.
-type Step = whole(order: u8, width: u8, base: i32) | split(Axis)
-
-// A band's step for each strip, and the same for the two halves of the band, if it has any.
-data Steps { by_strip: List<Step>, halves: List<Steps> }
-
-// A solved band. Its ranges and bits, by strip, are only kept until the next larger one is solved.
-data Band { steps: Steps, ranges: List<Ranges>, bits: List<Size> }
-
-pub fn plan(grid: Grid, shapes: [RowShape]) -> Plan {
-  area = Area.of_grid(grid.oval)
-  var strips = List<Strip>()
-  widest = add_strips(area.columns, edit strips)
-  band = solve(grid, shapes, strips, area.rows)
-  Plan { tree: band.steps.tree(strips, widest), bits: band.bits[widest] }
+// A solved band. All but its steps are only kept until the next larger one is solved.
+pub type Solved {
+  steps: Steps,
+  // By strip.
+  choices: List<Choice>,
+  // By cell: the ranges of its residuals, and how many core points it has.
+  ranges: List<Ranges>,
+  counts: List<u32>,
 }
 
-// Takes an area's bits as one region, and its two pieces' bits along each axis that can be split.
-inline fn choose(whole: Size, by_columns: Size?, by_rows: Size?) -> Choice {
-  // A region is split only when its pieces and their headers are smaller than the whole.
-  claim match result.split {
-    none => result.bits == whole
-    some(:columns) => by_columns is some(pieces) and result.bits == pieces + split_mark_bits < whole
-    some(:rows) => by_rows is some(pieces) and result.bits == pieces + split_mark_bits < whole
-  }
-
-  // No saving is passed up.
-  claim if by_columns is some(pieces) { result.bits <= pieces + split_mark_bits }
-  claim if by_rows is some(pieces) { result.bits <= pieces + split_mark_bits }
-
-  // Rows win a tie, since wide regions unpack faster.
-  var best = Choice { split: none, bits: whole }
-  if by_rows is some(pieces) and pieces + split_mark_bits < best.bits {
-    best = Choice { split: :rows, bits: pieces + split_mark_bits }
-  }
-
-  if by_columns is some(pieces) and pieces + split_mark_bits < best.bits {
-    best = Choice { split: :columns, bits: pieces + split_mark_bits }
-  }
-
-  best
+// Takes bands from the top down, and joins each to the one above as soon as the halving allows.
+pub type Planner {
+  strips: Strips,
+  waiting: List<Solved> = [],
+  // The band that's being solved, by strip. These are padded to whole vectors.
+  ranges: List<Ranges>,
+  counts: List<u32>,
+  choices: List<Choice>,
+  bases: List<i32>,
 }
 
-// Adds a strip after all its smaller strips, and returns its position.
-fn add_strips(columns: Span, edit strips: List<Strip>) -> Size {
-  positions = halves(columns).map(((left, right)) => {
-    (add_strips(left, edit strips), add_strips(right, edit strips))
+pub fn Planner.new(take strips: Strips) -> Planner {
+  size = strips.count().round_up(lane_count)
+  Planner {
+    strips,
+    ranges: List.filled(size, Ranges {}),
+    counts: List.filled(size, 0),
+    choices: List.filled(size, 0),
+    bases: List.filled(size, 0),
+  }
+}
+
+// Adds a band that's one cell high. `joins` is how many larger bands end with it.
+pub fn Planner.add_cells(edit self, rows: Rows, cores: Cores, joins: u8) {
+  survey.measure(rows, cores, @strips.columns, edit @ranges, edit @counts)
+  @climb(@solve([], []), joins)
+}
+
+// Adds a band that another planner has solved.
+pub fn Planner.add(edit self, take band: Solved, joins: u8) {
+  if joins == 0 { return @waiting.push(band) }
+  @ranges[..band.ranges.size].copy_from(band.ranges)
+  @counts[..band.counts.size].copy_from(band.counts)
+  @choices = take band.choices
+  @climb(take band.steps, joins)
+}
+
+// Returns the one band that all those added make up.
+pub fn Planner.finish(edit self) -> Solved {
+  require @waiting.size == 1
+
+  @waiting.remove(0)
+}
+
+pub fn Planner.plan(take self) -> steps.Plan {
+  var all = @finish()
+  bits = Int(bits_of(all.choices[@strips.count() - 1]))
+  steps.Plan { strips: take @strips, steps: take all.steps, bits }
+}
+
+simd fn Planner.climb(edit self, take latest: Steps, joins: u8) {
+  simd512.enable()
+  cells = @strips.cells()
+  for _ in 0..joins {
+    var upper = @waiting.pop() else panic("a bottom half comes after its top half")
+    join_cells(upper.ranges, upper.counts, edit @ranges[..cells], edit @counts[..cells])
+    var by_rows = take upper.choices
+    lower = @choices[..by_rows.size]
+    for i, edit bits in by_rows { bits = bits_of(bits) + bits_of(lower[i]) }
+    latest = @solve(by_rows, [take upper.steps, latest])
+  }
+
+  @waiting.push(Solved {
+    steps: latest,
+    choices: @choices,
+    ranges: @ranges[..cells],
+    counts: @counts[..cells],
   })
-
-  strips.push(Strip { columns, halves: positions })
-  strips.size - 1
 }
 
-fn solve(grid: Grid, shapes: [RowShape], strips: [Strip], rows: Span) -> Band {
-  (top, bottom) = halves(rows) else return solve_cells(grid, shapes, strips, rows)
-  (upper, lower) = if rows.size() * grid.oval.columns < min_parallel_points {
-    (solve(grid, shapes, strips, top), solve(grid, shapes, strips, bottom))
-  } else {
-    parallel.both_complete(
-      () => solve(grid, shapes, strips, top),
-      () => solve(grid, shapes, strips, bottom),
+inline fn join_cells(
+  above: [Ranges],
+  counts_above: [u32],
+  edit ranges: [Ranges],
+  edit counts: [u32],
+) {
+  require above.size == ranges.size, counts_above.size == counts.size
+
+  for i in 0..ranges.size { ranges[i] = ranges[i].joined(above[i]) }
+  for i in 0..counts.size { counts[i] += counts_above[i] }
+}
+
+// Chooses a step for each strip, given the cells' ranges. If the band has halves, `by_rows` has the
+// bits that each strip takes in the two of them.
+simd fn Planner.solve(edit self, by_rows: [u64], take halves: List<Steps>) -> Steps {
+  simd512.enable()
+  (cells, size) = (@strips.cells(), @choices.size)
+  edit ranges = @ranges[..size]
+  edit counts = @counts[..size]
+  edit chosen = @choices[..size]
+  edit bases = @bases[..size]
+  for i, (left, right) in @strips.halves {
+    ranges[cells + i] = ranges[left].joined(ranges[right])
+    counts[cells + i] = counts[left] + counts[right]
+  }
+
+  for i in 0..size / lane_count {
+    choices.wholes(
+      ranges.chunk(i, lane_count),
+      counts.chunk(i, lane_count),
+      edit chosen.chunk(i, lane_count),
     )
   }
 
-  join_bands(strips, upper, lower)
-}
-
-// Solves a band that's one cell high.
-simd fn solve_cells(grid: Grid, shapes: [RowShape], strips: [Strip], rows: Span) -> Band {
-  var ranges = List<Ranges>()
-  ranges.reserve(strips.size)
-  for strip in strips {
-    if strip.halves is some((left, right)) {
-      var joined = ranges[left]
-      joined.join(ranges[right])
-      ranges.push(joined)
-    } else {
-      ranges.push(survey.measure_cell(grid, shapes, Area { columns: strip.columns, rows }))
-    }
+  for i in 0..size { bases[i] = ranges[i].lows[head_of(chosen[i]) / head_widths] }
+  for i in 0..size {
+    bases[i] = if counts[i] == 0 { 0 } else { bases[i] }
   }
 
-  decide(strips, ranges, [], _ => none)
-}
-
-simd fn join_bands(strips: [Strip], take upper: Band, take lower: Band) -> Band {
-  var ranges = take upper.ranges
-  for i, edit joined in ranges { joined.join(lower.ranges[i]) }
-  (upper_bits, lower_bits) = (take upper.bits, take lower.bits)
-  decide(strips, ranges, [take upper.steps, take lower.steps], i => upper_bits[i] + lower_bits[i])
-}
-
-// Chooses a step for each strip of a band. `by_rows` gives the bits of a strip's top and bottom.
-inline fn decide(
-  strips: [Strip],
-  take ranges: List<Ranges>,
-  take half_bands: List<Steps>,
-  by_rows: fn(Int) -> Size?,
-) -> Band {
-  var steps = List<Step>(), bits = List.filled(strips.size, Size(0))
-  steps.reserve(strips.size)
-  for i, strip in strips {
-    coding = ranges[i].best_coding()
-    by_columns = strip.halves.map(((left, right)) => Size(bits[left] + bits[right]))
-    choice = choose(whole_mark_bits + coding.bits(ranges[i].count), by_columns, by_rows(i))
-    steps.push(if choice.split is some(axis) { :split(axis) } else { Step.of_coding(coding) })
-    bits[i] = choice.bits
+  for i, edit choice in chosen[..by_rows.size] { choice = or_split(choice, :rows, by_rows[i]) }
+  for i, (left, right) in @strips.halves {
+    chosen[cells + i] =
+      or_split(chosen[cells + i], :columns, bits_of(chosen[left]) + bits_of(chosen[right]))
   }
 
-  Band { steps: Steps { by_strip: steps, halves: half_bands }, ranges, bits }
-}
-
-inline fn Step.of_coding(coding: Coding) -> Step {
-  :whole(u8(coding.order.number()), u8(coding.width), coding.base)
-}
-
-fn Steps.tree(self, strips: [Strip], strip: Size) -> Tree {
-  match @by_strip[strip] {
-    :whole(order, width, base) => :whole(Coding { order: Order.from_number(order), width, base })
-    :split(:rows) => :split(:rows, @halves[0].tree(strips, strip), @halves[1].tree(strips, strip))
-    :split(:columns) => {
-      (left, right) = strips[strip].halves else panic("only a strip that has halves is split")
-      :split(:columns, @tree(strips, left), @tree(strips, right))
-    }
-  }
+  Steps(chosen, bases, halves)
 }

@@ -1,7 +1,18 @@
+import ./coding { Coding }
+import ./differences { Order }
+import ./grid { Grid }
 import ./model
 import ./oval { Oval }
+import ./packer
+import ./regions { Area, Axis }
+import ./trees { Tree }
 
-fn plan_of(grid: Grid) -> Plan { plan(grid, grid.oval.row_shapes()) }
+data Planned { tree: Tree, bits: Size }
+
+fn plan_of(grid: Grid) -> Planned {
+  plan = packer.plan(grid)
+  Planned { tree: Tree.of_plan(plan, Area.of_grid(grid.oval)), bits: plan.bits }
+}
 
 // Returns a tree's size by the model, and checks that each of its splits pays.
 fn checked_bits(tree: Tree, area: Area, costs: model.Costs) -> Int {
@@ -31,12 +42,6 @@ test "every split pays, and no other tree is smaller" (surface: model.Surface) {
   expect planned.bits == checked_bits(planned.tree, area, costs)
   var known = Map<Area, Int>()
   expect planned.bits == least_bits(area, costs, edit known)
-}
-
-test choose {
-  100, 98, 98   => Choice { split: none, bits: 100 }
-  100, 97, none => Choice { split: :columns, bits: 99 }
-  100, 90, 90   => Choice { split: :rows, bits: 92 }
 }
 
 test "a paraboloid is one region, with nothing left of its heights" {

@@ -13,14 +13,12 @@ pub const split_mark_bits = 2
 // What a split divides in two.
 pub type Axis = columns | rows
 
-pub type Tree = whole(Coding) | split(Axis, Tree, Tree)
-
 pub data Area { columns: Span, rows: Span }
 
 pub data Region { area: Area, coding: Coding }
 
 // Returns none for a single cell. If the cells are odd in number, the first half has one more.
-pub fn halves(span: Span) -> (Span, Span)? {
+pub inline fn halves(span: Span) -> (Span, Span)? {
   claim (result is none) == (span.size() <= cell_size)
   claim if result is some((first, second)) {
     span.start == first.start < first.end and first.end == second.start < second.end == span.end
@@ -31,11 +29,30 @@ pub fn halves(span: Span) -> (Span, Span)? {
   (Span { start: span.start, end: middle }, Span { start: middle, end: span.end })
 }
 
+// A piece of a span, and how many larger pieces end where it does.
+pub data Piece { span: Span, joins: u8 }
+
+// Halves a span again and again, until no piece is larger than `max_size` or a cell.
+pub fn pieces(span: Span, max_size: Size) -> List<Piece> {
+  var found = List<Piece>()
+  add_pieces(Piece { span, joins: 0 }, max_size, edit found)
+  found
+}
+
+fn add_pieces(piece: Piece, max_size: Size, edit found: List<Piece>) {
+  if piece.span.size() > max_size and halves(piece.span) is some((first, second)) {
+    add_pieces(Piece { span: first, joins: 0 }, max_size, edit found)
+    add_pieces(Piece { span: second, joins: piece.joins + 1 }, max_size, edit found)
+  } else {
+    found.push(piece)
+  }
+}
+
 pub fn Area.of_grid(oval: Oval) -> Area {
   Area { columns: Span { start: 0, end: oval.columns }, rows: Span { start: 0, end: oval.rows } }
 }
 
-pub fn Area.split(self, axis: Axis) -> (Area, Area)? {
+pub inline fn Area.split(self, axis: Axis) -> (Area, Area)? {
   match axis {
     :columns => {
       (left, right) = try halves(@columns)
@@ -48,37 +65,13 @@ pub fn Area.split(self, axis: Axis) -> (Area, Area)? {
   }
 }
 
-// Returns the regions that the tree divides an area into, in the order of their top rows.
-pub fn Tree.regions(self, area: Area) -> List<Region> {
-  var regions = List<Region>()
-  @add_regions(area, edit regions)
-  regions.sort_by_int(region => region.area.rows.start)
-  regions
+pub inline fn write_split(axis: Axis, edit out: low_bits.Writer) {
+  out.put(1 | (Int(axis) << 1), split_mark_bits)
 }
 
-fn Tree.add_regions(self, area: Area, edit regions: List<Region>) {
-  match self {
-    :whole(coding) => regions.push(Region { area, coding })
-    :split(axis, first, second) => {
-      pieces = area.split(axis) else panic("a tree never splits a single cell")
-      first.add_regions(pieces.0, edit regions)
-      second.add_regions(pieces.1, edit regions)
-    }
-  }
-}
-
-pub fn Tree.write(self, edit out: low_bits.Writer) {
-  match self {
-    :whole(coding) => {
-      out.put(0, whole_mark_bits)
-      coding.write_header(edit out)
-    }
-    :split(axis, first, second) => {
-      out.put(1 | (Int(axis) << 1), split_mark_bits)
-      first.write(edit out)
-      second.write(edit out)
-    }
-  }
+pub inline fn write_region(coding: Coding, edit out: low_bits.Writer) {
+  out.put(0, whole_mark_bits)
+  coding.write_header(edit out)
 }
 
 // Visits the regions of the tree that `core` begins with, and returns how many bits it takes.

@@ -1,6 +1,7 @@
 import random
 import ./differences { Order }
 import ./model
+import ./trees { Tree }
 
 fn random_tree(area: Area, edit rng: random.Rng) -> Tree {
   axis = Axis.all[rng.below(2)]

@@ -2,117 +2,152 @@
 //
 // A residual doesn't depend on the region that it's in, because differences read across seams. So
 // each cell is measured just once, and a larger area's ranges are joined from its halves'.
-import ./coding { Coding }
-import ./differences { Order, Times, difference, order_count }
-import ./grid { Grid }
-import ./oval { RowShape, max_order }
-import ./regions { Area, cell_size }
+import cpu/simd512
+import ./differences { Times, order_count }
+import ./oval { Coordinate, Side, Span, max_order, max_side }
+import ./regions { cell_size }
+import ./vectors { Lanes, lane_count, merge }
+import ./window { Rows, band_rows }
 
-// How many core points an area has, and their least and greatest residual by each order's number.
+// The core of each of a band's rows.
+pub type Cores = [Span; cell_size]
+
+// The least and greatest residual of an area's core points, by each order's number.
 pub data Ranges {
-  count: u32 = 0,
   lows: [i32; order_count] = [i32.max_value(); order_count],
   highs: [i32; order_count] = [i32.min_value(); order_count],
 }
 
-pub inline fn Ranges.join(edit self, other: Ranges) {
-  @count += other.count
-  for k in 0..order_count { @lows[k] = min(@lows[k], other.lows[k]) }
-  for k in 0..order_count { @highs[k] = max(@highs[k], other.highs[k]) }
+pub inline fn Ranges.joined(self, other: Ranges) -> Ranges {
+  var lows = [i32(0); order_count], highs = [i32(0); order_count]
+  for k in 0..order_count { lows[k] = min(@lows[k], other.lows[k]) }
+  for k in 0..order_count { highs[k] = max(@highs[k], other.highs[k]) }
+  Ranges { lows, highs }
 }
 
-// Returns the coding that takes the fewest bits. A tie goes to the order with the lowest number.
-pub inline fn Ranges.best_coding(self) -> Coding {
-  if @count == 0 { return Coding.fitting(Order.from_number(0), 0, 0) }
+// Finds the ranges of a band's cells, and how many core points each has. They're measured two at a
+// time, with a column in each lane, so the lists need room for an even number.
+pub simd fn measure(
+  rows: Rows,
+  cores: Cores,
+  columns: Side,
+  edit ranges: [Ranges],
+  edit counts: [u32],
+) {
+  simd512.enable()
 
-  // Each order's size goes above its number, so that a plain minimum finds both with no branches.
-  var least = Int.max_value()
-  for number in 0..order_count {
-    least = min(least, @coding(number).bits(@count) * order_count + number)
-  }
-
-  @coding(least % order_count)
-}
-
-inline fn Ranges.coding(self, number: Int) -> Coding {
-  Coding.fitting(Order.from_number(number), @lows[number], @highs[number])
-}
-
-pub simd fn measure_cell(grid: Grid, shapes: [RowShape], cell: Area) -> Ranges {
-  is_full = cell.rows.size() == cell_size and shapes[cell.rows.start..cell.rows.end].all(shape => {
-    shape.core.start <= cell.columns.start and cell.columns.start + cell_size <= shape.core.end
-  })
-
-  if not is_full { return measure_by_points(grid, shapes, cell) }
-
-  var ranges = Ranges { count: cell_size * cell_size }
-  measure_full_cell(grid, cell, 0, edit ranges)
-  measure_full_cell(grid, cell, 1, edit ranges)
-  measure_full_cell(grid, cell, 2, edit ranges)
-  measure_full_cell(grid, cell, 3, edit ranges)
-  ranges
-}
-
-// Measures the four orders that difference this many times across, with a column in each lane.
-inline fn measure_full_cell(grid: Grid, cell: Area, across: Times, edit ranges: Ranges) {
-  var previous = [[i32(0); cell_size]; max_order + 1]
-  var lows = [[i32.max_value(); cell_size]; max_order + 1]
-  var highs = [[i32.min_value(); cell_size]; max_order + 1]
-  var at = (cell.rows.start - max_order) * grid.oval.columns + cell.columns.start - max_order
-  for row in -max_order..cell_size {
-    line = grid.points[at..at + max_order + cell_size]
-    at += grid.oval.columns
-
-    var current = [[i32(0); cell_size]; max_order + 1]
-    for k in 0..cell_size {
-      current[0][k] = difference(across, line[k], line[k + 1], line[k + 2], line[k + 3])
-    }
-
-    for down in 0..max_order {
-      for k in 0..cell_size { current[down + 1][k] = current[down][k] -% previous[down][k] }
-    }
-
-    previous = current
-    if row < 0 { continue }  // The rows above the cell are only there to be differenced from.
-    for down in 0..max_order + 1 {
-      for k in 0..cell_size { lows[down][k] = min(lows[down][k], current[down][k]) }
-      for k in 0..cell_size { highs[down][k] = max(highs[down][k], current[down][k]) }
+  // The columns that are in some row's core, and those that are in every row's.
+  var some_start = max_side, some_end = 0, all_start = 0, all_end = max_side
+  for core in cores {
+    (all_start, all_end) = (max(all_start, core.start), min(all_end, core.end))
+    if not core.is_empty() {
+      (some_start, some_end) = (min(some_start, core.start), max(some_end, core.end))
     }
   }
 
-  for down in 0..max_order + 1 {
-    var low = i32.max_value(), high = i32.min_value()
-    for k in 0..cell_size { low = min(low, lows[down][k]) }
-    for k in 0..cell_size { high = max(high, highs[down][k]) }
-    number = Order { across: u8(across), down: u8(down) }.number()
-    (ranges.lows[number], ranges.highs[number]) = (low, high)
-  }
-}
-
-// Measures a cell that's only partly in the core, and reads nothing outside the oval.
-fn measure_by_points(grid: Grid, shapes: [RowShape], cell: Area) -> Ranges {
-  var ranges = Ranges {}
-  for y in cell.rows.start..cell.rows.end {
-    share = cell.columns.overlap(shapes[y].core)
-    for x in share.start..share.end {
-      (a, b, c, d) = (grid.row(y - 3), grid.row(y - 2), grid.row(y - 1), grid.row(y))
-      var residuals = [i32(0); order_count]
-      for down in 0..=max_order {
-        var line = [i32(0); max_order + 1]
-        for k in 0..=max_order {
-          i = x - max_order + k
-          line[k] = difference(u8(down), a[i], b[i], c[i], d[i])
-        }
-
-        for across in 0..=max_order {
-          number = Order { across: u8(across), down: u8(down) }.number()
-          residuals[number] = difference(u8(across), line[0], line[1], line[2], line[3])
-        }
+  for pair in 0..columns.ceil_div(lane_count) {
+    (x, cell) = (pair * lane_count, 2 * pair)
+    if all_start <= x and x + lane_count <= all_end {
+      measure_cells(rows, x, (_, _) => true, edit ranges[cell..cell + 2])
+      (counts[cell], counts[cell + 1]) = (cell_size * cell_size, cell_size * cell_size)
+    } else if some_start < x + lane_count and x < some_end {
+      var starts = [i32(0); cell_size], ends = [i32(0); cell_size]
+      for row, core in cores {
+        (starts[row], ends[row]) = (i32(core.start - x), i32(core.end - x))
       }
 
-      ranges.join(Ranges { count: 1, lows: residuals, highs: residuals })
+      measure_cells(
+        rows,
+        x,
+        (row, k) => (starts[row] <= i32(k)) & (i32(k) < ends[row]),
+        edit ranges[cell..cell + 2],
+      )
+      (counts[cell], counts[cell + 1]) = (count_at(cores, x), count_at(cores, x + cell_size))
+    } else {
+      (ranges[cell], ranges[cell + 1]) = (Ranges {}, Ranges {})
+      (counts[cell], counts[cell + 1]) = (0, 0)
+    }
+  }
+}
+
+// Counts the core points of the cell whose left column is x.
+fn count_at(cores: Cores, x: Size) -> u32 {
+  u32(cores.sum(core => max(min(core.end, x + cell_size) - max(core.start, x), 0)))
+}
+
+// `is_core` takes a row and a lane. What's computed for any other point is thrown away.
+inline fn measure_cells(
+  rows: Rows,
+  x: Coordinate,
+  is_core: fn(Int, Int) -> Bool,
+  edit ranges: [Ranges],
+) {
+  (lows_0, highs_0) = measure_orders(rows, x, 0, is_core)
+  (lows_1, highs_1) = measure_orders(rows, x, 1, is_core)
+  (early_lows, early_highs) = (merge(lows_0, lows_1, 4, min), merge(highs_0, highs_1, 4, max))
+  (lows_2, highs_2) = measure_orders(rows, x, 2, is_core)
+  (lows_3, highs_3) = measure_orders(rows, x, 3, is_core)
+  (late_lows, late_highs) = (merge(lows_2, lows_3, 4, min), merge(highs_2, highs_3, 4, max))
+  ranges[0] = Ranges {
+    lows: of_cell(early_lows, late_lows, 0),
+    highs: of_cell(early_highs, late_highs, 0),
+  }
+
+  ranges[1] = Ranges {
+    lows: of_cell(early_lows, late_lows, 1),
+    highs: of_cell(early_highs, late_highs, 1),
+  }
+}
+
+// Measures the four orders that difference this many times across. Each four lanes of the results
+// have the lows or the highs of those orders, over four columns.
+inline fn measure_orders(
+  rows: Rows,
+  x: Coordinate,
+  across: Times,
+  is_core: fn(Int, Int) -> Bool,
+) -> (Lanes, Lanes) {
+  var lines = [[i32(0); lane_count]; band_rows]
+  for row in 0..band_rows {
+    line = rows.line(row, x, lane_count)
+    for k in 0..lane_count { lines[row][k] = differences.across_at(line, k, across) }
+  }
+
+  var lows = [[i32.max_value(); lane_count]; max_order + 1]
+  var highs = [[i32.min_value(); lane_count]; max_order + 1]
+  for down in 0..max_order + 1 {
+    for row in 0..cell_size {
+      residuals = lines[max_order - down + row]
+      for k in 0..lane_count {
+        residual = if is_core(row, k) { residuals[k] } else { i32.max_value() }
+        lows[down][k] = if row == 0 { residual } else { min(lows[down][k], residual) }
+      }
+
+      for k in 0..lane_count {
+        residual = if is_core(row, k) { residuals[k] } else { i32.min_value() }
+        highs[down][k] = if row == 0 { residual } else { max(highs[down][k], residual) }
+      }
+    }
+
+    // Each difference down leaves one row fewer.
+    for row in 0..band_rows - 1 {
+      for k in 0..lane_count { lines[row][k] = lines[row + 1][k] -% lines[row][k] }
     }
   }
 
-  ranges
+  (
+    merge(merge(lows[0], lows[1], 1, min), merge(lows[2], lows[3], 1, min), 2, min),
+    merge(merge(highs[0], highs[1], 1, max), merge(highs[2], highs[3], 1, max), 2, max),
+  )
+}
+
+// Returns one cell's lanes of two vectors.
+inline fn of_cell(early: Lanes, late: Lanes, cell: Int) -> [i32; order_count] {
+  var joined = [i32(0); order_count]
+  for k in 0..order_count {
+    lane = cell * cell_size + k % cell_size
+    joined[k] = if k < cell_size { early[lane] } else { late[lane] }
+  }
+
+  joined
 }

@@ -1,0 +1,102 @@
+// Records what the best tree does with each area, if it has that area at all.
+//
+// There are four areas for each cell, so this is most of what packing keeps in memory.
+import ./choices { Choice, Head, coding_of, head_of, head_widths, split_head, split_of }
+import ./coding { Coding }
+import ./oval { Side, Span }
+import ./regions { Area, Axis, cell_size }
+
+// Strips are numbered with the columns of cells first, and each wider one after its two halves.
+pub type Strips { pub readonly columns: Side, pub readonly halves: List<(u16, u16)> = [] }
+
+pub fn Strips.new(columns: Side) -> Strips {
+  var strips = Strips { columns }
+  _ = strips.add(Span { start: 0, end: columns })
+  strips
+}
+
+fn Strips.add(edit self, columns: Span) -> u16 {
+  (left, right) = regions.halves(columns) else return u16(columns.start / cell_size)
+  numbers = (@add(left), @add(right))
+  @halves.push(numbers)
+  u16(@count() - 1)
+}
+
+pub inline fn Strips.cells(self) -> Size { @columns.ceil_div(cell_size) }
+
+pub inline fn Strips.count(self) -> Size { @cells() + @halves.size }
+
+// A band's step for each strip. A step is a head and a base, and on a smooth surface they all fit
+// in 16 bits each: from the top, 9 for the base, 4 for the order and 3 for the width or the split.
+type Table = short(List<i16>) | long(heads: List<Head>, bases: List<i32>)
+
+const max_short_width = 5
+const short_base_limit = 1 << 8
+
+// A band's table, and the same for the two halves of the band, if it has any.
+pub type Steps { table: Table, halves: List<Steps> }
+
+pub simd fn Steps.new(chosen: [Choice], bases: [i32], take halves: List<Steps>) -> Steps {
+  require chosen.size == bases.size
+
+  var short = List.filled(chosen.size, i16(0)), misfits = u32(0)
+  for i in 0..chosen.size {
+    (head, base) = (u32(head_of(chosen[i])), bases[i])
+    (order, width) = (head / head_widths, head % head_widths)
+    short[i] = i16.wrap((u32.wrap(base) <<% 7) | (order << 3) | (width % 8))
+    is_long = (width > max_short_width) | (base < -short_base_limit) | (base >= short_base_limit)
+    misfits |= u32(is_long & (head < split_head(:rows)))
+  }
+
+  table: Table = if misfits == 0 { :short(short) } else { :long(chosen.map(head_of), bases) }
+  Steps { table, halves }
+}
+
+inline fn Table.step(self, strip: Size) -> (Head, i32) {
+  match self {
+    :short(steps) => {
+      (order, width) = (u16.wrap(steps[strip]) / 8 % 16, u16.wrap(steps[strip]) % 8)
+      full_width = if width > max_short_width { width + (head_widths - 8) } else { width }
+      (order * head_widths + full_width, steps[strip] >> 7)
+    }
+    :long(heads, bases) => (heads[strip], bases[strip])
+  }
+}
+
+// `bits` is the size of the tree and of all its regions' codes.
+pub data Plan { strips: Strips, steps: Steps, bits: Size }
+
+pub trait Walker {
+  split(edit self, axis: Axis)
+  region(edit self, area: Area, coding: Coding)
+}
+
+// Walks the tree in the order that it's stored, but leaves out what's wholly above or below `rows`.
+pub fn Plan.walk<W: Walker>(self, grid: Area, rows: Span, edit walker: W) {
+  @steps.walk(@strips, @strips.count() - 1, grid, rows, edit walker)
+}
+
+fn Steps.walk<W: Walker>(
+  self,
+  strips: Strips,
+  strip: Size,
+  area: Area,
+  rows: Span,
+  edit walker: W,
+) {
+  (head, base) = @table.step(strip)
+  axis = split_of(head) else return walker.region(area, coding_of(head, base))
+  (first, second) = area.split(axis) else panic("a single cell is never split")
+  walker.split(axis)
+  match axis {
+    :columns => {
+      (left, right) = strips.halves[strip - strips.cells()]
+      @walk(strips, left, first, rows, edit walker)
+      @walk(strips, right, second, rows, edit walker)
+    }
+    :rows => {
+      if rows.start < first.rows.end { @halves[0].walk(strips, strip, first, rows, edit walker) }
+      if rows.end > first.rows.end { @halves[1].walk(strips, strip, second, rows, edit walker) }
+    }
+  }
+}
