@@ -73,6 +73,16 @@ pub inline fn Band.bytes_per_row(self, cells: Span) -> Size {
   total
 }
 
+// The same in bits, for a few columns from `start` up to `end`.
+pub fn Band.bits_per_row(self, start: Size, end: Size) -> Size {
+  var total = 0
+  for cell in start / cell_size..end.ceil_div(cell_size) {
+    total += (min(end, (cell + 1) * cell_size) - max(start, cell * cell_size)) * @widths[cell]
+  }
+
+  total
+}
+
 // Visits the runs in a span of cells.
 pub inline fn Band.each_run(self, cells: Span, visit: fn(Span)) {
   var start = cells.start

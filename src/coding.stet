@@ -1,6 +1,7 @@
 // How one region's residuals are bit-packed, and the header that says so.
 import cursor/low_bits
 import ./differences { Order }
+import ./vectors { merge }
 
 pub const max_width = 32
 
@@ -89,19 +90,34 @@ pub inline fn Coding.read_header(bits: u64) -> (Coding, Size)? {
   (Coding { order, width, base }, fixed_header_bits + base_bits)
 }
 
-pub inline fn Coding.write_codes(self, residuals: [i32], edit out: low_bits.Writer) {
-  width = Int(@width)
-  var at: Size = 0
-  if width <= max_narrow_width {
-    while at + group_size <= residuals.size {
-      var word = u32(0)
-      for k in 0..group_size { word |= @code(residuals[at + k]) <<% (k * width) }
-      out.put(word, group_size * width)
-      at += group_size
+// Packs each of eight groups of narrow codes into a word. Only a code's lowest bits count.
+pub inline fn narrow_words(groups: [Group; group_size], width: Width) -> Group {
+  var placed = [[i32(0); group_size]; group_size]
+  for i in 0..group_size {
+    for k in 0..group_size {
+      code = u32.wrap(groups[i][k]) & layouts[width].masks[k]
+      placed[i][k] = i32.wrap(code <<% layouts[width].shifts[k])
     }
   }
 
-  for residual in residuals[at..] { out.put(@code(residual), width) }
+  first =
+    merge(merge(placed[0], placed[1], 1, either), merge(placed[2], placed[3], 1, either), 2, either)
+  second =
+    merge(merge(placed[4], placed[5], 1, either), merge(placed[6], placed[7], 1, either), 2, either)
+  merge(first, second, 4, either)
+}
+
+inline fn either(a: i32, b: i32) -> i32 { a | b }
+
+// Puts a group of codes of any width at the start of `out`.
+pub inline fn write_wide(codes: Group, width: Width, edit out: [u8]) {
+  mask = (u64(1) << width) - 1
+  var at = 0, word = u64(0), count = 0
+  for k in 0..group_size {
+    word |= (u64(u32.wrap(codes[k])) & mask) <<% count
+    count += width
+    low_bits.flush_bytes(edit out, edit at, edit word, edit count)
+  }
 }
 
 // Returns the residual whose code begins at this bit. Any bits past the end read as zeros.

@@ -1,8 +1,24 @@
+// Writes residuals a group at a time, with rubbish in the last group's spare lanes.
+fn write_codes(coding: Coding, residuals: [i32], edit out: low_bits.Writer) {
+  for i, group in residuals.chunks(group_size).list() {
+    var groups = [[i32(-1); group_size]; group_size], bytes = [u8(0); group_padding]
+    row = i % group_size
+    for k, residual in group { groups[row][k] = i32.wrap(coding.code(residual)) }
+    if coding.width <= max_narrow_width {
+      bytes.store_le32(0, u32.wrap(narrow_words(groups, coding.width)[row]))
+    } else {
+      write_wide(groups[row], coding.width, edit bytes)
+    }
+
+    for at in 0..group.size * coding.width { out.put(bytes[at / 8] >> (at % 8), 1) }
+  }
+}
+
 test "a header and its codes, worked by hand" {
   coding = Coding.fitting(Order { across: 2, down: 1 }, -2, 1)
   var out = low_bits.Writer()
   coding.write_header(edit out)
-  coding.write_codes([-2, 1, 0], edit out)
+  write_codes(coding, [-2, 1, 0], edit out)
 
   // From the lowest bit: order 9, width 2, a base of 1 + 1 bits, the base -2, and codes 0, 3 and 2.
   expect out.finish() == [0b0010_1001, 0b0_00001_00, 0b0_10_11_00_1]
@@ -21,7 +37,7 @@ test "residuals read back at every width, in the bits that were promised" (
 
     var out = low_bits.Writer()
     coding.write_header(edit out)
-    coding.write_codes(residuals, edit out)
+    write_codes(coding, residuals, edit out)
     written = out.finish()
 
     (header, start) = Coding.read_header(low_bits.peek_at(written, 0)) else panic("refused")

@@ -4,7 +4,7 @@ import ./band { Band }
 import ./coding { group_padding, read_narrow, read_wide }
 import ./grid { Above, bytes_per_point, point_at, set_point }
 import ./oval { Coordinate, Oval, Span, max_order }
-import ./regions { cell_size }
+import ./regions { Area, cell_size }
 import ./sums { GroupSums, Sums }
 import ./sweep { Sweep }
 
@@ -24,10 +24,14 @@ pub type CoreReader {
 
 // Returns none if the tree is malformed.
 pub fn CoreReader.open(oval: Oval, section: [u8]) -> CoreReader? {
-  sweep = try Sweep.read(oval, section)
+  var sweep = Sweep(oval)
+  position = try regions.read_tree(Area.of_grid(oval), section, (area, coding) => {
+    sweep.add(area.columns, area.rows.start, coding)
+  })
+
   CoreReader {
     section,
-    position: sweep.tree_bits,
+    position,
     sweep,
     band: Band(oval.columns),
     aligned: List.filled(oval.columns * bytes_per_point + group_padding, 0),

@@ -1,21 +1,21 @@
 // Packs a grid.
 import cores
-import parallel
 import cursor/low_bits
+import ./band { Band }
+import ./bit_list { BitList }
 import ./coding { Coding }
 import ./container { Sections }
-import ./differences
+import ./core_writer
 import ./grid { Grid }
 import ./outside
-import ./oval { Outline, RowShape, Span }
+import ./oval { Outline, Oval, Span }
 import ./planner { Planner, Solved }
-import ./regions { Area, Axis, Region, Sweep, cell_size }
+import ./regions { Area, Axis, cell_size }
 import ./rim
 import ./steps { Plan, Strips, Walker }
+import ./survey { Cores }
+import ./sweep { Sweep }
 import ./window { Window }
-
-// The rows are coded in this many batches, which the cores share.
-const batch_count = 16
 
 pub fn pack(grid: Grid) -> List<u8> {
   shapes = grid.oval.row_shapes()
@@ -28,7 +28,7 @@ pub fn pack(grid: Grid) -> List<u8> {
   }
 
   outside_bytes = runs.finish()
-  core = write_core(grid, shapes, plan(grid))
+  core = write_core(grid, plan(grid))
   Sections { oval: grid.oval, outside: outside_bytes, rim: rim_bytes, core }.seal()
 }
 
@@ -54,57 +54,80 @@ fn solve(grid: Grid, rows: Span, take planner: Planner) -> Solved {
   var window = Window(grid.oval, rows), outline = Outline(grid.oval, rows.start)
   for band in regions.pieces(rows, cell_size) {
     window.move_to(band.span.start, (at, edit raw) => grid.read(at, edit raw))
-    var spans = [Span { start: 0, end: 0 }; cell_size]
-    for row in 0..band.span.size() { spans[row] = outline.next().core }
-    planner.add_cells(window.band(band.span.start), spans, band.joins)
+    planner.add_cells(window.band(band.span.start), next_cores(edit outline, band.span), band.joins)
   }
 
   planner.finish()
 }
 
-data TreeWriter { out: low_bits.Writer, regions: List<Region> = [] }
+fn next_cores(edit outline: Outline, rows: Span) -> Cores {
+  var spans = [Span { start: 0, end: 0 }; cell_size]
+  for row in 0..rows.size() { spans[row] = outline.next().core }
+  spans
+}
+
+data TreeWriter { out: low_bits.Writer }
 
 TreeWriter is Walker {
   fn split(edit self, axis: Axis) { regions.write_split(axis, edit @out) }
 
+  fn region(edit self, _area: Area, coding: Coding) { regions.write_region(coding, edit @out) }
+}
+
+// Collects regions as if none began above the row `top`.
+data Collector { top: Size, sweep: Sweep }
+
+Collector is Walker {
+  fn split(edit self, _axis: Axis) {}
+
   fn region(edit self, area: Area, coding: Coding) {
-    regions.write_region(coding, edit @out)
-    @regions.push(Region { area, coding })
+    @sweep.add(area.columns, max(area.rows.start, @top), coding)
   }
 }
 
-fn write_core(grid: Grid, shapes: [RowShape], planned: Plan) -> List<u8> {
+fn write_core(grid: Grid, planned: Plan) -> List<u8> {
+  jobs = regions.pieces(Area.of_grid(grid.oval).rows, max(job_points / grid.oval.columns, job_rows))
+  var parts: List<Span?> = [none]
+  for job in jobs { parts.push(job.span) }
+  var bits = cores.fold(
+    parts,
+    :in_order,
+    BitList {},
+    part => {
+      if part is some(rows) {
+        write_codes(grid, planned, rows)
+      } else {
+        write_tree(grid.oval, planned)
+      }
+    },
+    (edit all, take part) => all.add(part.bytes, 0, part.count),
+  )
+
+  bits.pad()
+  bits.bytes.truncate(bits.count / 8)
+  bits.bytes
+}
+
+fn write_tree(oval: Oval, planned: Plan) -> BitList {
   var tree = TreeWriter { out: low_bits.Writer() }
-  planned.walk(Area.of_grid(grid.oval), Area.of_grid(grid.oval).rows, edit tree)
-  tree.regions.sort_by_int(region => region.area.rows.start)
-  batches = parallel.filled_by(batch_count, i => {
-    rows = Span { start: shapes.size * i / batch_count, end: shapes.size * (i + 1) / batch_count }
-    write_codes(grid, shapes, tree.regions, rows)
-  })
-
-  // The batches are joined with no padding between them.
-  var out = take tree.out
-  for batch in batches {
-    for at in 0..batch.out.size by 4 { out.put(batch.out.load_le32(at), 32) }
-    out.put(Int(batch.buffer), batch.pending)
-  }
-
-  out.finish()
+  planned.walk(Area.of_grid(oval), Area.of_grid(oval).rows, edit tree)
+  count = tree.out.out.size * 8 + tree.out.pending
+  BitList { bytes: (take tree.out).finish(), count }
 }
 
-simd fn write_codes(
-  grid: Grid,
-  shapes: [RowShape],
-  regions: [Region],
-  rows: Span,
-) -> low_bits.Writer {
-  var out = low_bits.Writer()
-  var sweep = Sweep(grid.oval), residuals = List.filled(grid.oval.columns, i32(0))
-  for y in rows.start..rows.end {
-    sweep.cross(regions, y, shapes[y].core, (region, share) => {
-      differences.residuals(grid, y, share, region.coding.order, edit residuals)
-      region.coding.write_codes(residuals[..share.size()], edit out)
-    })
+fn write_codes(grid: Grid, planned: Plan, rows: Span) -> BitList {
+  oval = grid.oval
+  var found = Collector { top: rows.start, sweep: Sweep(oval) }
+  planned.walk(Area.of_grid(oval), rows, edit found)
+
+  var window = Window(oval, rows), outline = Outline(oval, rows.start), band = Band(oval.columns)
+  var scratch = List<u8>(), out = BitList {}
+  for y in rows.start..rows.end by cell_size {
+    found.sweep.each_starting_at(y, (columns, coding) => band.set(columns, coding))
+    band.find_runs()
+    window.move_to(y, (at, edit raw) => grid.read(at, edit raw))
+    spans = next_cores(edit outline, Span { start: y, end: min(y + cell_size, rows.end) })
+    core_writer.write_band(band, window.band(y), spans, edit scratch, edit out)
   }
 
   out

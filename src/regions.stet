@@ -106,37 +106,3 @@ pub inline fn cut_at_cells(columns: Span) -> (Span, Span, Span) {
     Span { start: last, end },
   )
 }
-
-// Finds the regions that each row crosses, as the rows are visited from top to bottom.
-pub type Sweep {
-  // How many of the regions have been reached.
-  reached: Size,
-  // For each column of cells, the last region reached that has its left side there.
-  starting_at: List<Size>,
-}
-
-pub fn Sweep.new(oval: Oval) -> Sweep {
-  Sweep { reached: 0, starting_at: List.filled(oval.columns.ceil_div(cell_size), 0) }
-}
-
-// Visits the regions that cross these columns of row y, from left to right, each with its share.
-pub inline fn Sweep.cross<E>(
-  edit self,
-  regions: [Region],
-  y: Int,
-  columns: Span,
-  visit: fn(Region, Span) fails E,
-) {
-  while regions.get(@reached) is some(region) and region.area.rows.start <= y {
-    @starting_at[region.area.columns.start / cell_size] = @reached
-    @reached += 1
-  }
-
-  var x = 0
-  while x < columns.end {
-    region = regions[@starting_at[x / cell_size]]
-    share = region.area.columns.overlap(columns)
-    if not share.is_empty() { visit(region, share) }
-    x = region.area.columns.end
-  }
-}

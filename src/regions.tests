@@ -1,6 +1,8 @@
 import random
+import ./band { Band }
 import ./differences { Order }
 import ./model
+import ./sweep { Sweep }
 import ./trees { Tree }
 
 fn random_tree(area: Area, edit rng: random.Rng) -> Tree {
@@ -39,21 +41,35 @@ test "a sweep gives each point to the one region that holds it" (
   seed: u16,
 ) {
   oval = small.oval()
-  var rng = random.new(seed), sweep = Sweep(oval)
+  var rng = random.new(seed), sweep = Sweep(oval), band = Band(oval.columns)
   regions = random_tree(Area.of_grid(oval), edit rng).regions(Area.of_grid(oval))
+  for region in regions {
+    sweep.add(region.area.columns, region.area.rows.start, region.coding)
+  }
+
   for y in 0..oval.rows {
+    if y % cell_size == 0 {
+      sweep.each_starting_at(y, (columns, coding) => band.set(columns, coding))
+      band.find_runs()
+    }
+
     inside = oval.inside(y)
-    var next = inside.start
-    sweep.cross(regions, y, inside, (region, share) => {
-      expect share.start == next
-      for x in share.start..share.end {
-        expect regions.filter(other => other.area.columns.has(x) and other.area.rows.has(y))
-          == [region]
+    cells = Span { start: inside.start / cell_size, end: inside.end.ceil_div(cell_size) }
+    var next = cells.start
+    band.each_run(cells, run => {
+      expect run.start == next
+      for x in run.start * cell_size..min(run.end * cell_size, oval.columns) {
+        holders = regions.filter(other => other.area.columns.has(x) and other.area.rows.has(y))
+        expect holders.map(region => region.coding) == [band.coding(x / cell_size)]
+        band.with_kind(run.start, (across, down, is_narrow) => {
+          expect Order { across, down } == holders[0].coding.order
+          expect is_narrow == (holders[0].coding.width <= 4)
+        })
       }
 
-      next = share.end
+      next = run.end
     })
 
-    expect next == inside.end
+    expect next == cells.end
   }
 }

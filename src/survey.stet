@@ -12,6 +12,22 @@ import ./window { Rows, band_rows }
 // The core of each of a band's rows.
 pub type Cores = [Span; cell_size]
 
+// Returns the least span that has every row's core.
+pub fn in_any(cores: Cores) -> Span {
+  var start = max_side, end = 0
+  for core in cores {
+    if not core.is_empty() { (start, end) = (min(start, core.start), max(end, core.end)) }
+  }
+
+  Span { start: min(start, end), end }
+}
+
+fn in_all(cores: Cores) -> Span {
+  var common = cores[0]
+  for core in cores { common = common.overlap(core) }
+  common
+}
+
 // The least and greatest residual of an area's core points, by each order's number.
 pub data Ranges {
   lows: [i32; order_count] = [i32.max_value(); order_count],
@@ -36,21 +52,13 @@ pub simd fn measure(
 ) {
   simd512.enable()
 
-  // The columns that are in some row's core, and those that are in every row's.
-  var some_start = max_side, some_end = 0, all_start = 0, all_end = max_side
-  for core in cores {
-    (all_start, all_end) = (max(all_start, core.start), min(all_end, core.end))
-    if not core.is_empty() {
-      (some_start, some_end) = (min(some_start, core.start), max(some_end, core.end))
-    }
-  }
-
+  (partly, wholly) = (in_any(cores), in_all(cores))
   for pair in 0..columns.ceil_div(lane_count) {
     (x, cell) = (pair * lane_count, 2 * pair)
-    if all_start <= x and x + lane_count <= all_end {
+    if wholly.start <= x and x + lane_count <= wholly.end {
       measure_cells(rows, x, (_, _) => true, edit ranges[cell..cell + 2])
       (counts[cell], counts[cell + 1]) = (cell_size * cell_size, cell_size * cell_size)
-    } else if some_start < x + lane_count and x < some_end {
+    } else if partly.start < x + lane_count and x < partly.end {
       var starts = [i32(0); cell_size], ends = [i32(0); cell_size]
       for row, core in cores {
         (starts[row], ends[row]) = (i32(core.start - x), i32(core.end - x))
@@ -107,12 +115,7 @@ inline fn measure_orders(
   across: Times,
   is_core: fn(Int, Int) -> Bool,
 ) -> (Lanes, Lanes) {
-  var lines = [[i32(0); lane_count]; band_rows]
-  for row in 0..band_rows {
-    line = rows.line(row, x, lane_count)
-    for k in 0..lane_count { lines[row][k] = differences.across_at(line, k, across) }
-  }
-
+  var lines = rows.across<lane_count>(x, across)
   var lows = [[i32.max_value(); lane_count]; max_order + 1]
   var highs = [[i32.min_value(); lane_count]; max_order + 1]
   for down in 0..max_order + 1 {

@@ -1,4 +1,5 @@
 // Holds a few rows of a raw grid, so that packing never needs all of them in memory.
+import ./differences { Times }
 import ./grid { bytes_per_point }
 import ./oval { Coordinate, Oval, Span, max_order, max_side }
 import ./regions { cell_size }
@@ -15,19 +16,42 @@ pub const band_rows = max_order + cell_size
 type Stride = Int where 0 < it <= max_side * bytes_per_point
 
 // A band and the three rows above it. Whatever isn't in the grid may hold anything.
-pub type Rows { bytes: [u8], stride: Stride }
+//
+// `d` has the rows, and `c`, `b` and `a` begin one, two and three points earlier. If the compiler
+// could see that they overlap, it would build each one's vectors from the next's, which is slower.
+pub type Rows { a: [u8], b: [u8], c: [u8], d: [u8], stride: Stride }
+  where a.size == d.size and b.size == d.size and c.size == d.size
 
-// Returns the points of a row, counting from the top one. The row begins three points before x.
-pub inline fn Rows.line(self, row: Size, x: Coordinate, count: Size) -> [u8] {
-  at = row * @stride + (margin + x - max_order) * bytes_per_point
-  @bytes[at..at + (max_order + count) * bytes_per_point]
+// Returns the differences across at n columns from x on, for each row from the top.
+pub inline fn Rows.across<n>(self, x: Coordinate, times: Times) -> [[i32; n]; band_rows] {
+  require (band_rows - 1) * @stride + (x + n) * bytes_per_point <= @d.size
+
+  var lines = [[i32(0); n]; band_rows]
+  for row in 0..band_rows {
+    at = row * @stride + x * bytes_per_point
+    match times {
+      0 => for k in 0..n { lines[row][k] = lane(@d, at, k) }
+      1 => for k in 0..n { lines[row][k] = lane(@d, at, k) -% lane(@c, at, k) }
+      2 => for k in 0..n {
+        c = lane(@c, at, k)
+        lines[row][k] = (lane(@d, at, k) -% c) +% (lane(@b, at, k) -% c)
+      }
+      else => for k in 0..n {
+        middle = lane(@b, at, k) -% lane(@c, at, k)
+        lines[row][k] = (lane(@d, at, k) -% lane(@a, at, k)) +% middle +% middle +% middle
+      }
+    }
+  }
+
+  lines
+}
+
+inline fn lane(raw: [u8], at: Size, k: Size) -> i32 {
+  i32.wrap(raw.load_le32(at + k * bytes_per_point))
 }
 
 // Returns the whole of the grid's row y, which has to be in this band.
-pub fn Rows.raw(self, y: Coordinate) -> [u8] {
-  at = (max_order + y % cell_size) * @stride + margin * bytes_per_point
-  @bytes[at..at + @stride]
-}
+pub fn Rows.raw(self, y: Coordinate) -> [u8] { @d.chunk(max_order + y % cell_size, @stride) }
 
 pub type Window {
   bytes: List<u8>,
@@ -66,5 +90,8 @@ pub fn Window.move_to<E>(edit self, y: Coordinate, read: fn(Size, edit [u8]) fai
 pub fn Window.band(self, y: Coordinate) -> Rows {
   require @held.has(y)
 
-  Rows { bytes: @bytes[(y - @held.start) * @stride..], stride: @stride }
+  start = (y - @held.start) * @stride + (margin - max_order) * bytes_per_point
+  all = @bytes[start..]
+  size = all.size - 12
+  Rows { a: all[..size], b: all[4..size + 4], c: all[8..size + 8], d: all[12..], stride: @stride }
 }
