@@ -3,6 +3,7 @@ must not panic
 
 import crc
 import cursor
+import leb128
 import ./oval { Oval, Side }
 
 const magic = "LENS"
@@ -19,14 +20,23 @@ pub table Damaged | message: LogLine {
 // `core` has the tree of regions, and then their codes.
 pub data Sections { oval: Oval, outside: [u8], rim: [u8], core: [u8] }
 
-pub fn Sections.seal(self) -> List<u8> {
+// Returns all that comes before the core section's own bytes.
+pub fn front(oval: Oval, outside: [u8], rim: [u8], core_size: Size) -> List<u8> {
   var out = copy magic.bytes
   out.push(version)
-  for side in [@oval.columns, @oval.rows, @oval.width, @oval.height] { out.put_le16(u16(side)) }
-  for section in [@outside, @rim, @core] { cursor.put_length_prefixed(edit out, section) }
-  out.put_le32(crc.crc32(0, out))
+  for side in [oval.columns, oval.rows, oval.width, oval.height] { out.put_le16(u16(side)) }
+  for section in [outside, rim] { cursor.put_length_prefixed(edit out, section) }
+  leb128.put(edit out, u64(core_size))
   out
 }
+
+// The checksum of a file that's written in pieces.
+pub data Seal { checksum: u32 = 0 }
+
+pub fn Seal.cover(edit self, piece: [u8]) { @checksum = crc.crc32(@checksum, piece) }
+
+// Returns the file's last piece.
+pub fn Seal.bytes(self) -> [u8; checksum_size] { @checksum.le_bytes() }
 
 pub fn open(packed: [u8]) -> Sections fails Damaged {
   // Only a file whose checksum is right is ever opened.

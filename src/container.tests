@@ -1,5 +1,12 @@
 const sample_oval = Oval { columns: 258, rows: 3, width: 4, height: 5 }
 
+fn Sections.seal(self) -> List<u8> {
+  pieces = [front(@oval, @outside, @rim, @core.size), copy @core]
+  var seal = Seal {}
+  for piece in pieces { seal.cover(piece) }
+  concat([pieces[0], pieces[1], seal.bytes()])
+}
+
 fn sample() -> List<u8> {
   Sections { oval: sample_oval, outside: [7], rim: [], core: [8, 9] }.seal()
 }

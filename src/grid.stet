@@ -15,12 +15,6 @@ pub inline fn Grid.row(self, y: Coordinate) -> [i32] {
   @points[y * @oval.columns..(y + 1) * @oval.columns]
 }
 
-// Fills `raw` from an offset in the grid's raw form.
-pub simd fn Grid.read(self, at: Size, edit raw: [u8]) {
-  points = @points[at / bytes_per_point..][..raw.size / bytes_per_point]
-  for x, point in points { set_point(edit raw, x, point) }
-}
-
 pub fn raw_size(oval: Oval) -> Size { oval.columns * oval.rows * bytes_per_point }
 
 pub inline fn point_at(raw: [u8], x: Size) -> i32 {

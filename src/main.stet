@@ -87,8 +87,21 @@ fn Shape.oval(self) -> Oval {
 // Here and below, a path of none means standard input or output.
 fn pack(input: Path?, output: Path?, oval: Oval) {
   check_distinct(input, output)
-  packed = packer.pack(read_grid(input, oval))
+  packed = if open_regular(input) is some(file) {
+    if file.size() != grid.raw_size(oval) { fail WrongSize { oval } }
+
+    // The file is read twice, and a plan for one lens would garble another.
+    file.fail_if_changed(() => pack_from(oval, (at, edit raw) => read_exactly(file, at, edit raw)))
+  } else {
+    all = read_stream(input, oval)
+    pack_from(oval, (at, edit raw) => raw.copy_from(all[at..at + raw.size]))
+  }
+
   io.save_or_print(output, add => add(packed))
+}
+
+fn pack_from<E: Copy>(oval: Oval, read: concurrent fn(Size, edit [u8]) fails E) -> List<u8> {
+  packer.pack(oval, packer.jobs_for(oval), read, List<u8>(), (edit out, bytes) => out.extend(bytes))
 }
 
 fn unpack(input: Path?, output: Path?) {
@@ -144,22 +157,24 @@ fn read_packed(input: Path?) -> List<u8> {
   if input is some(path) { io.open(path).read_all() } else { io.stdin().read_all() }
 }
 
-fn read_grid(input: Path?, oval: Oval) -> Grid {
-  var reader = io.reader_or_stdin(input), points = List<i32>()
-  if reader.size() is some(size) {
-    if size != grid.raw_size(oval) { fail WrongSize { oval } }
-    points.reserve(oval.columns * oval.rows)
+// Returns none for an input that can only be read once, such as a pipe.
+fn open_regular(input: Path?) -> io.File? {
+  path = input else return io.open_stdin()
+  if io.stat(path)?.kind is some(:file) { io.open(path) } else { none }
+}
+
+fn read_exactly(file: io.File, at: Size, edit raw: [u8]) {
+  if file.read_at(at, edit raw) < raw.size { fail file.error(:changed) }
+}
+
+fn read_stream(input: Path?, oval: Oval) -> List<u8> {
+  raw = io.reader_or_stdin(input)
+      .read_all(grid.raw_size(oval)) catch io.Error { reason: :too_large, .. } {
+    fail WrongSize { oval }
   }
 
-  row_size = oval.columns * bytes_per_point
-  for _ in 0..oval.rows {
-    if reader.fill(row_size) < row_size { fail WrongSize { oval } }
-    points.extend(grid.from_raw(reader.buffered()[..row_size]))
-    reader.skip(row_size)
-  }
-
-  if reader.fill(1) > 0 { fail WrongSize { oval } }
-  Grid { oval, points }
+  if raw.size < grid.raw_size(oval) { fail WrongSize { oval } }
+  raw
 }
 
 fn write_grid(output: Path?, lens: Grid) {

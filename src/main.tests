@@ -1,7 +1,9 @@
 // These tests run the real main on a simulated machine.
+import sim
 import server/scenarios {
   CommandResult, check_all_or_nothing, check_concurrent, read_file_bytes, run_command, write_file,
 }
+import ./in_memory
 import ./model
 
 fn raw_of(lens: Grid) -> List<u8> {
@@ -16,7 +18,7 @@ fn bowl() -> Grid {
 fn with_tool(scene: fn()) {
   scenarios.run(main, autostart: false, () => {
     write_file("bowl.raw", raw_of(bowl()))
-    write_file("bowl.lens", packer.pack(bowl()))
+    write_file("bowl.lens", in_memory.pack(bowl()))
     scene()
   })
 }
@@ -30,7 +32,7 @@ test "a file comes back byte for byte" (surface: model.Surface) with scenarios {
   shape = "--columns {columns} --rows {rows} --oval-width {width} --oval-height {height}"
   with_tool(() => {
     expect run_command("pack - packed {shape}", input: raw_of(surface.grid())) == CommandResult {}
-    expect read_file_bytes("packed") == packer.pack(surface.grid())
+    expect read_file_bytes("packed") == in_memory.pack(surface.grid())
     expect run_command("unpack packed out") == CommandResult {}
     expect read_file_bytes("out") == raw_of(surface.grid())
   })
@@ -46,7 +48,7 @@ test "a grid of the wrong size is refused" with scenarios {
 }
 
 test "a file that's damaged near its end gives no rows at all" with scenarios {
-  var damaged = packer.pack(bowl())
+  var damaged = in_memory.pack(bowl())
   damaged[damaged.size - 5] ^= 1
   with_tool(() => {
     expect run_command("unpack - -", input: damaged)
@@ -78,6 +80,28 @@ test "a lens can be unpacked while it's packed again" with scenarios {
   })
 }
 
+test "a raw file that's rewritten while it's packed is refused, or packed as one lens"
+    with scenarios {
+  other = Grid.filled_by(bowl().oval, (x, y) => i32((x * 7 + y).pow(3) % 1009))
+  operation = each(1..=30)
+  with_tool(() => {
+    (outcome, rewrite) = sim.pause_at_file_operation(
+      operation,
+      1m,
+      () => run_command("pack bowl.raw out --columns 20 --rows 12"),
+      _ => write_file("bowl.raw", raw_of(other)),
+    )
+
+    if operation == 30 { expect rewrite is none }
+    if outcome.exit_code == 0 {
+      expect [bowl(), other].any(lens => read_file_bytes("out") == in_memory.pack(lens))
+    } else {
+      expect outcome == refusal(2, "\"bowl.raw\": it has changed since it was read")
+      expect read_file_bytes("out") is none
+    }
+  })
+}
+
 test "each sample is written, packed and restored" with scenarios {
   design = each(Design.all)
   with_tool(() => {
@@ -89,7 +113,7 @@ test "each sample is written, packed and restored" with scenarios {
 }
 
 test "info prints an overview, or the regions" with scenarios {
-  packed = packer.pack(bowl())
+  packed = in_memory.pack(bowl())
   with_tool(() => {
     expect run_command("info bowl.lens") == CommandResult { stdout: summary.overview(packed) }
     expect run_command("info bowl.lens --regions")

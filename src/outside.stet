@@ -4,24 +4,36 @@
 // run is a varint count and then a 32-bit little-endian value.
 import cursor { Cursor }
 import leb128
-import ./grid { bytes_per_point, set_point }
+import ./grid { bytes_per_point, point_at, set_point }
 
 pub type Writer { out: List<u8> = [], value: i32 = 0, count: Size = 0 }
 
 pub fn Writer.new() -> Writer { Writer {} }
 
-pub simd fn Writer.add(edit self, points: [i32]) {
-  var rest = points
-  loop {
-    value = @value
-    repeats = rest.find_where(point => point != value) else rest.size
-    @count += repeats
-    if repeats == rest.size { return }
+pub simd fn Writer.add(edit self, raw: [u8]) {
+  (size, filler) = (raw.size / bytes_per_point, @value)
+  var changes = i32(0)
+  for x in 0..size { changes |= point_at(raw, x) ^ filler }
+  if changes == 0 { return @add_run(filler, size) }
 
+  for x in 0..size { @add_run(point_at(raw, x), 1) }
+}
+
+// Adds the points that another writer was given. Its first run may carry on from this one's last.
+pub fn Writer.append(edit self, later: Writer) {
+  var at = 0
+  if leb128.read(later.out, edit at) is some(count) {
+    @add_run(i32.wrap(later.out.load_le32(at)), Size(count))
     @end_run()
-    (@value, @count) = (rest[repeats], 1)
-    rest = rest[repeats + 1..]
+    @out.extend(later.out[at + bytes_per_point..])
   }
+
+  if later.count > 0 { @add_run(later.value, later.count) }
+}
+
+inline fn Writer.add_run(edit self, value: i32, count: Size) {
+  if value != @value { @end_run() }
+  (@value, @count) = (value, @count + count)
 }
 
 pub fn Writer.finish(take self) -> List<u8> {
@@ -33,6 +45,7 @@ fn Writer.end_run(edit self) {
   if @count == 0 { return }
   leb128.put(edit @out, u64(@count))
   @out.put_le32(u32.wrap(@value))
+  @count = 0
 }
 
 pub type Reader { input: Cursor, value: i32 = 0, count: Size = 0 }

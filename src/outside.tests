@@ -2,7 +2,7 @@ type Filler = i32 where -1 <= it <= 1
 
 fn runs_of(pieces: [List<i32>]) -> List<u8> {
   var writer = Writer()
-  for piece in pieces { writer.add(piece) }
+  for piece in pieces { writer.add(grid.raw_of(piece)) }
   writer.finish()
 }
 
@@ -20,4 +20,20 @@ test "runs read back in the pieces that were added" (fillers: List<List<Filler>>
   }
 
   expect reader.is_at_end()
+}
+
+test "writers that share the pieces give the same runs as one" (shares: List<List<List<Filler>>>) {
+  var joined = Writer(), points = List<i32>()
+  for share in shares {
+    var writer = Writer()
+    for fillers in share {
+      piece = fillers.map(filler => i32(filler))
+      writer.add(grid.raw_of(piece))
+      points.extend(piece)
+    }
+
+    joined.append(writer)
+  }
+
+  expect joined.finish() == runs_of([points])
 }

@@ -1,69 +1,132 @@
-// Packs a grid.
+// Packs a raw grid, which it reads twice: once to plan the regions, and once to write their codes.
+// In each pass the cores share jobs, and each job reads its own rows.
 import cores
 import cursor/low_bits
 import ./band { Band }
 import ./bit_list { BitList }
 import ./coding { Coding }
-import ./container { Sections }
+import ./container { Seal }
 import ./core_writer
-import ./grid { Grid }
+import ./grid { bytes_per_point }
 import ./outside
 import ./oval { Outline, Oval, Span }
 import ./planner { Planner, Solved }
-import ./regions { Area, Axis, cell_size }
+import ./regions { Area, Axis, Piece, cell_size }
 import ./rim
 import ./steps { Plan, Strips, Walker }
-import ./survey { Cores }
 import ./sweep { Sweep }
 import ./window { Window }
 
-pub fn pack(grid: Grid) -> List<u8> {
-  shapes = grid.oval.row_shapes()
-  var runs = outside.Writer(), rim_bytes = List<u8>()
-  for y, shape in shapes {
-    row = grid.row(y)
-    runs.add(row[..shape.inside.start])
-    runs.add(row[shape.inside.end..])
-    rim.write(row, shape, edit rim_bytes)
-  }
-
-  outside_bytes = runs.finish()
-  core = write_core(grid, plan(grid))
-  Sections { oval: grid.oval, outside: outside_bytes, rim: rim_bytes, core }.seal()
-}
-
-// The cores share jobs of up to this many points, or this many rows if that's more.
+// A job has up to this many points, or this many rows if that's more.
 const job_points = 1 << 18
 const job_rows = 128
 
-pub fn plan(grid: Grid) -> Plan {
-  strips = Strips(grid.oval.columns)
-  jobs = regions.pieces(Area.of_grid(grid.oval).rows, max(job_points / grid.oval.columns, job_rows))
-  cores
-    .fold(
-      jobs,
-      :in_order,
-      Planner(strips),
-      job => (solve(grid, job.span, Planner(strips)), job.joins),
-      (edit planner, take done) => planner.add(take done.0, done.1),
-    )
-    .plan()
+const no_core = Span { start: 0, end: 0 }
+
+// Divides a grid's rows into jobs. Any other pieces from halving them give the same packed file.
+pub fn jobs_for(oval: Oval) -> List<Piece> {
+  regions.pieces(Area.of_grid(oval).rows, max(job_points / oval.columns, job_rows))
 }
 
-fn solve(grid: Grid, rows: Span, take planner: Planner) -> Solved {
-  var window = Window(grid.oval, rows), outline = Outline(grid.oval, rows.start)
-  for band in regions.pieces(rows, cell_size) {
-    window.move_to(band.span.start, (at, edit raw) => grid.read(at, edit raw))
-    planner.add_cells(window.band(band.span.start), next_cores(edit outline, band.span), band.joins)
+// `read` fills a buffer from an offset in the raw grid, and `add` adds packed bytes to the sink.
+pub fn pack<S: Owned, E: Copy>(
+  oval: Oval,
+  jobs: [Piece],
+  read: concurrent fn(Size, edit [u8]) fails E,
+  take sink: S,
+  add: concurrent fn(edit S, [u8]) fails E,
+) -> S {
+  (plan, front) = first_pass(oval, jobs, read)
+  var seal = Seal {}
+  seal.cover(front)
+  add(edit sink, front)
+
+  var parts: List<Part> = [:tree]
+  for job in jobs { parts.push(:codes(job.span)) }
+  var output = cores.fold(
+    parts,
+    :in_order,
+    Output { sink, seal },
+    part => match part {
+      :tree => write_tree(oval, plan)
+      :codes(rows) => write_codes(oval, plan, rows, read)
+    },
+    (edit so_far, take bits) => {
+      so_far.bits.add(bits.bytes, 0, bits.count)
+      so_far.drain(add)
+    },
+  )
+
+  output.bits.pad()
+  output.drain(add)
+  add(edit output.sink, output.seal.bytes())
+  take output.sink
+}
+
+// A part of the core section.
+type Part = tree | codes(Span)
+
+data Output<S> { sink: S, seal: Seal, bits: BitList = BitList {} }
+
+fn Output.drain<S, E>(edit self, add: fn(edit S, [u8]) fails E) {
+  @bits.drain(bytes => {
+    @seal.cover(bytes)
+    add(edit @sink, bytes)
+  })
+}
+
+// What the first pass finds in one job's rows, and in all the rows so far.
+data Finding { band: Solved, joins: u8, runs: outside.Writer, rim: List<u8> }
+data Findings { planner: Planner, runs: outside.Writer, rim: List<u8> }
+
+// Returns the plan, and the packed file as far as its core section.
+pub fn first_pass<E: Copy>(
+  oval: Oval,
+  jobs: [Piece],
+  read: concurrent fn(Size, edit [u8]) fails E,
+) -> (Plan, List<u8>) {
+  strips = Strips(oval.columns)
+  var all = cores.fold(
+    jobs,
+    :in_order,
+    Findings { planner: Planner(strips), runs: outside.Writer(), rim: [] },
+    job => examine(oval, job, Planner(strips), read),
+    (edit so_far, take found) => {
+      so_far.runs.append(found.runs)
+      so_far.rim.extend(found.rim)
+      so_far.planner.add(take found.band, found.joins)
+    },
+  )
+
+  plan = (take all.planner).plan()
+  front = container.front(oval, (take all.runs).finish(), all.rim, plan.bits.ceil_div(8))
+  (plan, front)
+}
+
+fn examine<E>(
+  oval: Oval,
+  job: Piece,
+  take planner: Planner,
+  read: fn(Size, edit [u8]) fails E,
+) -> Finding {
+  var window = Window(oval, job.span), outline = Outline(oval, job.span.start)
+  var runs = outside.Writer(), rim_bytes = List<u8>()
+  for band in regions.pieces(job.span, cell_size) {
+    window.move_to(band.span.start, read)
+    rows = window.band(band.span.start)
+    var spans = [no_core; cell_size]
+    for y in band.span.start..band.span.end {
+      (row, shape) = (rows.raw(y), outline.next())
+      runs.add(row[..shape.inside.start * bytes_per_point])
+      runs.add(row[shape.inside.end * bytes_per_point..])
+      rim.write(row, shape, edit rim_bytes)
+      spans[y % cell_size] = shape.core
+    }
+
+    planner.add_cells(rows, spans, band.joins)
   }
 
-  planner.finish()
-}
-
-fn next_cores(edit outline: Outline, rows: Span) -> Cores {
-  var spans = [Span { start: 0, end: 0 }; cell_size]
-  for row in 0..rows.size() { spans[row] = outline.next().core }
-  spans
+  Finding { band: planner.finish(), joins: job.joins, runs, rim: rim_bytes }
 }
 
 data TreeWriter { out: low_bits.Writer }
@@ -85,48 +148,30 @@ Collector is Walker {
   }
 }
 
-fn write_core(grid: Grid, planned: Plan) -> List<u8> {
-  jobs = regions.pieces(Area.of_grid(grid.oval).rows, max(job_points / grid.oval.columns, job_rows))
-  var parts: List<Span?> = [none]
-  for job in jobs { parts.push(job.span) }
-  var bits = cores.fold(
-    parts,
-    :in_order,
-    BitList {},
-    part => {
-      if part is some(rows) {
-        write_codes(grid, planned, rows)
-      } else {
-        write_tree(grid.oval, planned)
-      }
-    },
-    (edit all, take part) => all.add(part.bytes, 0, part.count),
-  )
-
-  bits.pad()
-  bits.bytes.truncate(bits.count / 8)
-  bits.bytes
-}
-
-fn write_tree(oval: Oval, planned: Plan) -> BitList {
+fn write_tree(oval: Oval, plan: Plan) -> BitList {
   var tree = TreeWriter { out: low_bits.Writer() }
-  planned.walk(Area.of_grid(oval), Area.of_grid(oval).rows, edit tree)
+  plan.walk(Area.of_grid(oval), Area.of_grid(oval).rows, edit tree)
   count = tree.out.out.size * 8 + tree.out.pending
   BitList { bytes: (take tree.out).finish(), count }
 }
 
-fn write_codes(grid: Grid, planned: Plan, rows: Span) -> BitList {
-  oval = grid.oval
+fn write_codes<E>(
+  oval: Oval,
+  plan: Plan,
+  rows: Span,
+  read: fn(Size, edit [u8]) fails E,
+) -> BitList {
   var found = Collector { top: rows.start, sweep: Sweep(oval) }
-  planned.walk(Area.of_grid(oval), rows, edit found)
+  plan.walk(Area.of_grid(oval), rows, edit found)
 
   var window = Window(oval, rows), outline = Outline(oval, rows.start), band = Band(oval.columns)
   var scratch = List<u8>(), out = BitList {}
   for y in rows.start..rows.end by cell_size {
     found.sweep.each_starting_at(y, (columns, coding) => band.set(columns, coding))
     band.find_runs()
-    window.move_to(y, (at, edit raw) => grid.read(at, edit raw))
-    spans = next_cores(edit outline, Span { start: y, end: min(y + cell_size, rows.end) })
+    window.move_to(y, read)
+    var spans = [no_core; cell_size]
+    for row in 0..min(cell_size, rows.end - y) { spans[row] = outline.next().core }
     core_writer.write_band(band, window.band(y), spans, edit scratch, edit out)
   }
 

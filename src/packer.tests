@@ -1,4 +1,6 @@
 import random
+import ./grid { Grid }
+import ./in_memory
 import ./model
 import ./oval { Oval }
 import ./plain_reader
@@ -10,7 +12,7 @@ test "a small plane, worked by hand" {
     i32(10 + x + 2 * y)
   })
 
-  packed = pack(plane)
+  packed = in_memory.pack(plane)
   sections = container.open(packed)
   expect sections.outside == []
   expect sections.rim == [20, 2, 0, 0, 0, 24, 2, 0, 0, 0, 28, 2, 0, 0, 0, 32, 2, 0]
@@ -29,30 +31,40 @@ test "what's outside the oval changes nothing that's stored for the inside" (
     if model.is_inside(grid.oval, x, y) { grid.row(y)[x] } else { i32.wrap(rng.below(1 << 32)) }
   })
 
-  (first, second) = (pack(grid), pack(littered))
+  (first, second) = (in_memory.pack(grid), in_memory.pack(littered))
   expect container.open(first).rim == container.open(second).rim
   expect container.open(first).core == container.open(second).core
 }
 
 test "the core takes the space that its plan counted on" (surface: model.Surface) {
   grid = each(surface, surface.enlarged()).grid()
-  packed = pack(grid)
-  planned = plan(grid)
+  packed = in_memory.pack(grid)
+  planned = in_memory.plan(grid)
   expect container.open(packed).core.size == planned.bits.ceil_div(8)
 }
 
 test "a plain reader of the format gets every point back" (surface: model.Surface) {
   grid = each(surface, surface.enlarged()).grid()
-  expect plain_reader.unpack(pack(grid)) == grid
+  expect plain_reader.unpack(in_memory.pack(grid)) == grid
 }
 
 test "a plain packer writes the same bytes" (surface: model.Surface) {
   grid = each(surface, surface.enlarged()).grid()
-  expect pack(grid) == plain_writer.pack(grid)
+  expect in_memory.pack(grid) == plain_writer.pack(grid)
 }
 
 test "a plain packer writes the same bytes for lenses, in nanometers and in micrometers" {
   (lens, unit) = (samples.lens(each(Design.all), Oval.inscribed(101, 75)), each(1, 1000))
   grid = Grid { ..lens, points: lens.points.map(height => height / i32(unit)) }
-  expect pack(grid) == plain_writer.pack(grid)
+  expect in_memory.pack(grid) == plain_writer.pack(grid)
+}
+
+test "the size of the jobs makes no difference" (surface: model.Surface) {
+  grid = surface.enlarged().grid()
+  expect in_memory.pack(grid, job_rows: each(8, 16, 48)) == in_memory.pack(grid)
+}
+
+test "a grid that's too wide for its window to hold at once" {
+  grid = samples.lens(:bifocal, Oval.inscribed(each(701, 1031), 35))
+  expect plain_reader.unpack(in_memory.pack(grid, job_rows: 35)) == grid
 }

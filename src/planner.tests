@@ -1,16 +1,16 @@
 import ./coding { Coding }
 import ./differences { Order }
 import ./grid { Grid }
+import ./in_memory
 import ./model
 import ./oval { Oval }
-import ./packer
 import ./regions { Area, Axis }
 import ./trees { Tree }
 
 data Planned { tree: Tree, bits: Size }
 
 fn plan_of(grid: Grid) -> Planned {
-  plan = packer.plan(grid)
+  plan = in_memory.plan(grid)
   Planned { tree: Tree.of_plan(plan, Area.of_grid(grid.oval)), bits: plan.bits }
 }
 

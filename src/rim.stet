@@ -10,23 +10,20 @@ import ./grid { point_at, set_point }
 import ./oval { RowShape, max_order }
 import ./sums { Sums }
 
-pub fn write(row: [i32], shape: RowShape, edit out: List<u8>) {
-  inside = row[shape.inside.start..shape.inside.end]
-  for at in 0..shape.core.start - shape.inside.start {
-    leb128.put_zigzag(edit out, residual(inside, at))
-  }
-
-  for at in shape.core.end - shape.inside.start..inside.size {
-    leb128.put_zigzag(edit out, residual(inside, at))
-  }
+pub fn write(row: [u8], shape: RowShape, edit out: List<u8>) {
+  RowShape { inside, core } = shape
+  for x in inside.start..core.start { leb128.put_zigzag(edit out, residual(row, inside.start, x)) }
+  for x in core.end..inside.end { leb128.put_zigzag(edit out, residual(row, inside.start, x)) }
 }
 
-fn residual(inside: [i32], at: Size) -> i32 {
-  match at {
-    0 => inside[0]
-    1 => difference(1, 0, 0, inside[0], inside[1])
-    2 => difference(2, 0, inside[0], inside[1], inside[2])
-    else => difference(3, inside[at - 3], inside[at - 2], inside[at - 1], inside[at])
+// `start` is the row's first column inside the oval.
+inline fn residual(row: [u8], start: Size, x: Size) -> i32 {
+  d = point_at(row, x)
+  match x - start {
+    0 => d
+    1 => difference(1, 0, 0, point_at(row, x - 1), d)
+    2 => difference(2, 0, point_at(row, x - 2), point_at(row, x - 1), d)
+    else => difference(3, point_at(row, x - 3), point_at(row, x - 2), point_at(row, x - 1), d)
   }
 }
 

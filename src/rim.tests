@@ -1,10 +1,11 @@
+import ./grid { raw_of }
 import ./model
 import ./oval { Span }
 
 test "a rim, worked by hand" {
   shape = RowShape { inside: Span { start: 1, end: 7 }, core: Span { start: 5, end: 6 } }
   var out = List<u8>()
-  write([999, 1, 8, 27, 64, 125, 216, 999], shape, edit out)
+  write(raw_of([999, 1, 8, 27, 64, 125, 216, 999]), shape, edit out)
   expect out == [2 * 1, 2 * 7, 2 * 12, 2 * 6, 2 * 6]
 }
 
@@ -13,7 +14,7 @@ test "each row's rim reads back the same" (surface: model.Surface) {
   for y, shape in grid.oval.row_shapes() {
     RowShape { inside, core } = shape
     var out = List<u8>(), row = List.filled(grid.oval.columns * 4, u8(0))
-    write(grid.row(y), shape, edit out)
+    write(raw_of(grid.row(y)), shape, edit out)
 
     var input = cursor.new(out)
     read_left(edit input, shape, edit row)

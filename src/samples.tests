@@ -1,4 +1,4 @@
-import ./packer
+import ./in_memory
 
 test "a sample is level at its center, and a few millimeters deep at its edge" {
   sample = lens(each(Design.all), Oval.inscribed(71, 55))
@@ -8,5 +8,5 @@ test "a sample is level at its center, and a few millimeters deep at its edge" {
 
 test "even on a coarse grid, a sample packs to a fifth of its size" {
   oval = Oval.inscribed(280, 220)
-  expect packer.pack(lens(each(Design.all), oval)).size < grid.raw_size(oval) / 5
+  expect in_memory.pack(lens(each(Design.all), oval)).size < grid.raw_size(oval) / 5
 }

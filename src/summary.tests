@@ -1,10 +1,12 @@
+import ./in_memory
 import ./oval { Oval }
-import ./packer
 
 // The top half is rough from column to column, and the bottom half from row to row.
 fn two_halves() -> List<u8> {
   oval = Oval { columns: 32, rows: 24, width: 40, height: 32 }
-  packer.pack(grid.Grid.filled_by(oval, (x, y) => i32((if y < 13 { x } else { y }).pow(5) % 101)))
+  in_memory.pack(
+    grid.Grid.filled_by(oval, (x, y) => i32((if y < 13 { x } else { y }).pow(5) % 101))
+  )
 }
 
 // The core has two splits of 2 bits, regions of 17, 20 and 17 bits, and 232 codes of 7 bits.

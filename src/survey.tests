@@ -1,4 +1,5 @@
 import ./differences { Order }
+import ./in_memory
 import ./model
 import ./regions { Area }
 import ./window { Window }
@@ -13,7 +14,7 @@ test "each cell's ranges are those of its core points' residuals" (
   for top in 0..grid.oval.rows by cell_size {
     var cores = [Span { start: 0, end: 0 }; cell_size]
     for row, shape in shapes[top..].first_items(cell_size) { cores[row] = shape.core }
-    window.move_to(top, (at, edit raw) => grid.read(at, edit raw))
+    window.move_to(top, (at, edit raw) => in_memory.read(grid, at, edit raw))
     var measured = [Ranges {}; 6], counts = [u32(99); 6]
     measure(window.band(top), cores, grid.oval.columns, edit measured, edit counts)
 

@@ -1,6 +1,6 @@
 import ./grid { Grid, from_raw }
 import ./model
-import ./packer { pack }
+import ./in_memory { pack }
 
 fn points_of(sections: Sections) -> List<i32> {
   var unpacker = Unpacker(sections), points = List<i32>()

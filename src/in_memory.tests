@@ -1,0 +1,26 @@
+// Packs a grid that's in memory.
+import ./grid { Grid, bytes_per_point, raw_of }
+import ./packer
+import ./regions { Area }
+import ./steps { Plan }
+
+pub fn read(grid: Grid, at: Size, edit raw: [u8]) {
+  raw.copy_from(raw_of(grid.points[at / bytes_per_point..][..raw.size / bytes_per_point]))
+}
+
+// The jobs are small, so that even a small grid has several.
+pub fn pack(grid: Grid, job_rows: Size = 24) -> List<u8> {
+  jobs = regions.pieces(Area.of_grid(grid.oval).rows, job_rows)
+  packer.pack(
+    grid.oval,
+    jobs,
+    (at, edit raw) => read(grid, at, edit raw),
+    List<u8>(),
+    (edit out, bytes) => out.extend(bytes),
+  )
+}
+
+pub fn plan(grid: Grid) -> Plan {
+  jobs = regions.pieces(Area.of_grid(grid.oval).rows, 24)
+  packer.first_pass(grid.oval, jobs, (at, edit raw) => read(grid, at, edit raw)).0
+}
