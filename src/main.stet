@@ -50,6 +50,10 @@ WrongSize is Shown {
 type OutputIsInput {}
 type FellBehind {}
 
+// A save writes once it has this much. Cutting a row there keeps the writes aligned, which is
+// faster.
+const write_size = 1 << 18
+
 fn main() -> u8 {
   command = cli.read<Command>("lenspack") catch e { return cli.report(e) }
   run(command) catch failure {
@@ -112,9 +116,12 @@ fn unpack(input: Path?, output: Path?) {
   packed = read_packed(input)
   var unpacker = Unpacker(container.open(packed))
   io.save_or_print(output, add => {
-    for _ in 0..unpacker.oval.rows {
+    for y in 0..unpacker.oval.rows {
       unpacker.advance()
-      add(unpacker.row)
+      row = unpacker.row
+      boundary = min(write_size - y * row.size % write_size, row.size)
+      add(row[..boundary])
+      add(row[boundary..])
     }
   })
 }
