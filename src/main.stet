@@ -1,6 +1,8 @@
 // The lenspack command. Only this module uses files.
 import cli
 import clock { FineClock }
+import cores
+import file_changes
 import io
 import ./container { Damaged }
 import ./cutter { BufferRows, Cutter, RowTime }
@@ -54,6 +56,9 @@ type FellBehind {}
 // faster.
 const write_size = 1 << 18
 
+// A smaller grid is packed sooner than other threads can start and help.
+const min_parallel_points = 1 << 19
+
 fn main() -> u8 {
   command = cli.read<Command>("lenspack") catch e { return cli.report(e) }
   run(command) catch failure {
@@ -91,21 +96,48 @@ fn Shape.oval(self) -> Oval {
 // Here and below, a path of none means standard input or output.
 fn pack(input: Path?, output: Path?, oval: Oval) {
   check_distinct(input, output)
-  packed = if open_regular(input) is some(file) {
-    if file.size() != grid.raw_size(oval) { fail WrongSize { oval } }
+  raw = Raw.open(input, oval)
+  if oval.columns * oval.rows < min_parallel_points { cores.at_most(1) }
 
-    // The file is read twice, and a plan for one lens would garble another.
-    file.fail_if_changed(() => pack_from(oval, (at, edit raw) => read_exactly(file, at, edit raw)))
+  // Other cores can write to a file as the codes are made, but not to a pipe.
+  if output is some(path) and is_file_or_free(path) {
+    file_changes.save_by_writer(path, (edit out) => {
+      out = raw.pack(oval, out.take(), (edit writer, bytes) => writer.add(bytes))
+    })
   } else {
-    all = read_stream(input, oval)
-    pack_from(oval, (at, edit raw) => raw.copy_from(all[at..at + raw.size]))
+    packed = raw.pack(oval, List<u8>(), (edit list, bytes) => list.extend(bytes))
+    io.save_or_print(output, add => add(packed))
   }
-
-  io.save_or_print(output, add => add(packed))
 }
 
-fn pack_from<E: Copy>(oval: Oval, read: concurrent fn(Size, edit [u8]) fails E) -> List<u8> {
-  packer.pack(oval, packer.jobs_for(oval), read, List<u8>(), (edit out, bytes) => out.extend(bytes))
+// A raw grid of the right size. One that can only be read once, as from a pipe, is kept in memory.
+type Raw = file(io.File) | memory(List<u8>)
+
+fn Raw.open(input: Path?, oval: Oval) -> Raw {
+  file = open_regular(input) else return :memory(read_stream(input, oval))
+  if file.size() != grid.raw_size(oval) { fail WrongSize { oval } }
+  :file(file)
+}
+
+fn Raw.read(self, at: Size, edit into: [u8]) {
+  match self {
+    :file(file) => if file.read_at(at, edit into) < into.size { fail file.error(:changed) }
+    :memory(bytes) => into.copy_from(bytes[at..at + into.size])
+  }
+}
+
+fn Raw.pack<S: Owned>(
+  self,
+  oval: Oval,
+  take sink: S,
+  add: concurrent fn(edit S, [u8]) fails io.Error,
+) -> S {
+  // A file is read twice, and a plan for one lens would garble another.
+  before = if self is :file(file) { some(file.stat()) } else { none }
+  filled =
+    packer.pack(oval, packer.jobs_for(oval), (at, edit into) => @read(at, edit into), sink, add)
+  if self is :file(file) and file.stat() != before { fail file.error(:changed) }
+  filled
 }
 
 fn unpack(input: Path?, output: Path?) {
@@ -170,8 +202,10 @@ fn open_regular(input: Path?) -> io.File? {
   if io.stat(path)?.kind is some(:file) { io.open(path) } else { none }
 }
 
-fn read_exactly(file: io.File, at: Size, edit raw: [u8]) {
-  if file.read_at(at, edit raw) < raw.size { fail file.error(:changed) }
+// Any trouble with the path is left for the save to report.
+fn is_file_or_free(path: Path) -> Bool {
+  found = io.stat_no_follow(path) catch io.Error(_) { return false }
+  found?.kind is none | some(:file)
 }
 
 fn read_stream(input: Path?, oval: Oval) -> List<u8> {
