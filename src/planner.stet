@@ -3,7 +3,6 @@
 // Halving the rows again and again gives *bands*, and halving the columns gives *strips*. Every
 // area that a tree could have is where one band crosses one strip, and there are only about four
 // of those for each cell. So all of them are solved, from the smallest up.
-import cpu/simd512
 import ./choices { Choice, bits_of, head_of, head_widths, or_split }
 import ./steps { Steps, Strips }
 import ./survey { Cores, Ranges }
@@ -71,7 +70,6 @@ pub fn Planner.plan(take self) -> steps.Plan {
 }
 
 simd fn Planner.climb(edit self, take latest: Steps, joins: u8) {
-  simd512.enable()
   cells = @strips.cells()
   for _ in 0..joins {
     var upper = @waiting.pop() else panic("a bottom half comes after its top half")
@@ -105,7 +103,6 @@ inline fn join_cells(
 // Chooses a step for each strip, given the cells' ranges. If the band has halves, `by_rows` has the
 // bits that each strip takes in the two of them.
 simd fn Planner.solve(edit self, by_rows: [u64], take halves: List<Steps>) -> Steps {
-  simd512.enable()
   (cells, size) = (@strips.cells(), @choices.size)
   edit ranges = @ranges[..size]
   edit counts = @counts[..size]

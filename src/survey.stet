@@ -2,7 +2,6 @@
 //
 // A residual doesn't depend on the region that it's in, because differences read across seams. So
 // each cell is measured just once, and a larger area's ranges are joined from its halves'.
-import cpu/simd512
 import ./differences { Times, order_count }
 import ./oval { Coordinate, Side, Span, max_order, max_side }
 import ./regions { cell_size }
@@ -50,8 +49,6 @@ pub simd fn measure(
   edit ranges: [Ranges],
   edit counts: [u32],
 ) {
-  simd512.enable()
-
   (partly, wholly) = (in_any(cores), in_all(cores))
   for pair in 0..columns.ceil_div(lane_count) {
     (x, cell) = (pair * lane_count, 2 * pair)
