@@ -41,12 +41,12 @@ pub inline fn or_split(choice: Choice, axis: Axis, pieces: u64) -> Choice {
   require head_of(choice) <= split_head(axis)
 
   // A region is split only when its pieces and their headers are smaller than the whole.
-  tested claim result == choice
+  claim result == choice
     or split_of(head_of(result)) == axis
       and bits_of(result) == pieces + split_mark_bits < bits_of(choice)
 
   // No saving is passed up.
-  tested claim bits_of(result) <= pieces + split_mark_bits
+  claim bits_of(result) <= pieces + split_mark_bits
 
   min(choice, (pieces + split_mark_bits) * head_count + split_head(axis))
 }

@@ -86,6 +86,7 @@ proof fn root_is_the_bound(n: Int, root: Int, limit: Int, scale: Int) {
 pub data RowShape { inside: Span, core: Span }
   where inside.start <= core.start and core.end <= inside.end
 
+// This is the plain rule, which `Outline` is proved to follow.
 pub fn Oval.row_shape(self, y: Coordinate) -> RowShape {
   claim result.inside == @inside(y)
 
@@ -115,9 +116,14 @@ inline fn RowShape.below(a: Span, b: Span, c: Span, inside: Span) -> RowShape {
 
 // Gives the shapes of rows in turn, and solves the ellipse only once for each.
 pub type Outline { oval: Oval, pub readonly y: Coordinate, a: Span, b: Span, c: Span }
+  claim @a == @oval.inside(max(@y - 3, 0))
+  claim @b == @oval.inside(max(@y - 2, 0))
+  claim @c == @oval.inside(max(@y - 1, 0))
 
 // Starts at the row y.
 pub fn Outline.new(oval: Oval, y: Coordinate) -> Outline {
+  claim result.oval == oval, result.y == y
+
   Outline {
     oval,
     y,
@@ -129,6 +135,7 @@ pub fn Outline.new(oval: Oval, y: Coordinate) -> Outline {
 
 pub fn Outline.next(edit self) -> RowShape {
   require @y < max_side
+  claim result == @oval.row_shape(old @y), @y == old @y + 1, @oval == old @oval
 
   inside = @oval.inside(@y)
   shape = if @y < max_order { RowShape.all_rim(inside) } else { RowShape.below(@a, @b, @c, inside) }

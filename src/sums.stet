@@ -55,6 +55,14 @@ pub inline fn GroupSums.add(edit self, times: Times, residuals: Group) -> Group 
 
 // Returns the running totals, and leaves the last one in every lane of `total`.
 inline fn carry_on(edit total: Group, terms: Group) -> Group {
+  // The lanes get just what adding one term at a time would give.
+  claim if every k in 0..group_size { (old total)[k] == (old total)[0] } {
+    every k in 0..group_size {
+      result[k] == (if k == 0 { (old total)[0] } else { result[k - 1] }) +% terms[k]
+        and total[k] == result[group_size - 1]
+    }
+  } by bits
+
   var pairs = terms, fours = terms, totals = terms
   for k in 0..group_size {
     pairs[k] = terms[k] +% (if k % 4 >= 1 { terms[k - 1] } else { 0 })
