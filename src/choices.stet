@@ -117,7 +117,9 @@ inline fn by_order(ranges: [Ranges], counts: [u32], i: Size) -> Lanes {
     (low, high) = (ranges[i].lows[k], ranges[i].highs[k])
     width = 32 -% u32(u32.wrap(high -% low).leading_zeros())
     spare_base_bits = u32(u32.wrap(low ^ (low >> 31)).leading_zeros())
-    fixed = u32((whole_mark_bits + fixed_header_bits + 33) * head_count + k * head_widths)
+
+    // A base takes a bit for its sign, and 32 less those that it can spare.
+    fixed = u32((whole_mark_bits + fixed_header_bits + 1 + 32) * head_count + k * head_widths)
     choices[k] = i32.wrap((width *% counts[i] -% spare_base_bits) *% head_count +% width +% fixed)
   }
 

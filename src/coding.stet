@@ -58,6 +58,7 @@ pub inline fn Coding.fitting(order: Order, low: i32, high: i32) -> Coding {
   Coding { order, width: u8(u32(Int(high) - low).bit_width()), base: low }
 }
 
+// This is the plain rule. The packer applies it to a whole cell at once.
 inline fn Coding.code(self, residual: i32) -> u32 {
   claim @residual(result) == residual by bits
 

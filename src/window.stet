@@ -56,7 +56,7 @@ pub fn Rows.raw(self, y: Coordinate) -> [u8] { @d.chunk(max_order + y % cell_siz
 pub type Window {
   bytes: List<u8>,
   stride: Stride,
-  // How many rows it can hold, which ones it does, and the row that it never reads up to.
+  // How many rows it can hold, which ones it does, and where its job's rows end.
   capacity: Size,
   held: Span = Span { start: 0, end: 0 },
   end: Coordinate,
@@ -90,8 +90,11 @@ pub fn Window.move_to<E>(edit self, y: Coordinate, read: fn(Size, edit [u8]) fai
 pub fn Window.band(self, y: Coordinate) -> Rows {
   require @held.has(y)
 
-  start = (y - @held.start) * @stride + (margin - max_order) * bytes_per_point
-  all = @bytes[start..]
-  size = all.size - 12
-  Rows { a: all[..size], b: all[4..size + 4], c: all[8..size + 8], d: all[12..], stride: @stride }
+  start = (y - @held.start) * @stride + margin * bytes_per_point
+  (a, b, c) = (@shifted(start, 3), @shifted(start, 2), @shifted(start, 1))
+  Rows { a, b, c, d: @bytes[start..], stride: @stride }
+}
+
+inline fn Window.shifted(self, start: Size, points: Size) -> [u8] {
+  @bytes[start - points * bytes_per_point..@bytes.size - points * bytes_per_point]
 }

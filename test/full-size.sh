@@ -3,10 +3,19 @@
 set -eu
 
 shape="--columns 2800 --rows 2200"
-for design in toric progressive bifocal; do
+
+# Each design comes with the cksum of what the packer wrote for it before it was tuned.
+for case in toric:325677733 progressive:3456355372 bifocal:1055607999; do
+  design=${case%:*}
   "$PROGRAM" sample $design in.raw $shape
   "$PROGRAM" pack in.raw packed.lens $shape
   "$PROGRAM" unpack packed.lens - | cmp - in.raw
+
+  # The bytes are the same from a file or a pipe, and however many cores share the work.
+  [ "$(cksum < packed.lens | cut -d ' ' -f 1)" = "${case#*:}" ]
+  for cores in 1 7; do
+    cat in.raw | STET_CORES=$cores "$PROGRAM" pack - - $shape | cmp - packed.lens
+  done
 
   # The raw grid is 24,640,000 bytes.
   size=$(wc -c < packed.lens)
