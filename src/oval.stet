@@ -54,9 +54,7 @@ pub fn Oval.inside(self, y: Coordinate) -> Span {
   from_center = (2 * y + 1 - @rows).abs()
   if from_center > @height {
     prove @width * @width * (@height * @height - from_center * from_center) < 0
-    prove every x in 0..@columns { not @encloses(x, y) } by {
-      square_is_not_negative(2 * x + 1 - @columns, @height * @height)
-    }
+    prove every x in 0..@columns { not @encloses(x, y) }
 
     return Span { start: 0, end: 0 }
   }
@@ -70,11 +68,6 @@ pub fn Oval.inside(self, y: Coordinate) -> Span {
 
   start = max(@columns - reach, 0) / 2
   Span { start, end: @columns - start }
-}
-
-proof fn square_is_not_negative(n: Int, scale: Int) {
-  require scale > 0
-  claim n * n * scale >= 0
 }
 
 proof fn root_is_the_bound(n: Int, root: Int, limit: Int, scale: Int) {
