@@ -3,9 +3,10 @@
 ## Open questions
 - **Does "only additions" allow adding a negative?** Inside a region, each height is a running sum.
   But to carry on across a seam, the sums have to start from differences of heights that are
-  already restored. Those are taken by adding the two's complement, so an adder that can flip bits
-  is enough. The rule is read as being about heights: finding the oval's outline, cutting codes out
-  of bytes and the checksum use other arithmetic.
+  already restored, and they do the same beside a cell that the oval's edge cuts. Those are taken by
+  adding the two's complement, so an adder that can flip bits is enough. The rule is read as being
+  about heights: finding the oval's outline, cutting codes out of bytes and the checksum use other
+  arithmetic.
 - **What is the laboratory's file format?** The spec gives none. A grid is taken to be raw signed
   32-bit little-endian numbers, row by row, with the oval centered in it.
 - **Do the points outside the oval matter?** They're kept, apart from the heights, so that nothing
@@ -22,6 +23,8 @@
 
 ## Other rules
 - An output file is replaced whole or not at all, and can't be the input.
+- A raw file whose size or modification time changes while it's being packed is refused, with exit
+  code 2.
 - A file whose checksum is right but whose contents are malformed, which `pack` never writes, is
   refused where the fault is met. Rows before that may already have gone to a pipe.
 - The simulated cutter starts once its buffer is full. A row that's ready just as it's wanted is on

@@ -29,30 +29,46 @@ file that can't be read or written, and 3 if the cutter waited.
 
 ## Size and speed
 The sample above has a point every 0.05 mm, in nanometers. Its 6.16 MB pack to 323 KB, or 2.1 bits a
-height, where `xz -9` leaves 2.5 MB. On a four-core Xeon it packs in about 16 ms, and its rows unpack
-in 2 µs each. Packing holds the grid in memory: one of 11.5 GB took 15 s and 13 GB. Unpacking holds
-the packed file, its list of regions and four rows of heights.
+height, where `xz -9` leaves 2.5 MB.
+
+`bench/batch.py` packs, unpacks and cuts 90 lenses of three sizes, 1 GB in all. On a shared
+four-core Xeon that takes about 2 s. These are its times for one lens, from start to exit:
+
+| | 701 by 601 | 1401 by 1201 | 2801 by 2401 | Memory for the largest |
+|-|-|-|-|-|
+| `pack` | 4.2 ms | 7.4 ms | 16 ms | 8 MB |
+| `unpack` | 3.6 ms | 8.0 ms | 18 ms | 4.6 MB |
+| `cut` | 1.5 ms | 2.2 ms | 5.7 ms | 4.2 MB |
+
+Most of `unpack`'s time goes to writing and syncing its output. It holds the packed file, its list
+of regions and four rows of heights. `pack` reads a file twice, a few rows at a time: one of 4.2 GB
+took 1.5 s and 360 MB. A grid that comes through a pipe is held in memory.
 
 ## What's proved
 These hold for every call that returns.
 - Each step of a running sum undoes a difference exactly, whatever overflows, and the sums can
-  start from any three neighbors, as they do at a seam.
-- A residual in a region's range fits in that region's width, and comes back from its code.
+  start from any three neighbors, as they do at a seam. Adding eight terms at once, in a vector,
+  gives the same running totals as adding them in turn.
+- By the plain rule for one region, a residual in its range fits in its width, and comes back from
+  its code. That the vector loops, which do nearly all the work, follow that rule is only tested.
 - A row's inside points are exactly those in the ellipse. A point is set aside for the regions to
   code only if its neighbors, up to three to the left and three above, are all inside. That the
   packer keeps to those points is only tested.
-- Given the sizes of a whole and of its pieces, a split is chosen only if it's strictly smaller,
-  and no smaller choice is passed up.
+- Given an area's best size so far and the size of its pieces, a split is chosen only if it's
+  strictly smaller, and a smaller split is never passed up.
 - `unpack` starts its output only after the file's checksum has been found right, and no input can
   crash the reading of the file's frame.
 
 ## What's only tested
 - That a whole file comes back exactly, through the unpacker and through a separate plain reader.
-- That changing the points outside the oval changes nothing that's stored for those inside.
+- That the packer writes the same bytes as a separate plain one, however its work is shared out.
+- That changing the points outside the oval changes nothing that's stored for those inside. At the
+  oval's edge the packer's vectors do load such points, and what comes of them is thrown away.
 - That the sizes behind each split are the real ones, and that no other tree of halves is smaller.
+- That a raw file that's rewritten while it's being packed is refused, or packed as one lens.
 - That a forged file with a right checksum doesn't crash the unpacker. Indexes that aren't proved
   safe are checked at run time.
 - The cutter's simulation, and that the built program stays ahead of it.
 
 That heights are restored by additions alone is checked only by reading: see src/sums.stet,
-`difference` in src/differences.stet and `Coding.residual` in src/coding.stet.
+src/core_reader.stet, `difference` in src/differences.stet and `Coding.residual` in src/coding.stet.
