@@ -17,10 +17,12 @@ pub fn pack(grid: Grid, job_rows: Size = 24) -> List<u8> {
     (at, edit raw) => read(grid, at, edit raw),
     List<u8>(),
     (edit out, bytes) => out.extend(bytes),
-  )
+  ) catch packer.Changed(_) {
+    panic("a grid that didn't change was refused")
+  }
 }
 
 pub fn plan(grid: Grid) -> Plan {
   jobs = regions.pieces(Area.of_grid(grid.oval).rows, 24)
-  packer.first_pass(grid.oval, jobs, (at, edit raw) => read(grid, at, edit raw)).0
+  packer.first_pass(grid.oval, jobs, (at, edit raw) => read(grid, at, edit raw)).plan
 }

@@ -8,7 +8,7 @@ import ./container { Damaged }
 import ./cutter { BufferRows, Cutter, RowTime }
 import ./grid { Grid, bytes_per_point }
 import ./oval { Oval, Side }
-import ./packer
+import ./packer { Changed }
 import ./samples { Design }
 import ./summary
 import ./unpacker { Unpacker }
@@ -132,10 +132,20 @@ fn Raw.pack<S: Owned>(
   take sink: S,
   add: concurrent fn(edit S, [u8]) fails io.Error,
 ) -> S {
-  // A file is read twice, and a plan for one lens would garble another.
+  // The packer notices if its readings differ. They don't if a rewrite is waiting halfway through.
   before = if self is :file(file) { some(file.stat()) } else { none }
-  filled =
-    packer.pack(oval, packer.jobs_for(oval), (at, edit into) => @read(at, edit into), sink, add)
+  jobs = packer.jobs_for(oval)
+  filled = packer.pack(
+    oval,
+    jobs,
+    (at, edit into) => @read(at, edit into),
+    sink,
+    add,
+  ) catch Changed(_) {
+    :file(file) = self else panic("a grid in memory can't change")
+    fail file.error(:changed)
+  }
+
   if self is :file(file) and file.stat() != before { fail file.error(:changed) }
   filled
 }

@@ -1,5 +1,8 @@
 // Packs a raw grid, which it reads twice: once to plan the regions, and once to write their codes.
-// In each pass the cores share jobs, and each job reads its own rows.
+// In each pass the cores share jobs, and each job reads its own rows and the three above them.
+//
+// Residuals of one lens, summed from the heights of another, would give heights that neither had.
+// So all the readings of a row have to agree.
 import cores
 import cursor/low_bits
 import ./band { Band }
@@ -15,13 +18,16 @@ import ./regions { Area, Axis, Piece, cell_size }
 import ./rim
 import ./steps { Plan, Strips, Walker }
 import ./sweep { Sweep }
-import ./window { Window }
+import ./window { Fingerprint, Window }
 
 // A job has up to this many points, or this many rows if that's more.
 const job_points = 1 << 18
 const job_rows = 128
 
 const no_core = Span { start: 0, end: 0 }
+
+// The raw grid wasn't the same each time that it was read.
+pub type Changed {}
 
 // Divides a grid's rows into jobs. Any other pieces from halving them give the same packed file.
 pub fn jobs_for(oval: Oval) -> List<Piece> {
@@ -36,20 +42,24 @@ pub fn pack<S: Owned, E: Copy>(
   take sink: S,
   add: concurrent fn(edit S, [u8]) fails E,
 ) -> S {
-  (plan, front) = first_pass(oval, jobs, read)
+  FirstPass { plan, front, fingerprints } = first_pass(oval, jobs, read)
+  for i in 1..fingerprints.size {
+    if fingerprints[i].above != fingerprints[i - 1].last { fail Changed {} }
+  }
+
   var seal = Seal {}
   seal.cover(front)
   add(edit sink, front)
 
   var parts: List<Part> = [:tree]
-  for job in jobs { parts.push(:codes(job.span)) }
+  for i, job in jobs { parts.push(:codes(job.span, fingerprints[i])) }
   var output = cores.fold(
     parts,
     :in_order,
     Output { sink, seal },
     part => match part {
       :tree => write_tree(oval, plan)
-      :codes(rows) => write_codes(oval, plan, rows, read)
+      :codes(rows, planned_for) => write_codes(oval, plan, rows, planned_for, read)
     },
     (edit so_far, take bits) => {
       so_far.bits.add(bits.bytes, 0, bits.count)
@@ -64,7 +74,7 @@ pub fn pack<S: Owned, E: Copy>(
 }
 
 // A part of the core section.
-type Part = tree | codes(Span)
+type Part = tree | codes(Span, Fingerprint)
 
 data Output<S> { sink: S, seal: Seal, bits: BitList = BitList {} }
 
@@ -76,31 +86,34 @@ fn Output.drain<S, E>(edit self, add: fn(edit S, [u8]) fails E) {
 }
 
 // What the first pass finds in one job's rows, and in all the rows so far.
-data Finding { band: Solved, joins: u8, runs: outside.Writer, rim: List<u8> }
-data Findings { planner: Planner, runs: outside.Writer, rim: List<u8> }
+data Finding { band: Solved, joins: u8, runs: outside.Writer, rim: List<u8>, read: Fingerprint }
+data Findings { planner: Planner, runs: outside.Writer, rim: List<u8>, read: List<Fingerprint> }
 
-// Returns the plan, and the packed file as far as its core section.
+// `front` is the packed file as far as its core section, and there's a fingerprint for each job.
+pub data FirstPass { plan: Plan, front: List<u8>, fingerprints: List<Fingerprint> }
+
 pub fn first_pass<E: Copy>(
   oval: Oval,
   jobs: [Piece],
   read: concurrent fn(Size, edit [u8]) fails E,
-) -> (Plan, List<u8>) {
+) -> FirstPass {
   strips = Strips(oval.columns)
   var all = cores.fold(
     jobs,
     :in_order,
-    Findings { planner: Planner(strips), runs: outside.Writer(), rim: [] },
+    Findings { planner: Planner(strips), runs: outside.Writer(), rim: [], read: [] },
     job => examine(oval, job, Planner(strips), read),
     (edit so_far, take found) => {
       so_far.runs.append(found.runs)
       so_far.rim.extend(found.rim)
+      so_far.read.push(found.read)
       so_far.planner.add(take found.band, found.joins)
     },
   )
 
   plan = (take all.planner).plan()
   front = container.front(oval, (take all.runs).finish(), all.rim, plan.bits.ceil_div(8))
-  (plan, front)
+  FirstPass { plan, front, fingerprints: take all.read }
 }
 
 fn examine<E>(
@@ -126,7 +139,13 @@ fn examine<E>(
     planner.add_cells(rows, spans, band.joins)
   }
 
-  Finding { band: planner.finish(), joins: job.joins, runs, rim: rim_bytes }
+  Finding {
+    band: planner.finish(),
+    joins: job.joins,
+    runs,
+    rim: rim_bytes,
+    read: window.fingerprint(),
+  }
 }
 
 data TreeWriter { out: low_bits.Writer }
@@ -159,6 +178,7 @@ fn write_codes<E>(
   oval: Oval,
   plan: Plan,
   rows: Span,
+  planned_for: Fingerprint,
   read: fn(Size, edit [u8]) fails E,
 ) -> BitList {
   var found = Collector { top: rows.start, sweep: Sweep(oval) }
@@ -175,5 +195,6 @@ fn write_codes<E>(
     core_writer.write_band(band, window.band(y), spans, edit scratch, edit out)
   }
 
+  if window.fingerprint() != planned_for { fail Changed {} }
   out
 }

@@ -68,3 +68,59 @@ test "a grid that's too wide for its window to hold at once" {
   grid = samples.lens(:bifocal, Oval.inscribed(each(701, 1031), 35))
   expect plain_reader.unpack(in_memory.pack(grid, job_rows: 35)) == grid
 }
+
+// A raw file with no modification time. Each bit of `turns` says which of two grids a read finds.
+shared type Flicker { turns: Size }
+
+fn Flicker.next(edit self) -> Size { replace(edit @turns, @turns / 2) % 2 }
+
+shared port Turns = Flicker { next }
+
+// There are three jobs, and each reads once in each pass.
+fn pack_flickering(grids: [Grid; 2], turns: Size) -> List<u8> {
+  oval = grids[0].oval
+  with Turns = Flicker { turns } {
+    pack(
+      oval,
+      regions.pieces(Area.of_grid(oval).rows, cell_size),
+      (at, edit raw) => in_memory.read(grids[Turns.next()], at, edit raw),
+      List<u8>(),
+      (edit out, bytes) => out.extend(bytes),
+    )
+  }
+}
+
+fn slope(bump: fn(Int, Int) -> Int) -> Grid {
+  Grid.filled_by(Oval.inscribed(40, 24), (x, y) => i32(900 * y + (x * y) % 7 + bump(x, y)))
+}
+
+test "a grid that changes between any two reads is refused, or packed as one lens" {
+  // A new surface, a new level, and one new point: above a job, within one, and outside the oval.
+  other = each(
+    slope((x, y) => (x * 7 + y).pow(3) % 1009),
+    slope((_, _) => 1000),
+    slope((x, y) => Int(x == 21 and y == 7)),
+    slope((x, y) => Int(x == 21 and y == 19)),
+    slope((x, y) => Int(x == 0 and y == 0)),
+  )
+
+  (grids, turns) = ([slope((_, _) => 0), other], each(0..64))
+  packed = pack_flickering(grids, turns) catch Changed(_) {
+    expect 0 < turns < 63
+    return
+  }
+
+  expect grids.any(grid => packed == in_memory.pack(grid))
+}
+
+test "a job that always finds other rows above it than the job before did is refused" {
+  (grid, raised) = (slope((_, _) => 0), slope((_, y) => y * y))
+  jobs = regions.pieces(Area.of_grid(grid.oval).rows, 16)
+  expect pack(
+    grid.oval,
+    jobs,
+    (at, edit raw) => in_memory.read(if at == 0 { grid } else { raised }, at, edit raw),
+    List<u8>(),
+    (edit out, bytes) => out.extend(bytes),
+  ) fails Changed {}
+}

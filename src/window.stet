@@ -1,4 +1,5 @@
 // Holds a few rows of a raw grid, so that packing never needs all of them in memory.
+import crc
 import ./differences { Times }
 import ./grid { bytes_per_point }
 import ./oval { Coordinate, Oval, Span, max_order, max_side }
@@ -60,7 +61,14 @@ pub type Window {
   capacity: Size,
   held: Span = Span { start: 0, end: 0 },
   end: Coordinate,
+  // Checksums of the three rows above its job, and of all that it has read.
+  above: u32 = 0,
+  all: u32 = 0,
 }
+
+// Tells whether two readings of the same rows agreed. `last` covers a job's last three rows, which
+// are those `above` the next job.
+pub data Fingerprint { above: u32, all: u32, last: u32 }
 
 // Returns a window that can move down these rows.
 pub fn Window.new(oval: Oval, rows: Span) -> Window {
@@ -83,8 +91,17 @@ pub fn Window.move_to<E>(edit self, y: Coordinate, read: fn(Size, edit [u8]) fai
   }
 
   top = y - max_order
-  read(first * stride, edit rows[(first - top) * stride..(end - top) * stride])
+  edit fresh = rows[(first - top) * stride..(end - top) * stride]
+  read(first * stride, edit fresh)
+  if first < y { @above = crc.crc32(0, fresh[..(y - first) * stride]) }
+  @all = crc.crc32(@all, fresh)
   @held = Span { start: y, end }
+}
+
+// Call this once the window has moved down all its job's rows.
+pub fn Window.fingerprint(self) -> Fingerprint {
+  last_rows = @bytes[margin * bytes_per_point + @held.size() * @stride..][..max_order * @stride]
+  Fingerprint { above: @above, all: @all, last: crc.crc32(0, last_rows) }
 }
 
 pub fn Window.band(self, y: Coordinate) -> Rows {
