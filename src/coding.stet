@@ -42,6 +42,9 @@ fn make_layouts() -> [Layout; max_narrow_width + 1] {
   all
 }
 
+// Returns the largest code of this width.
+pub inline fn mask_of(width: Width) -> u32 { u32((u64(1) << width) - 1) }
+
 // The coding of a region that has no core points.
 pub inline fn Coding.empty() -> Coding { Coding { order: Order.from_number(0), width: 0, base: 0 } }
 
@@ -139,7 +142,7 @@ pub inline fn read_narrow(codes: [u8], at: Size, width: Width) -> Group {
 
 // The same for codes of any width.
 pub inline fn read_wide(codes: [u8], at: Size, width: Width) -> Group {
-  (bytes, mask) = (codes[at..at + group_padding], u32((u64(1) << width) - 1))
+  (bytes, mask) = (codes[at..at + group_padding], mask_of(width))
   var words = [u32(0); group_size], group = [i32(0); group_size]
   for k in 0..group_size {
     bit = k * Int(width)

@@ -3,6 +3,7 @@ import ./grid { Grid, bytes_per_point, raw_of }
 import ./packer
 import ./regions { Area }
 import ./steps { Plan }
+import ./window { Changed }
 
 pub fn read(grid: Grid, at: Size, edit raw: [u8]) {
   raw.copy_from(raw_of(grid.points[at / bytes_per_point..][..raw.size / bytes_per_point]))
@@ -17,7 +18,7 @@ pub fn pack(grid: Grid, job_rows: Size = 24) -> List<u8> {
     (at, edit raw) => read(grid, at, edit raw),
     List<u8>(),
     (edit out, bytes) => out.extend(bytes),
-  ) catch packer.Changed(_) {
+  ) catch Changed(_) {
     panic("a grid that didn't change was refused")
   }
 }

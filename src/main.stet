@@ -8,10 +8,11 @@ import ./container { Damaged }
 import ./cutter { BufferRows, Cutter, RowTime }
 import ./grid { Grid, bytes_per_point }
 import ./oval { Oval, Side }
-import ./packer { Changed }
+import ./packer
 import ./samples { Design }
 import ./summary
 import ./unpacker { Unpacker }
+import ./window { Changed }
 
 // Packs a lens's height map without loss. A raw grid is signed 32-bit little-endian, row by row.
 type Command =

@@ -18,16 +18,13 @@ import ./regions { Area, Axis, Piece, cell_size }
 import ./rim
 import ./steps { Plan, Strips, Walker }
 import ./sweep { Sweep }
-import ./window { Fingerprint, Window }
+import ./window { Changed, Fingerprint, Window }
 
 // A job has up to this many points, or this many rows if that's more.
 const job_points = 1 << 18
 const job_rows = 128
 
 const no_core = Span { start: 0, end: 0 }
-
-// The raw grid wasn't the same each time that it was read.
-pub type Changed {}
 
 // Divides a grid's rows into jobs. Any other pieces from halving them give the same packed file.
 pub fn jobs_for(oval: Oval) -> List<Piece> {

@@ -21,7 +21,8 @@ pub fn in_any(cores: Cores) -> Span {
   Span { start: min(start, end), end }
 }
 
-fn in_all(cores: Cores) -> Span {
+// Returns the columns that are in every row's core.
+pub fn in_all(cores: Cores) -> Span {
   var common = cores[0]
   for core in cores { common = common.overlap(core) }
   common

@@ -70,6 +70,9 @@ pub type Window {
 // are those `above` the next job.
 pub data Fingerprint { above: u32, all: u32, last: u32 }
 
+// The raw grid wasn't the same each time that it was read.
+pub data Changed {}
+
 // Returns a window that can move down these rows.
 pub fn Window.new(oval: Oval, rows: Span) -> Window {
   stride = oval.columns * bytes_per_point
