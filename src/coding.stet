@@ -124,9 +124,9 @@ pub inline fn write_wide(codes: Group, width: Width, edit out: [u8]) {
   }
 }
 
-// Returns the residual whose code begins at this bit. Any bits past the end read as zeros.
-pub inline fn Coding.read(self, codes: [u8], position: Size) -> i32 {
-  @residual(u32.wrap(low_bits.peek_at(codes, position) & ((u64(1) << @width) - 1)))
+// Returns the code that begins at this bit. Any bits past the end read as zeros.
+pub inline fn read_one(codes: [u8], position: Size, width: Width) -> i32 {
+  i32.wrap(low_bits.peek_at(codes, position) & ((u64(1) << width) - 1))
 }
 
 // Returns the group of narrow codes that begins at the byte `at`.

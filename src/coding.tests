@@ -42,7 +42,9 @@ test "residuals read back at every width, in the bits that were promised" (
 
     (header, start) = Coding.read_header(low_bits.peek_at(written, 0)) else panic("refused")
     expect header == coding and start + residuals.size * width == coding.bits(u32(residuals.size))
-    expect List.filled_by(residuals.size, i => coding.read(written, start + i * width)) == residuals
+    for i, residual in residuals {
+      expect coding.base +% read_one(written, start + i * width, coding.width) == residual
+    }
 
     var bytes = List.filled((residuals.size * width / 8).round_up(8) + group_padding, u8(0))
     align(concat([written, [u8(0xff)].repeat(slack)]), start, edit bytes)

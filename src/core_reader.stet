@@ -1,11 +1,12 @@
 // Restores the heights in the oval's core, a row at a time.
 import cursor/low_bits
 import ./band { Band }
-import ./coding { group_padding, read_narrow, read_wide }
-import ./grid { Above, bytes_per_point, point_at, set_point }
+import ./coding { group_padding, read_narrow, read_one, read_wide }
+import ./grid { bytes_per_point }
+import ./height { Height, Heights, Row }
 import ./oval { Coordinate, Oval, Span, max_order }
 import ./regions { Area, cell_size }
-import ./sums { GroupSums, Sums }
+import ./sums { Above, GroupSums, Sums }
 import ./sweep { Sweep }
 
 pub type CoreReader {
@@ -17,8 +18,8 @@ pub type CoreReader {
   // The codes of one row's whole cells, shifted so that each cell's begin on a byte.
   aligned: List<u8>,
   // With its height in the row above, these are the sums that run down each column.
-  slopes: List<i32>,
-  curves: List<i32>,
+  slopes: Row,
+  curves: Row,
   core_above: Span = Span { start: 0, end: 0 },
 }
 
@@ -35,8 +36,8 @@ pub fn CoreReader.open(oval: Oval, section: [u8]) -> CoreReader? {
     sweep,
     band: Band(oval.columns),
     aligned: List.filled(oval.columns * bytes_per_point + group_padding, 0),
-    slopes: List.filled(oval.columns, 0),
-    curves: List.filled(oval.columns, 0),
+    slopes: Row(oval.columns),
+    curves: Row(oval.columns),
   }
 }
 
@@ -47,14 +48,8 @@ pub fn CoreReader.is_at_end(self) -> Bool {
   @position.ceil_div(8) == @section.size and low_bits.peek_at(@section, @position) == 0
 }
 
-// Restores the core of the raw row y, once its left rim is there.
-pub simd fn CoreReader.read_row(
-  edit self,
-  y: Coordinate,
-  core: Span,
-  above: Above,
-  edit row: [u8],
-) {
+// Restores the core of the row y, once its left rim is there.
+pub simd fn CoreReader.read_row(edit self, y: Coordinate, core: Span, above: Above, edit row: Row) {
   core_above = replace(edit @core_above, core)
   if y % cell_size == 0 {
     @sweep.each_starting_at(y, (columns, coding) => {
@@ -87,34 +82,31 @@ pub simd fn CoreReader.read_row(
 }
 
 // A column's sums start afresh below a seam, and where the oval has widened.
-simd fn start_columns(columns: Span, above: Above, edit slopes: [i32], edit curves: [i32]) {
-  require above.has(columns.end), columns.end <= slopes.size, columns.end <= curves.size
+simd fn start_columns(columns: Span, above: Above, edit slopes: Row, edit curves: Row) {
+  require above.has(columns.end), slopes.has(columns.end), curves.has(columns.end)
 
   for x in columns.start..columns.end {
-    started = Sums.after(point_at(above.a, x), point_at(above.b, x), point_at(above.c, x))
-    (slopes[x], curves[x]) = (started.slope, started.curve)
+    started = Sums.after(above.a.get(x), above.b.get(x), above.c.get(x))
+    slopes.set(x, started.slope)
+    curves.set(x, started.curve)
   }
 }
 
 // Restores part of one cell's row, a point at a time.
-fn CoreReader.read_points(edit self, columns: Span, above: Above, edit row: [u8]) {
-  require columns.start >= max_order,
-    above.has(columns.end),
-    columns.end * bytes_per_point <= row.size
+fn CoreReader.read_points(edit self, columns: Span, above: Above, edit row: Row) {
+  require columns.start >= max_order, above.has(columns.end), row.has(columns.end)
+  require @slopes.has(columns.end), @curves.has(columns.end)
 
   (cell, section) = (columns.start / cell_size, @section)
   coding = @band.coding(cell)
-  edit slopes = @slopes[..columns.end]
-  edit curves = @curves[..columns.end]
   var position = @position
   @band.with_kind(cell, (across, down, _) => {
     var running = sums.before(columns.start, down, above, row)
     for x in columns.start..columns.end {
-      running = running.add(across, coding.read(section, position))
+      code = read_one(section, position, coding.width)
       position += coding.width
-      height =
-        sums.add_down(down, running.value, point_at(above.c, x), edit slopes[x], edit curves[x])
-      set_point(edit row, x, height)
+      running = running.add(across, Height(coding.base).plus(Height(code)))
+      row.set(x, sums.add_down(x, down, running.value, above, edit @slopes, edit @curves))
     }
   })
 
@@ -127,13 +119,13 @@ simd fn restore_cells(
   cells: Span,
   codes: [u8],
   above: Above,
-  edit slopes: [i32],
-  edit curves: [i32],
-  edit row: [u8],
+  edit slopes: Row,
+  edit curves: Row,
+  edit row: Row,
 ) {
   require cells.start > 0, band.has(cells.end), cells.end * cell_size <= oval.max_side
-  require above.has(cells.end * cell_size), cells.end * cell_size * bytes_per_point <= row.size
-  require cells.end * cell_size <= slopes.size, cells.end * cell_size <= curves.size
+  require above.has(cells.end * cell_size), row.has(cells.end * cell_size)
+  require slopes.has(cells.end * cell_size), curves.has(cells.end * cell_size)
 
   (widths, bases) = (band.widths[..], band.bases[..])
   var at: Size = 0
@@ -141,23 +133,15 @@ simd fn restore_cells(
     var running = GroupSums(sums.before(run.start * cell_size, down, above, row))
     for cell in run.start..run.end {
       (width, x) = (widths[cell], cell * cell_size)
-      var group = if is_narrow {
-        read_narrow(codes, at, width)
-      } else {
-        read_wide(codes, at, width)
-      }
+      stored = if is_narrow { read_narrow(codes, at, width) } else { read_wide(codes, at, width) }
 
       at += width
 
-      for k in 0..cell_size { group[k] = group[k] +% bases[cell] }
-      group = running.add(across, group)
+      var group = running.add(across, Heights.all(Height(bases[cell])).plus(Heights(stored)))
       if down == 3 { group = sums.add_to_columns(edit curves, x, group) }
       if down >= 2 { group = sums.add_to_columns(edit slopes, x, group) }
-      if down >= 1 {
-        for k in 0..cell_size { group[k] = group[k] +% point_at(above.c, x + k) }
-      }
-
-      for k in 0..cell_size { set_point(edit row, x + k, group[k]) }
+      if down >= 1 { group = above.c.get_group(x).plus(group) }
+      row.set_group(x, group)
     }
   }))
 }

@@ -2,7 +2,6 @@
 //
 // All of this arithmetic wraps at 32 bits, and so do the sums that undo it. That's why a residual
 // never needs more bits than a height, and why an overflow loses nothing.
-import ./grid { Above, point_at }
 import ./oval { max_order }
 
 pub type Times = u8 where it <= max_order
@@ -22,27 +21,12 @@ pub inline fn Order.from_number(number: OrderNumber) -> Order {
   Order { across: u8(number / (max_order + 1)), down: u8(number % (max_order + 1)) }
 }
 
-// Subtracts by adding the complement. Unpacking takes differences at seams, and may only add.
-inline fn minus(a: i32, b: i32) -> i32 {
-  claim result == a -% b by bits
-
-  a +% (~b +% 1)
-}
-
 // Returns the difference at d, the last of four neighbors in a line.
 pub inline fn difference(times: Times, a: i32, b: i32, c: i32, d: i32) -> i32 {
   match times {
     0 => d
-    1 => minus(d, c)
-    2 => minus(d, c) +% minus(b, c)
-    else => minus(d, a) +% minus(b, c) +% minus(b, c) +% minus(b, c)
+    1 => d -% c
+    2 => (d -% c) +% (b -% c)
+    else => (d -% a) +% (b -% c) +% (b -% c) +% (b -% c)
   }
-}
-
-// Returns the difference down column x at a raw row.
-pub inline fn down_at(x: Size, times: Times, above: Above, row: [u8]) -> i32 {
-  a = if times == 3 { point_at(above.a, x) } else { 0 }
-  b = if times >= 2 { point_at(above.b, x) } else { 0 }
-  c = if times >= 1 { point_at(above.c, x) } else { 0 }
-  difference(times, a, b, c, point_at(row, x))
 }

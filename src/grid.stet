@@ -29,14 +29,6 @@ pub inline fn set_point(edit raw: [u8], x: Size, point: i32) {
   raw.store_le32(x * bytes_per_point, u32.wrap(point))
 }
 
-// The three raw rows above another, from the top down.
-pub data Above { a: [u8], b: [u8], c: [u8] }
-
-pub inline fn Above.has(self, columns: Coordinate) -> Bool {
-  size = columns * bytes_per_point
-  size <= @a.size and size <= @b.size and size <= @c.size
-}
-
 pub fn raw_of(points: [i32]) -> List<u8> {
   var raw = List.filled(points.size * bytes_per_point, u8(0))
   for x, point in points { set_point(edit raw, x, point) }

@@ -161,7 +161,7 @@ fn unpack(input: Path?, output: Path?) {
   io.save_or_print(output, add => {
     for y in 0..unpacker.oval.rows {
       unpacker.advance()
-      row = unpacker.row
+      row = unpacker.row.raw()
       boundary = min(write_size - y * row.size % write_size, row.size)
       add(row[..boundary])
       add(row[boundary..])

@@ -4,7 +4,9 @@
 // run is a varint count and then a 32-bit little-endian value.
 import cursor { Cursor }
 import leb128
-import ./grid { bytes_per_point, point_at, set_point }
+import ./grid { bytes_per_point, point_at }
+import ./height { Height, Row }
+import ./oval { Span }
 
 pub type Writer { out: List<u8> = [], value: i32 = 0, count: Size = 0 }
 
@@ -52,18 +54,19 @@ pub type Reader { input: Cursor, value: i32 = 0, count: Size = 0 }
 
 pub fn Reader.new(runs: [u8]) -> Reader { Reader { input: cursor.new(runs) } }
 
-pub simd fn Reader.fill(edit self, edit raw: [u8]) {
-  size = raw.size / bytes_per_point
-  var at: Size = 0
-  while at < size {
+pub simd fn Reader.fill(edit self, columns: Span, edit row: Row) {
+  require row.has(columns.end)
+
+  var at: Size = columns.start
+  while at < columns.end {
     if @count == 0 {
       @count = @input.varint_size()
       @value = i32.wrap(@input.le32())
     }
 
-    repeats = min(@count, size - at)
-    value = @value
-    for x in at..at + repeats { set_point(edit raw, x, value) }
+    repeats = min(@count, columns.end - at)
+    value = Height(@value)
+    for x in at..at + repeats { row.set(x, value) }
     @count -= repeats
     at += repeats
   }

@@ -14,9 +14,10 @@ test "runs read back in the pieces that were added" (fillers: List<List<Filler>>
   runs = runs_of(pieces)
   var reader = Reader(runs)
   for piece in pieces {
-    var points = List.filled(piece.size * bytes_per_point, u8(99))
-    reader.fill(edit points)
-    expect grid.from_raw(points) == piece
+    var row = Row(piece.size + 1)
+    for x in 0..=piece.size { row.set(x, Height(99)) }
+    reader.fill(Span { start: 0, end: piece.size }, edit row)
+    expect grid.from_raw(row.raw()) == piece + [99]
   }
 
   expect reader.is_at_end()

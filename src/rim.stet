@@ -6,7 +6,8 @@
 import cursor { Cursor }
 import leb128
 import ./differences { difference }
-import ./grid { point_at, set_point }
+import ./grid { point_at }
+import ./height { Height, Row }
 import ./oval { RowShape, max_order }
 import ./sums { Sums }
 
@@ -28,27 +29,26 @@ inline fn residual(row: [u8], start: Size, x: Size) -> i32 {
 }
 
 // Restores the rim to the left of the core, or the whole row's if it has no core.
-pub fn read_left(edit input: Cursor, shape: RowShape, edit row: [u8]) {
+pub fn read_left(edit input: Cursor, shape: RowShape, edit row: Row) {
   var running = Sums {}
   for x in shape.inside.start..shape.core.start {
     running = running.add(u8(min(x - shape.inside.start, max_order)), read_residual(edit input))
-    set_point(edit row, x, running.value)
+    row.set(x, running.value)
   }
 }
 
 // Restores the rim to the right of the core, once the core is restored.
-pub fn read_right(edit input: Cursor, shape: RowShape, edit row: [u8]) {
+pub fn read_right(edit input: Cursor, shape: RowShape, edit row: Row) {
   start = shape.core.end
   if start == shape.inside.end { return }
-  var running =
-    Sums.after(point_at(row, start - 3), point_at(row, start - 2), point_at(row, start - 1))
+  var running = Sums.after(row.get(start - 3), row.get(start - 2), row.get(start - 1))
   for x in start..shape.inside.end {
     running = running.add(max_order, read_residual(edit input))
-    set_point(edit row, x, running.value)
+    row.set(x, running.value)
   }
 }
 
-inline fn read_residual(edit input: Cursor) -> i32 {
+inline fn read_residual(edit input: Cursor) -> Height {
   offset = input.position()
-  i32.of(input.zigzag_varint()) else fail cursor.Error { offset, kind: :too_large }
+  Height(i32.of(input.zigzag_varint()) else fail cursor.Error { offset, kind: :too_large })
 }

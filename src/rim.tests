@@ -13,14 +13,14 @@ test "each row's rim reads back the same" (surface: model.Surface) {
   grid = surface.grid()
   for y, shape in grid.oval.row_shapes() {
     RowShape { inside, core } = shape
-    var out = List<u8>(), row = List.filled(grid.oval.columns * 4, u8(0))
+    var out = List<u8>(), row = Row(grid.oval.columns)
     write(raw_of(grid.row(y)), shape, edit out)
 
     var input = cursor.new(out)
     read_left(edit input, shape, edit row)
-    for x in core.start..core.end { set_point(edit row, x, grid.row(y)[x]) }
+    for x in core.start..core.end { row.set(x, Height(grid.row(y)[x])) }
     read_right(edit input, shape, edit row)
-    for x in inside.start..inside.end { expect point_at(row, x) == grid.row(y)[x] }
+    for x in inside.start..inside.end { expect point_at(row.raw(), x) == grid.row(y)[x] }
     expect input.is_at_end()
   }
 }

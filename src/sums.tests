@@ -1,11 +1,10 @@
 import ./differences { Order }
-import ./grid { raw_of }
 import ./model
 
 test "cubes are restored from their constant third difference" {
-  var sums = Sums.after(1, 8, 27)
-  for cube in [64, 125, 216] {
-    sums = sums.add(3, 6)
+  var sums = Sums.after(Height(1), Height(8), Height(27))
+  for cube in [Height(64), Height(125), Height(216)] {
+    sums = sums.add(3, Height(6))
     expect sums.value == cube
   }
 }
@@ -13,13 +12,14 @@ test "cubes are restored from their constant third difference" {
 test "a group is summed as its points would be, one at a time" (
   start: Sums,
   times: Times,
-  groups: List<Group>,
+  groups: List<Heights>,
 ) {
   var singly = start, together = GroupSums(start)
   for residuals in groups {
-    for k, value in together.add(times, residuals) {
-      singly = singly.add(times, residuals[k])
-      expect value == singly.value
+    values = together.add(times, residuals)
+    for k in 0..group_size {
+      singly = singly.add(times, residuals.get(k))
+      expect values.get(k) == singly.value
     }
   }
 }
@@ -30,24 +30,22 @@ test "sums down and across restore a block from its neighbors" (
 ) {
   grid = surface.grid()
   if grid.oval.columns <= max_order or grid.oval.rows <= max_order { return }
-  raw = List.filled_by(grid.oval.rows, y => raw_of(grid.row(y)))
-  var columns = List.filled_by(
-    grid.oval.columns,
-    x => Sums.after(grid.row(0)[x], grid.row(1)[x], grid.row(2)[x]),
-  )
+  var slopes = Row(grid.oval.columns), curves = Row(grid.oval.columns)
+  var rows = List.filled(grid.oval.rows, Row(grid.oval.columns))
+  for x in 0..grid.oval.columns {
+    for y, edit row in rows { row.set(x, Height(grid.row(y)[x])) }
+    started = Sums.after(rows[0].get(x), rows[1].get(x), rows[2].get(x))
+    slopes.set(x, started.slope)
+    curves.set(x, started.curve)
+  }
+
   for y in max_order..grid.oval.rows {
-    above = Above { a: raw[y - 3], b: raw[y - 2], c: raw[y - 1] }
-    var sums = before(max_order, order.down, above, raw[y])
+    above = Above { a: rows[y - 3], b: rows[y - 2], c: rows[y - 1] }
+    var sums = before(max_order, order.down, above, rows[y])
     for x in max_order..grid.oval.columns {
-      sums = sums.add(order.across, model.residual(grid, x, y, order.across, order.down))
-      edit column = columns[x]
-      expect add_down(
-        order.down,
-        sums.value,
-        grid.row(y - 1)[x],
-        edit column.slope,
-        edit column.curve,
-      ) == grid.row(y)[x]
+      sums = sums.add(order.across, Height(model.residual(grid, x, y, order.across, order.down)))
+      expect add_down(x, order.down, sums.value, above, edit slopes, edit curves)
+        == Height(grid.row(y)[x])
     }
   }
 }

@@ -2,10 +2,11 @@
 import cursor { Cursor }
 import ./container { Damaged, Sections }
 import ./core_reader { CoreReader }
-import ./grid { Above, bytes_per_point }
+import ./height { Row }
 import ./outside
-import ./oval { Outline, Oval }
+import ./oval { Outline, Oval, Span }
 import ./rim
+import ./sums { Above }
 
 pub type Unpacker {
   pub readonly oval: Oval,
@@ -14,14 +15,14 @@ pub type Unpacker {
   runs: outside.Reader,
   rim: Cursor,
   core: CoreReader,
-  // The latest row, and the three rows above it from the top down, all in their raw form.
-  pub readonly row: List<u8>,
-  above: (List<u8>, List<u8>, List<u8>),
+  // The latest row.
+  pub readonly row: Row,
+  above: Above,
 }
 
 pub fn Unpacker.new(sections: Sections) -> Unpacker fails Damaged {
   oval = sections.oval
-  blank = List.filled(oval.columns * bytes_per_point, u8(0))
+  blank = Row(oval.columns)
   Unpacker {
     oval,
     outline: Outline(oval, 0),
@@ -29,7 +30,7 @@ pub fn Unpacker.new(sections: Sections) -> Unpacker fails Damaged {
     rim: cursor.new(sections.rim),
     core: CoreReader.open(oval, sections.core) else fail :malformed,
     row: blank,
-    above: (blank, blank, blank),
+    above: Above { a: blank, b: blank, c: blank },
   }
 }
 
@@ -37,9 +38,12 @@ pub fn Unpacker.new(sections: Sections) -> Unpacker fails Damaged {
 pub fn Unpacker.advance(edit self) fails Damaged {
   require @outline.y < @oval.rows
 
-  swap(edit @above.0, edit @above.1)
-  swap(edit @above.1, edit @above.2)
-  swap(edit @above.2, edit @row)
+  // Heights are restored by additions alone, since none is ever seen as a plain number.
+  claim never uses Row.raw
+
+  swap(edit @above.a, edit @above.b)
+  swap(edit @above.b, edit @above.c)
+  swap(edit @above.c, edit @row)
   @restore_row() catch _ { fail :malformed }
 
   if @core.has_overrun() { fail :malformed }
@@ -49,11 +53,11 @@ pub fn Unpacker.advance(edit self) fails Damaged {
 fn Unpacker.restore_row(edit self) fails cursor.Error {
   y = @outline.y
   shape = @outline.next()
-  @runs.fill(edit @row[..shape.inside.start * bytes_per_point])
+  @runs.fill(Span { start: 0, end: shape.inside.start }, edit @row)
   rim.read_left(edit @rim, shape, edit @row)
-  @core.read_row(y, shape.core, Above { a: @above.0, b: @above.1, c: @above.2 }, edit @row)
+  @core.read_row(y, shape.core, @above, edit @row)
   rim.read_right(edit @rim, shape, edit @row)
-  @runs.fill(edit @row[shape.inside.end * bytes_per_point..])
+  @runs.fill(Span { start: shape.inside.end, end: @oval.columns }, edit @row)
 }
 
 fn Unpacker.is_at_end(self) -> Bool { @runs.is_at_end() and @rim.is_at_end() and @core.is_at_end() }

@@ -6,7 +6,7 @@ fn points_of(sections: Sections) -> List<i32> {
   var unpacker = Unpacker(sections), points = List<i32>()
   for _ in 0..sections.oval.rows {
     unpacker.advance()
-    points.extend(from_raw(unpacker.row))
+    points.extend(from_raw(unpacker.row.raw()))
   }
 
   points
