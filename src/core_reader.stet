@@ -137,11 +137,8 @@ simd fn restore_cells(
 
       at += width
 
-      var group = running.add(across, Heights.all(Height(bases[cell])).plus(Heights(stored)))
-      if down == 3 { group = sums.add_to_columns(edit curves, x, group) }
-      if down >= 2 { group = sums.add_to_columns(edit slopes, x, group) }
-      if down >= 1 { group = above.c.get_group(x).plus(group) }
-      row.set_group(x, group)
+      terms = running.add(across, Heights.all(Height(bases[cell])).plus(Heights(stored)))
+      sums.add_group_down(x, down, terms, above, edit slopes, edit curves, edit row)
     }
   }))
 }

@@ -17,14 +17,24 @@ pub inline fn Grid.row(self, y: Coordinate) -> [i32] {
 
 pub fn raw_size(oval: Oval) -> Size { oval.columns * oval.rows * bytes_per_point }
 
+pub spec fn stored_point(raw: [u8], x: Int) -> i32 {
+  opaque
+
+  if 0 <= x and 4 * x + 4 <= raw.size { i32.wrap(raw.load_le32(4 * x)) } else { 0 }
+}
+
 pub inline fn point_at(raw: [u8], x: Size) -> i32 {
   require (x + 1) * bytes_per_point <= raw.size
+  claim result == stored_point(raw, x)
 
   i32.wrap(raw.load_le32(x * bytes_per_point))
 }
 
 pub inline fn set_point(edit raw: [u8], x: Size, point: i32) {
   require (x + 1) * bytes_per_point <= raw.size
+  claim every i: Int {
+    stored_point(raw, i) == if i == x { point } else { stored_point(old raw, i) }
+  }
 
   raw.store_le32(x * bytes_per_point, u32.wrap(point))
 }

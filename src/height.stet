@@ -3,7 +3,7 @@
 // Unpacking may only add. The numbers are private to this module, so other code can't multiply one,
 // or do anything to it but what's here.
 import ./coding { Group, group_size }
-import ./grid { bytes_per_point, point_at, set_point }
+import ./grid { bytes_per_point, point_at, set_point, stored_point }
 import ./oval { Side }
 
 pub type Height { bits: i32 }
@@ -31,9 +31,15 @@ pub inline fn Heights.all(height: Height) -> Heights {
   Heights { lanes: [height.bits; group_size] }
 }
 
+pub spec fn Heights.at(self, k: Int) -> i32 {
+  if 0 <= k < group_size { @lanes[k] } else { 0 }
+}
+
 pub inline fn Heights.get(self, k: Size) -> Height { Height { bits: @lanes[k] } }
 
 pub inline fn Heights.plus(self, other: Heights) -> Heights {
+  claim every k in 0..group_size { result.at(k) == @at(k) +% other.at(k) }
+
   var lanes = [i32(0); group_size]
   for k in 0..group_size { lanes[k] = @lanes[k] +% other.lanes[k] }
   Heights { lanes }
@@ -56,17 +62,37 @@ pub fn Row.new(columns: Side) -> Row { Row { bytes: List.filled(columns * bytes_
 
 pub inline fn Row.has(self, columns: Size) -> Bool { columns * bytes_per_point <= @bytes.size }
 
-pub inline fn Row.get(self, x: Size) -> Height { Height { bits: point_at(@bytes, x) } }
+pub spec fn Row.at(self, x: Int) -> i32 { stored_point(@bytes, x) }
 
-pub inline fn Row.set(edit self, x: Size, height: Height) { set_point(edit @bytes, x, height.bits) }
+// Whether this row can differ from the other only from `start` up to `end`.
+pub spec fn Row.is_same_outside(self, other: Row, start: Int, end: Int) -> Bool {
+  every x: Int { start <= x < end or @at(x) == other.at(x) }
+}
+
+pub inline fn Row.get(self, x: Size) -> Height {
+  claim result.number() == @at(x)
+
+  Height { bits: point_at(@bytes, x) }
+}
+
+pub inline fn Row.set(edit self, x: Size, height: Height) {
+  claim @at(x) == height.number(), @is_same_outside(old self, x, x + 1)
+
+  set_point(edit @bytes, x, height.bits)
+}
 
 pub inline fn Row.get_group(self, x: Size) -> Heights {
+  claim every k in 0..group_size { result.at(k) == @at(x + k) }
+
   var lanes = [i32(0); group_size]
   for k in 0..group_size { lanes[k] = point_at(@bytes, x + k) }
   Heights { lanes }
 }
 
 pub inline fn Row.set_group(edit self, x: Size, heights: Heights) {
+  claim every i in x..x + group_size { @at(i) == heights.at(i - x) }
+  claim @is_same_outside(old self, x, x + group_size)
+
   for k in 0..group_size { set_point(edit @bytes, x + k, heights.lanes[k]) }
 }
 

@@ -1,6 +1,8 @@
 // Undoes differencing with running sums.
+part proofs/sums
+
 import ./coding { group_size }
-import ./differences { Times, difference }
+import ./differences { Times, delta, difference }
 import ./height { Height, Heights, Row }
 import ./oval { Coordinate, max_order }
 
@@ -28,18 +30,39 @@ pub spec fn Sums.follow(self, times: Times, a: i32, b: i32, c: i32) -> Bool {
     and (times < 3 or @curve.number() == (c -% b) -% (b -% a))
 }
 
-// Each step restores its value exactly, whatever overflows, and is ready for the next.
-pub proof fn adding_undoes_differencing(sums: Sums, times: Times, a: i32, b: i32, c: i32, d: i32) {
-  claim Sums.after(Height(a), Height(b), Height(c)).follow(times, a, b, c)
-  claim if sums.follow(times, a, b, c) {
-    sums.add(times, Height(difference(times, a, b, c, d))).follow(times, b, c, d)
-  }
+// The sums after the first few of a group's residuals have been added, one at a time.
+pub spec fn Sums.after_adding(self, times: Times, residuals: Heights, count: Int) -> Sums {
+  if count <= 0 { return self }
+  @after_adding(times, residuals, count - 1).add(times, Height(residuals.at(count - 1)))
+}
+
+// Whether the sums that this order adds to are the same in both.
+pub spec fn Sums.agree(self, times: Times, other: Sums) -> Bool {
+  (times < 1 or @value == other.value)
+    and (times < 2 or @slope == other.slope)
+    and (times < 3 or @curve == other.curve)
 }
 
 // Sums that move along a row a group at a time. Each is repeated in every lane of a vector.
 pub type GroupSums { value: Heights, slope: Heights, curve: Heights }
+  claim is_level(@value) and is_level(@slope) and is_level(@curve)
+
+spec fn is_level(heights: Heights) -> Bool {
+  every k in 0..group_size { heights.at(k) == heights.at(0) }
+}
+
+pub spec fn GroupSums.sums(self) -> Sums {
+  Sums { value: Height(@value.at(0)), slope: Height(@slope.at(0)), curve: Height(@curve.at(0)) }
+}
+
+// With no differences to undo, not even the latest value is kept.
+pub spec fn GroupSums.follow(self, times: Times, a: i32, b: i32, c: i32) -> Bool {
+  times == 0 or @sums().follow(times, a, b, c)
+}
 
 pub inline fn GroupSums.new(sums: Sums) -> GroupSums {
+  claim result.sums() == sums
+
   GroupSums {
     value: Heights.all(sums.value),
     slope: Heights.all(sums.slope),
@@ -49,21 +72,36 @@ pub inline fn GroupSums.new(sums: Sums) -> GroupSums {
 
 // Does what `Sums.add` would do for each residual in turn, and returns the values.
 pub inline fn GroupSums.add(edit self, times: Times, residuals: Heights) -> Heights {
-  var values = residuals
-  if times == 3 { values = carry_on(edit @curve, values) }
-  if times >= 2 { values = carry_on(edit @slope, values) }
-  if times >= 1 { values = carry_on(edit @value, values) }
+  spec start = (old self).sums()
+  claim every k in 0..group_size {
+    result.at(k) == start.after_adding(times, residuals, k + 1).value.number()
+  }
+
+  claim @sums().agree(times, start.after_adding(times, residuals, group_size))
+
+  curves = if times == 3 { carry_on(edit @curve, residuals) } else { residuals }
+  slopes = if times >= 2 { carry_on(edit @slope, curves) } else { curves }
+  values = if times >= 1 { carry_on(edit @value, slopes) } else { slopes }
+  prove every k in 0..group_size {
+    lane = Sums {
+      value: Height(values.at(k)),
+      slope: Height(slopes.at(k)),
+      curve: Height(curves.at(k)),
+    }
+
+    lane.agree(max(times, 1), start.after_adding(times, residuals, k + 1))
+  }
+
   values
 }
 
 // Returns the running totals, and leaves the last one in every lane of `total`.
 inline fn carry_on(edit total: Heights, terms: Heights) -> Heights {
   // The lanes get just what adding one term at a time would give.
-  claim if every k in 0..group_size { (old total).get(k) == (old total).get(0) } {
+  claim if is_level(old total) {
     every k in 0..group_size {
-      result.get(k)
-          == (if k == 0 { (old total).get(0) } else { result.get(k - 1) }).plus(terms.get(k))
-        and total.get(k) == result.get(group_size - 1)
+      result.at(k) == (if k == 0 { (old total).at(0) } else { result.at(k - 1) }) +% terms.at(k)
+        and total.at(k) == result.at(group_size - 1)
     }
   } by bits
 
@@ -85,9 +123,54 @@ pub inline fn Above.has(self, columns: Coordinate) -> Bool {
   @a.has(columns) and @b.has(columns) and @c.has(columns)
 }
 
+// The difference down column x, at the row that comes next.
+pub spec fn Above.down(self, row: Row, x: Int, times: Times) -> i32 {
+  delta(times, @a.at(x), @b.at(x), @c.at(x), row.at(x))
+}
+
+// The residual of a point in that row.
+pub spec fn Above.residual(self, row: Row, x: Int, across: Times, down: Times) -> i32 {
+  delta(
+    across,
+    @down(row, x - 3, down),
+    @down(row, x - 2, down),
+    @down(row, x - 1, down),
+    @down(row, x, down),
+  )
+}
+
+// Whether these sums are ready to carry on along a row at x.
+pub spec fn Sums.reach(self, above: Above, row: Row, x: Int, across: Times, down: Times) -> Bool {
+  @follow(
+    across,
+    above.down(row, x - 3, down),
+    above.down(row, x - 2, down),
+    above.down(row, x - 1, down),
+  )
+}
+
+// Whether the sums down column x are ready for the row after a, b and c.
+pub spec fn column_follows(
+  slopes: Row,
+  curves: Row,
+  x: Int,
+  down: Times,
+  a: Row,
+  b: Row,
+  c: Row,
+) -> Bool {
+  Sums { value: Height(c.at(x)), slope: Height(slopes.at(x)), curve: Height(curves.at(x)) }.follow(
+    down,
+    a.at(x),
+    b.at(x),
+    c.at(x),
+  )
+}
+
 // Follows a seam: returns the sums that carry on along a row from the three points before x.
 pub inline fn before(x: Coordinate, down: Times, above: Above, row: Row) -> Sums {
   require x >= max_order, above.has(x), row.has(x)
+  claim result.reach(above, row, x, max_order, down)
 
   Sums.after(
     down_at(x - 3, down, above, row),
@@ -98,6 +181,8 @@ pub inline fn before(x: Coordinate, down: Times, above: Above, row: Row) -> Sums
 
 // Returns the difference down column x at a row.
 inline fn down_at(x: Size, times: Times, above: Above, row: Row) -> Height {
+  claim result.number() == above.down(row, x, times)
+
   match times {
     0 => row.get(x)
     1 => row.get(x).minus(above.c.get(x))
@@ -118,14 +203,59 @@ pub inline fn add_down(
   edit slopes: Row,
   edit curves: Row,
 ) -> Height {
+  claim slopes.is_same_outside(old slopes, x, x + 1), curves.is_same_outside(old curves, x, x + 1)
+  claim if column_follows(old slopes, old curves, x, down, above.a, above.b, above.c) {
+    delta(down, above.a.at(x), above.b.at(x), above.c.at(x), result.number()) == term.number()
+      and Sums { value: result, slope: Height(slopes.at(x)), curve: Height(curves.at(x)) }.follow(
+        down,
+        above.b.at(x),
+        above.c.at(x),
+        result.number(),
+      )
+  }
+
   sums = Sums { value: above.c.get(x), slope: slopes.get(x), curve: curves.get(x) }.add(down, term)
   if down >= 2 { slopes.set(x, sums.slope) }
   if down == 3 { curves.set(x, sums.curve) }
   sums.value
 }
 
+// Does what `add_down` does, for a group of columns from x on, and puts the heights in the row.
+pub inline fn add_group_down(
+  x: Size,
+  down: Times,
+  terms: Heights,
+  above: Above,
+  edit slopes: Row,
+  edit curves: Row,
+  edit row: Row,
+) {
+  spec end = x + group_size
+  claim slopes.is_same_outside(old slopes, x, end), curves.is_same_outside(old curves, x, end)
+  claim row.is_same_outside(old row, x, end)
+  claim every i in x..end {
+    if column_follows(old slopes, old curves, i, down, above.a, above.b, above.c) {
+      above.down(row, i, down) == terms.at(i - x)
+        and column_follows(slopes, curves, i, down, above.b, above.c, row)
+    }
+  } by {
+    cases down
+  }
+
+  var group = terms
+  if down == 3 { group = add_to_columns(edit curves, x, group) }
+  if down >= 2 { group = add_to_columns(edit slopes, x, group) }
+  if down >= 1 { group = above.c.get_group(x).plus(group) }
+  row.set_group(x, group)
+}
+
 // Adds a term to one of the sums of each column from x on, and returns the new sums.
-pub inline fn add_to_columns(edit sums: Row, x: Size, terms: Heights) -> Heights {
+inline fn add_to_columns(edit sums: Row, x: Size, terms: Heights) -> Heights {
+  claim sums.is_same_outside(old sums, x, x + group_size)
+  claim every i in x..x + group_size {
+    sums.at(i) == result.at(i - x) == (old sums).at(i) +% terms.at(i - x)
+  }
+
   totals = sums.get_group(x).plus(terms)
   sums.set_group(x, totals)
   totals

@@ -1,0 +1,67 @@
+part of sums
+
+// Each step restores its value exactly, whatever overflows, and is ready for the next.
+pub proof fn adding_undoes_differencing(sums: Sums, times: Times, a: i32, b: i32, c: i32, d: i32) {
+  claim Sums.after(Height(a), Height(b), Height(c)).follow(times, a, b, c)
+  claim if sums.follow(times, a, b, c) {
+    sums.add(times, Height(difference(times, a, b, c, d))).follow(times, b, c, d)
+  }
+}
+
+// Whatever residual a step is given, the value that it makes has that residual.
+pub proof fn differencing_undoes_adding(
+  sums: Sums,
+  times: Times,
+  a: i32,
+  b: i32,
+  c: i32,
+  residual: Height,
+) {
+  spec next = sums.add(times, residual)
+  claim if times == 0 or sums.follow(times, a, b, c) {
+    delta(times, a, b, c, next.value.number()) == residual.number()
+      and next.follow(times, b, c, next.value.number())
+  } by {
+    cases times
+  }
+}
+
+// A line in which a group of values comes after a, b and c, which are at -3, -2 and -1.
+pub spec fn in_line(a: i32, b: i32, c: i32, values: Heights, k: Int) -> i32 {
+  if k >= 0 { values.at(k) } else if k == -1 { c } else if k == -2 { b } else { a }
+}
+
+// `differencing_undoes_adding`, for each value of a group.
+pub proof fn a_group_has_its_residuals(
+  sums: Sums,
+  times: Times,
+  a: i32,
+  b: i32,
+  c: i32,
+  residuals: Heights,
+  values: Heights,
+) {
+  require times == 0 or sums.follow(times, a, b, c)
+  require every k in 0..group_size {
+    values.at(k) == sums.after_adding(times, residuals, k + 1).value.number()
+  }
+
+  claim every k in 0..group_size {
+    (p, q, r) = (
+      in_line(a, b, c, values, k - 3),
+      in_line(a, b, c, values, k - 2),
+      in_line(a, b, c, values, k - 1),
+    )
+    delta(times, p, q, r, values.at(k)) == residuals.at(k)
+      and sums.after_adding(times, residuals, k + 1).follow(times, q, r, values.at(k))
+  } by {
+    differencing_undoes_adding(
+      sums.after_adding(times, residuals, k),
+      times,
+      in_line(a, b, c, values, k - 3),
+      in_line(a, b, c, values, k - 2),
+      in_line(a, b, c, values, k - 1),
+      Height(residuals.at(k)),
+    )
+  }
+}
