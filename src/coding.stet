@@ -1,5 +1,7 @@
 // How one region's residuals are bit-packed, and the header that says so.
-import cursor/low_bits
+part proofs/coding
+
+import cursor/low_bits { bit_at, number_at }
 import ./differences { Order }
 import ./vectors { merge }
 
@@ -44,6 +46,27 @@ fn make_layouts() -> [Layout; max_narrow_width + 1] {
 
 // Returns the largest code of this width.
 pub inline fn mask_of(width: Width) -> u32 { u32((u64(1) << width) - 1) }
+
+// The format's rule: the code of this width that begins at a bit. Any bits past the end are zeros.
+pub spec fn code_at(codes: [u8], position: Int, width: Width) -> i32 {
+  opaque
+
+  i32.wrap(number_at(codes, position, width))
+}
+
+// Whether the bits of `a` from start up to end are those of `b` that are `shift` further on.
+pub spec fn same_bits(a: [u8], start: Int, end: Int, b: [u8], shift: Int) -> Bool {
+  every i in start..end { bit_at(a, i) == bit_at(b, i + shift) }
+}
+
+// As much of a code as fits in this width.
+pub spec fn masked(code: i32, width: Width) -> i32 { field(u64(u32.wrap(code)), 0, width) }
+
+pub spec fn field(word: u64, start: Int, width: Width) -> i32 {
+  opaque
+
+  if 0 <= start < 64 { i32.wrap((word >> start) & low_bits.low_mask(width)) } else { 0 }
+}
 
 // The coding of a region that has no core points.
 pub inline fn Coding.empty() -> Coding { Coding { order: Order.from_number(0), width: 0, base: 0 } }
@@ -96,13 +119,40 @@ pub inline fn Coding.read_header(bits: u64) -> (Coding, Size)? {
 
 // Packs each of eight groups of narrow codes into a word. Only a code's lowest bits count.
 pub inline fn narrow_words(groups: [Group; group_size], width: Width) -> Group {
+  require width <= max_narrow_width
+  claim every i in 0..group_size {
+    every k in 0..group_size {
+      field(u64(u32.wrap(result[i])), k * width, width) == masked(groups[i][k], width)
+    }
+  } by {
+    placed_codes_read_back(groups[i], width, result[i])
+  }
+
   var placed = [[i32(0); group_size]; group_size]
   for i in 0..group_size {
-    for k in 0..group_size {
-      code = u32.wrap(groups[i][k]) & layouts[width].masks[k]
-      placed[i][k] = i32.wrap(code <<% layouts[width].shifts[k])
-    }
+    invariant every j in 0..i { placed[j] == in_place(groups[j], width) }
+
+    placed[i] = in_place(groups[i], width)
   }
+
+  either_of_each(placed)
+}
+
+// Shifts each narrow code to its place in the group's word.
+inline fn in_place(codes: Group, width: Width) -> Group {
+  claim every k in 0..group_size { result[k] == placed_code(codes[k], k, width) } by { cases width }
+
+  var placed = [i32(0); group_size]
+  for k in 0..group_size {
+    code = u32.wrap(codes[k]) & layouts[width].masks[k]
+    placed[k] = i32.wrap(code <<% layouts[width].shifts[k])
+  }
+
+  placed
+}
+
+inline fn either_of_each(placed: [Group; group_size]) -> Group {
+  claim every i in 0..group_size { result[i] == bits_in_any(placed[i]) } by { cases i }
 
   first =
     merge(merge(placed[0], placed[1], 1, either), merge(placed[2], placed[3], 1, either), 2, either)
@@ -113,24 +163,51 @@ pub inline fn narrow_words(groups: [Group; group_size], width: Width) -> Group {
 
 inline fn either(a: i32, b: i32) -> i32 { a | b }
 
-// Puts a group of codes of any width at the start of `out`.
-pub inline fn write_wide(codes: Group, width: Width, edit out: [u8]) {
+// Puts a group of codes of any width at the byte `start`. Only a code's lowest bits count.
+pub inline fn write_wide(codes: Group, width: Width, start: Size, edit out: [u8]) {
+  claim every k in 0..group_size {
+    code_at(out, 8 * start + k * width, width) == masked(codes[k], width)
+  }
+
+  claim every i in 0..out.size { start <= i < start + group_padding or out[i] == (old out)[i] }
+
   mask = (u64(1) << width) - 1
-  var at = 0, word = u64(0), count = 0
+  var at: Int = start, word = u64(0), count = 0
   for k in 0..group_size {
+    invariant 0 <= count < 8 and 8 * at + count == 8 * start + k * width
+    invariant word >> count == 0 and (count == 0 or at < out.size and out[at] == word)
+    invariant every j in 0..k {
+      code_at(out, 8 * start + j * width, width) == masked(codes[j], width)
+    }
+
+    invariant every i in 0..out.size {
+      start <= i < start + group_padding or out[i] == (old out)[i]
+    }
+
+    spec (before, was_at, waiting, waiting_count) = (out, at, word, count)
     word |= (u64(u32.wrap(codes[k])) & mask) <<% count
     count += width
     low_bits.flush_bytes(edit out, edit at, edit word, edit count)
+    proof storing_adds_a_code(before, out, was_at, waiting, waiting_count, codes[k], width)
+    proof same_bits_give_same_codes(out, 0, 8 * was_at + waiting_count, before, 0)
   }
 }
 
 // Returns the code that begins at this bit. Any bits past the end read as zeros.
 pub inline fn read_one(codes: [u8], position: Size, width: Width) -> i32 {
-  i32.wrap(low_bits.peek_at(codes, position) & ((u64(1) << width) - 1))
+  claim result == code_at(codes, position, width)
+
+  word = low_bits.peek_at(codes, position)
+  proof low_bits.buffer_has_number(word, codes, position, 64 - (position & 7), width)
+  i32.wrap(word & ((u64(1) << width) - 1))
 }
 
 // Returns the group of narrow codes that begins at the byte `at`.
 pub inline fn read_narrow(codes: [u8], at: Size, width: Width) -> Group {
+  claim every k in 0..group_size { result[k] == code_at(codes, 8 * at + k * width, width) } by {
+    word_has_codes(codes, at, width)
+  }
+
   word = codes.load_le32(at)
   var group = [i32(0); group_size]
   for k in 0..group_size {
@@ -142,11 +219,21 @@ pub inline fn read_narrow(codes: [u8], at: Size, width: Width) -> Group {
 
 // The same for codes of any width.
 pub inline fn read_wide(codes: [u8], at: Size, width: Width) -> Group {
+  claim every k in 0..group_size { result[k] == code_at(codes, 8 * at + k * width, width) }
+
   (bytes, mask) = (codes[at..at + group_padding], mask_of(width))
   var words = [u32(0); group_size], group = [i32(0); group_size]
   for k in 0..group_size {
+    invariant every j in 0..k {
+      i32.wrap(words[j] & mask) == code_at(codes, 8 * at + j * width, width)
+    }
+
     bit = k * Int(width)
-    words[k] = u32.wrap(bytes.load_le64(bit / 8) >> (bit % 8))
+    word = bytes.load_le64(bit / 8) >> (bit % 8)
+    words[k] = u32.wrap(word)
+    proof low_bits.shifted_load_matches(codes, 8 * at + bit)
+    proof field_is_code(word, codes, 8 * at + bit, 0, width)
+    prove i32.wrap(u32.wrap(word) & mask) == field(word, 0, width) by bits
   }
 
   for k in 0..group_size { group[k] = i32.wrap(words[k] & mask) }
@@ -156,14 +243,32 @@ pub inline fn read_wide(codes: [u8], at: Size, width: Width) -> Group {
 // Fills `bytes` with the bits from `position` on. Any bits past the end read as zeros.
 pub inline fn align(codes: [u8], position: Size, edit bytes: [u8]) {
   require bytes.size % 8 == 0
+  claim same_bits(bytes, 0, 8 * bytes.size, codes, position)
 
   (at, phase) = (position / 8, position % 8)
   if codes.slice(at, at + bytes.size + 1) is some(source) {
     for i in 0..bytes.size / 8 {
+      invariant same_bits(bytes, 0, 64 * i, codes, position)
+
+      spec before = bytes
       (low, high) = (source.load_le64(8 * i), source.load_le64(8 * i + 1))
       bytes.store_le64(8 * i, (low >> phase) | (high <<% (8 - phase)))
+      proof two_loads_give_a_word(codes, at + 8 * i, phase)
+      proof low_bits.load_matches(bytes, 8 * i)
+      prove same_bits(bytes, 0, 64 * i, before, 0)
+      prove same_bits(bytes, 64 * i, 64 * i + 64, codes, position)
     }
   } else {
-    for i, edit byte in bytes { byte = u8.wrap(low_bits.peek_at(codes, position + 8 * i)) }
+    for i in 0..bytes.size {
+      invariant same_bits(bytes, 0, 8 * i, codes, position)
+
+      spec before = bytes
+      word = low_bits.peek_at(codes, position + 8 * i)
+      bytes[i] = u8.wrap(word)
+      prove low_bits.word_matches(word, codes, position + 8 * i, 0, 8)
+      prove low_bits.word_matches(word, bytes, 8 * i, 0, 8)
+      prove same_bits(bytes, 0, 8 * i, before, 0)
+      prove same_bits(bytes, 8 * i, 8 * i + 8, codes, position)
+    }
   }
 }

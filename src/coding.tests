@@ -7,7 +7,7 @@ fn write_codes(coding: Coding, residuals: [i32], edit out: low_bits.Writer) {
     if coding.width <= max_narrow_width {
       bytes.store_le32(0, u32.wrap(narrow_words(groups, coding.width)[row]))
     } else {
-      write_wide(groups[row], coding.width, edit bytes)
+      write_wide(groups[row], coding.width, 0, edit bytes)
     }
 
     for at in 0..group.size * coding.width { out.put(bytes[at / 8] >> (at % 8), 1) }

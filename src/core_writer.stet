@@ -63,7 +63,7 @@ simd fn write_cells(
         for row in 0..cell_size { column.store_le32(row * stride, u32.wrap(words[row])) }
       } else {
         for row in 0..cell_size {
-          coding.write_wide(codes[row], width, edit out[at + row * stride..])
+          coding.write_wide(codes[row], width, at + row * stride, edit out)
         }
       }
 

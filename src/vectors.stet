@@ -13,6 +13,12 @@ pub inline fn merge<n>(
   size: Int,
   combine: fn(i32, i32) -> i32,
 ) -> [i32; n] {
+  claim every k in 0..n {
+    0 <= k ^ size < n
+      and result[k]
+        == if k & size == 0 { combine(a[k], a[k ^ size]) } else { combine(b[k], b[k ^ size]) }
+  }
+
   var own = [i32(0); n], other = [i32(0); n], merged = [i32(0); n]
   for k in 0..n {
     own[k] = if k & size == 0 { a[k] } else { b[k] }

@@ -1,0 +1,98 @@
+part of coding
+
+// A shift and a mask take a code out of a word that has its bits.
+proof fn field_is_code(word: u64, codes: [u8], position: Int, start: Int, width: Width) {
+  require 0 <= start < 32, low_bits.word_matches(word, codes, position, start, start + width)
+  claim code_at(codes, position + start, width) == field(word, start, width)
+
+  low_bits.field_is_number(word, codes, position, start, width)
+}
+
+spec fn placed_code(code: i32, k: Int, width: Width) -> i32 {
+  if 0 <= k * width < 32 { masked(code, width) <<% (k * width) } else { 0 }
+}
+
+spec fn bits_in_any(group: Group) -> i32 {
+  group[0] | group[1] | group[2] | group[3] | group[4] | group[5] | group[6] | group[7]
+}
+
+// No code of a narrow group spills into another.
+proof fn placed_codes_read_back(codes: Group, width: Width, word: i32) {
+  require width <= max_narrow_width, word == bits_in_any(in_place(codes, width))
+  claim every k in 0..group_size {
+    field(u64(u32.wrap(word)), k * width, width) == masked(codes[k], width)
+  } by {
+    cases width
+    cases k
+  }
+}
+
+// A group of narrow codes is all in one word.
+pub proof fn word_has_codes(codes: [u8], at: Int, width: Width) {
+  require 0 <= at, at + 4 <= codes.size, width <= max_narrow_width
+
+  spec word = u64(codes.load_le32(at))
+  claim every k in 0..group_size {
+    code_at(codes, 8 * at + k * width, width) == field(word, k * width, width)
+  } by {
+    field_is_code(word, codes, 8 * at, k * width, width)
+  }
+
+  prove low_bits.word_matches(word, codes, 8 * at, 0, 32)
+}
+
+// Codes move with their bits.
+pub proof fn same_bits_give_same_codes(a: [u8], start: Int, end: Int, b: [u8], shift: Int) {
+  require same_bits(a, start, end, b, shift)
+  claim every position in start..end + 1 {
+    every width: Width {
+      if position + width <= end {
+        code_at(a, position, width) == code_at(b, position + shift, width)
+      }
+    }
+  } by {
+    low_bits.same_bits_give_same_number(a, position, b, position + shift, width)
+  }
+}
+
+// Storing the waiting bits with a code above them adds that code, and keeps all that's before it.
+proof fn storing_adds_a_code(
+  before: [u8],
+  out: [u8],
+  at: Int,
+  word: u64,
+  count: Int,
+  code: i32,
+  width: Width,
+) {
+  require 0 <= at, at + 8 <= out.size, before.size == out.size, 0 <= count < 8
+  require word >> count == 0, count == 0 or before[at] == word, out[..at] == before[..at]
+
+  spec stored = word | (u64(u32.wrap(code)) & ((u64(1) <<% width) -% 1)) <<% count
+
+  require out.load_le64(at) == stored
+
+  claim same_bits(out, 0, 8 * at + count, before, 0)
+  claim code_at(out, 8 * at + count, width) == masked(code, width)
+
+  low_bits.load_matches(out, at)
+  field_is_code(stored, out, 8 * at, count, width)
+  prove field(stored, count, width) == masked(code, width) by bits
+}
+
+// Two loads a byte apart give the 64 bits from any position on.
+proof fn two_loads_give_a_word(codes: [u8], at: Int, phase: Int) {
+  require 0 <= at, at + 9 <= codes.size, 0 <= phase < 8
+
+  spec (low, high) = (codes.load_le64(at), codes.load_le64(at + 1))
+  claim low_bits.word_matches((low >> phase) | (high <<% (8 - phase)), codes, 8 * at + phase, 0, 64)
+
+  low_bits.load_matches(codes, at)
+  low_bits.load_matches(codes, at + 1)
+  low_bits.shift_advances_word(codes, 8 * at, phase)
+  low_bits.shift_advances_word(codes, 8 * at + phase, 8 - phase)
+  low_bits.word_at_matches(codes, 8 * at + phase)
+  prove (low >> phase) | (high <<% (8 - phase)) == low_bits.word_at(codes, 8 * at + phase) by {
+    cases phase
+  }
+}
