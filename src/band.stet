@@ -2,6 +2,8 @@
 //
 // Regions are often only a few cells wide, but their neighbors tend to have the same order. So the
 // loops go through *runs* of cells of one *kind*, and look up each cell's width and base.
+part proofs/band
+
 import masks
 import ./coding { Coding, Width, max_narrow_width }
 import ./differences { Order, Times, order_count }
@@ -22,6 +24,44 @@ pub type Band {
   run_ends: List<u16> = [],
 }
 
+spec fn Band.kind_at(self, cell: Int) -> Kind { @kinds.get(cell) else 0 }
+
+pub spec fn Band.across_at(self, cell: Int) -> Times { Times(@kind_at(cell) % 16 / 4) }
+
+pub spec fn Band.down_at(self, cell: Int) -> Times { Times(@kind_at(cell) % 4) }
+
+pub spec fn Band.width_at(self, cell: Int) -> Width { @widths.get(cell) else 0 }
+
+pub spec fn Band.base_at(self, cell: Int) -> i32 { @bases.get(cell) else 0 }
+
+pub spec fn Band.coding_at(self, cell: Int) -> Coding {
+  Coding {
+    order: Order { across: @across_at(cell), down: @down_at(cell) },
+    width: @width_at(cell),
+    base: @base_at(cell),
+  }
+}
+
+// How many bits a row's codes would take to the left of column x, if every point had one.
+pub spec fn Band.bits_before(self, x: Int) -> Int {
+  claim result >= 0
+
+  if x <= 0 { 0 } else { @bits_before(x - 1) + @width_at((x - 1) / cell_size) }
+}
+
+// The residual that's stored for column x, in a row of codes where column 0's would be at `origin`.
+pub spec fn Band.stored_residual(self, codes: [u8], origin: Int, x: Int) -> i32 {
+  cell = x / cell_size
+  @base_at(cell) +% coding.code_at(codes, origin + @bits_before(x), @width_at(cell))
+}
+
+// Whether `find_runs` has been called since the last change.
+pub spec fn Band.has_runs(self) -> Bool {
+  opaque
+
+  are_runs(@kinds, @run_ends, 0) and run_start(@run_ends, @run_ends.size) == @widths.size
+}
+
 pub fn Band.new(columns: Side) -> Band {
   cells = columns.ceil_div(cell_size)
   Band {
@@ -33,6 +73,14 @@ pub fn Band.new(columns: Side) -> Band {
 
 // Gives a region's cells their coding. Call `find_runs` after the last region.
 pub inline fn Band.set(edit self, columns: Span, coding: Coding) {
+  claim every cell: Int {
+    if columns.start / cell_size <= cell < columns.end.ceil_div(cell_size) {
+      @coding_at(cell) == coding
+    } else {
+      @coding_at(cell) == (old self).coding_at(cell)
+    }
+  }
+
   (first, end) = (columns.start / cell_size, columns.end.ceil_div(cell_size))
   kind = Kind(u8(coding.order.number() + Int(coding.width > max_narrow_width) * order_count))
   edit kinds = @kinds[first..end]
@@ -44,13 +92,34 @@ pub inline fn Band.set(edit self, columns: Span, coding: Coding) {
 }
 
 pub simd fn Band.find_runs(edit self) {
+  claim @has_runs(), identical(self, Band { ..old self, run_ends: @run_ends })
+
   @run_ends.clear()
-  for at in 0..@widths.size by block {
+  for number in 0..@widths.size.ceil_div(block) {
+    invariant are_runs(@kinds, @run_ends, number * block + 1)
+
+    at = number * block
     kinds = @kinds[at..at + block + 1]
     var changes = u64(masks.bitmask_x32(k => kinds[k] != kinds[k + 1]))
+    spec var done = 0
     while changes != 0 {
+      invariant 0 <= done <= block and are_runs(@kinds, @run_ends, at + done + 1)
+      invariant every k in 0..64 {
+        has_bit(changes, k) == (done <= k < block and @kinds[at + k] != @kinds[at + k + 1])
+      }
+
+      spec next = masks.first_set_bit(changes)
+      prove every cell in at + done + 1..at + next + 1 {
+        not has_bit(changes, cell - at - 1) and @kinds.get(cell) == @kinds.get(cell - 1)
+      }
+
+      spec done = next + 1
       @run_ends.push(u16(at + 1 + masks.first_set_bit(changes)))
       changes = masks.clear_first_set_bit(changes)
+    }
+
+    prove every cell in at + done + 1..at + block + 1 {
+      not has_bit(changes, cell - at - 1) and @kinds.get(cell) == @kinds.get(cell - 1)
     }
   }
 
@@ -62,21 +131,38 @@ pub inline fn Band.has(self, cells: Size) -> Bool {
 }
 
 pub inline fn Band.coding(self, cell: Size) -> Coding {
+  claim result == @coding_at(cell)
+
   order = Order.from_number(@kinds[cell] % order_count)
   Coding { order, width: @widths[cell], base: @bases[cell] }
 }
 
 // A cell's row has eight codes, so it takes as many bytes as one of them takes bits.
 pub inline fn Band.bytes_per_row(self, cells: Span) -> Size {
+  spec start = @bits_before(cells.start * cell_size)
+  claim 8 * result == @bits_before(cells.end * cell_size) - start
+
   var total = 0
-  for width in @widths[cells.start..cells.end] { total += width }
+  for i, width in @widths[cells.start..cells.end] {
+    invariant 8 * total == @bits_before((cells.start + i) * cell_size) - start
+
+    proof cell_is_evenly_spaced(self, cells.start + i)
+    total += width
+  }
+
   total
 }
 
 // The same in bits, for a few columns from `start` up to `end`.
 pub fn Band.bits_per_row(self, start: Size, end: Size) -> Size {
+  require start <= end
+  claim result == @bits_before(end) - @bits_before(start)
+
   var total = 0
   for cell in start / cell_size..end.ceil_div(cell_size) {
+    invariant total == @bits_before(min(max(start, cell * cell_size), end)) - @bits_before(start)
+
+    proof cell_is_evenly_spaced(self, cell)
     total += (min(end, (cell + 1) * cell_size) - max(start, cell * cell_size)) * @widths[cell]
   }
 
@@ -85,10 +171,18 @@ pub fn Band.bits_per_row(self, start: Size, end: Size) -> Size {
 
 // Visits the runs in a span of cells.
 pub inline fn Band.each_run(self, cells: Span, visit: fn(Span)) {
+  proved require @has_runs()
+
   var start = cells.start
-  for run_end in @run_ends {
+  for number, run_end in @run_ends {
+    invariant cells.start <= start <= cells.end
+      and start >= min(run_start(@run_ends, number), cells.end)
+
     end = min(Int(run_end), cells.end)
     if end <= start { continue }
+
+    // The visitors' proofs rest on this: all of a run is of its first cell's kind.
+    prove every cell in start..end { @kind_at(cell) == @kind_at(start) }
     visit(Span { start, end })
     start = end
   }

@@ -18,6 +18,8 @@ type Cell = [Group; cell_size]
 // `scratch` gets the codes of each of the band's rows, where each cell's begin on a byte.
 pub fn write_band(band: Band, rows: Rows, cores: Cores, edit scratch: List<u8>, edit out: BitList)
     fails Changed {
+  proved require band.has_runs()
+
   columns = survey.in_any(cores)
   if columns.is_empty() { return }
   cells = Span { start: columns.start / cell_size, end: columns.end.ceil_div(cell_size) }
@@ -44,6 +46,7 @@ simd fn write_cells(
   edit out: [u8],
 ) -> Bool {
   require band.has(cells.end), stride < 1 << 20
+  proved require band.has_runs()
 
   (widths, bases, inner) = (band.widths[..], band.bases[..], survey.in_all(cores))
   var at: Size = 0, excess = [u32(0); cell_size]

@@ -56,6 +56,7 @@ pub fn Reader.new(runs: [u8]) -> Reader { Reader { input: cursor.new(runs) } }
 
 pub simd fn Reader.fill(edit self, columns: Span, edit row: Row) {
   require row.has(columns.end)
+  claim row.is_same_outside(old row, columns.start, columns.end)
 
   var at: Size = columns.start
   while at < columns.end {

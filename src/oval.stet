@@ -49,6 +49,7 @@ pub spec fn Oval.encloses(self, x: Int, y: Int) -> Bool {
 // Returns the columns of row y that are inside the ellipse, or on it.
 pub fn Oval.inside(self, y: Coordinate) -> Span {
   claim every x in 0..@columns { result.has(x) == @encloses(x, y) }
+  claim result.end <= @columns
 
   // Distances are in half steps, since the center may lie between two points.
   from_center = (2 * y + 1 - @rows).abs()
@@ -108,7 +109,7 @@ inline fn RowShape.below(a: Span, b: Span, c: Span, inside: Span) -> RowShape {
 }
 
 // Gives the shapes of rows in turn, and solves the ellipse only once for each.
-pub type Outline { oval: Oval, pub readonly y: Coordinate, a: Span, b: Span, c: Span }
+pub type Outline { pub readonly oval: Oval, pub readonly y: Coordinate, a: Span, b: Span, c: Span }
   claim @a == @oval.inside(max(@y - 3, 0))
   claim @b == @oval.inside(max(@y - 2, 0))
   claim @c == @oval.inside(max(@y - 1, 0))

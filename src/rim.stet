@@ -39,6 +39,8 @@ pub fn read_left(edit input: Cursor, shape: RowShape, edit row: Row) {
 
 // Restores the rim to the right of the core, once the core is restored.
 pub fn read_right(edit input: Cursor, shape: RowShape, edit row: Row) {
+  claim row.is_same_outside(old row, shape.core.end, shape.inside.end)
+
   start = shape.core.end
   if start == shape.inside.end { return }
   var running = Sums.after(row.get(start - 3), row.get(start - 2), row.get(start - 1))

@@ -55,11 +55,6 @@ pub spec fn GroupSums.sums(self) -> Sums {
   Sums { value: Height(@value.at(0)), slope: Height(@slope.at(0)), curve: Height(@curve.at(0)) }
 }
 
-// With no differences to undo, not even the latest value is kept.
-pub spec fn GroupSums.follow(self, times: Times, a: i32, b: i32, c: i32) -> Bool {
-  times == 0 or @sums().follow(times, a, b, c)
-}
-
 pub inline fn GroupSums.new(sums: Sums) -> GroupSums {
   claim result.sums() == sums
 
@@ -220,8 +215,59 @@ pub inline fn add_down(
   sums.value
 }
 
+// With no differences to undo, not even the latest value is kept.
+pub spec fn GroupSums.reach(
+  self,
+  above: Above,
+  row: Row,
+  x: Int,
+  across: Times,
+  down: Times,
+) -> Bool {
+  across == 0 or @sums().reach(above, row, x, across, down)
+}
+
+// Restores a group of heights from x on, by summing their residuals across and then down.
+pub inline fn GroupSums.restore(
+  edit self,
+  x: Size,
+  across: Times,
+  down: Times,
+  residuals: Heights,
+  above: Above,
+  edit slopes: Row,
+  edit curves: Row,
+  edit row: Row,
+) {
+  spec end = x + group_size
+  spec was_ready = (old self).reach(above, old row, x, across, down) and every i in x..end {
+    column_follows(old slopes, old curves, i, down, above.a, above.b, above.c)
+  }
+
+  claim if was_ready {
+    @reach(above, row, end, across, down) and every i in x..end {
+      above.residual(row, i, across, down) == residuals.at(i - x)
+        and column_follows(slopes, curves, i, down, above.b, above.c, row)
+    }
+  }
+
+  claim row.is_same_outside(old row, x, end)
+  claim slopes.is_same_outside(old slopes, x, end), curves.is_same_outside(old curves, x, end)
+
+  spec (a, b, c) =
+    (above.down(row, x - 3, down), above.down(row, x - 2, down), above.down(row, x - 1, down))
+  terms = @add(across, residuals)
+  add_group_down(x, down, terms, above, edit slopes, edit curves, edit row)
+  proof {
+    if was_ready {
+      a_group_has_its_residuals((old self).sums(), across, a, b, c, residuals, terms)
+      prove every i in x - 3..end { above.down(row, i, down) == in_line(a, b, c, terms, i - x) }
+    }
+  }
+}
+
 // Does what `add_down` does, for a group of columns from x on, and puts the heights in the row.
-pub inline fn add_group_down(
+inline fn add_group_down(
   x: Size,
   down: Times,
   terms: Heights,

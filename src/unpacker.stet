@@ -20,7 +20,14 @@ pub type Unpacker {
   above: Above,
 }
 
+// Whether it can go on, which it can unless a row has failed.
+pub spec fn Unpacker.is_ready(self) -> Bool {
+  @core.columns() == @outline.oval.columns and @core.is_ready(@outline.y, @above.b, @above.c, @row)
+}
+
 pub fn Unpacker.new(sections: Sections) -> Unpacker fails Damaged {
+  claim if succeeds { result.is_ready() }
+
   oval = sections.oval
   blank = Row(oval.columns)
   Unpacker {
@@ -37,6 +44,11 @@ pub fn Unpacker.new(sections: Sections) -> Unpacker fails Damaged {
 // Restores the next row into `row`.
 pub fn Unpacker.advance(edit self) fails Damaged {
   require @outline.y < @oval.rows
+  proved require @is_ready()
+  claim if succeeds { @is_ready() }
+
+  // Each height in the row's core has just the residual that the file gives for it.
+  claim if succeeds { @has_restored(old self) }
 
   // Heights are restored by additions alone, since none is ever seen as a plain number.
   claim never uses Row.raw
@@ -50,7 +62,16 @@ pub fn Unpacker.advance(edit self) fails Damaged {
   if @outline.y == @oval.rows and not @is_at_end() { fail :malformed }
 }
 
+spec fn Unpacker.has_restored(self, earlier: Unpacker) -> Bool {
+  shape = earlier.outline.oval.row_shape(earlier.outline.y)
+  @core.has_restored(earlier.core, shape.core, @above, @row)
+}
+
 fn Unpacker.restore_row(edit self) fails cursor.Error {
+  proved require @core.columns() == @outline.oval.columns
+    and @core.is_ready(@outline.y, @above.a, @above.b, @above.c)
+  claim if succeeds { @is_ready() and @has_restored(old self) }
+
   y = @outline.y
   shape = @outline.next()
   @runs.fill(Span { start: 0, end: shape.inside.start }, edit @row)

@@ -65,3 +65,36 @@ pub proof fn a_group_has_its_residuals(
     )
   }
 }
+
+// Given its neighbors, no two heights have the same residual.
+pub proof fn a_residual_fixes_its_height(
+  above: Above,
+  row: Row,
+  other: Row,
+  x: Int,
+  across: Times,
+  down: Times,
+) {
+  require every left in x - max_order..x { row.at(left) == other.at(left) }
+  require above.residual(row, x, across, down) == above.residual(other, x, across, down)
+  claim row.at(x) == other.at(x)
+
+  (a, b, c) =
+    (above.down(row, x - 3, down), above.down(row, x - 2, down), above.down(row, x - 1, down))
+  differences.delta_loses_nothing(
+    across,
+    a,
+    b,
+    c,
+    above.down(row, x, down),
+    above.down(other, x, down),
+  )
+  differences.delta_loses_nothing(
+    down,
+    above.a.at(x),
+    above.b.at(x),
+    above.c.at(x),
+    row.at(x),
+    other.at(x),
+  )
+}
