@@ -62,6 +62,8 @@ pub fn Row.new(columns: Side) -> Row { Row { bytes: List.filled(columns * bytes_
 
 pub inline fn Row.has(self, columns: Size) -> Bool { columns * bytes_per_point <= @bytes.size }
 
+pub spec fn Row.of_raw(raw: List<u8>) -> Row { Row { bytes: raw } }
+
 pub spec fn Row.at(self, x: Int) -> i32 { stored_point(@bytes, x) }
 
 // Whether this row can differ from the other only from `start` up to `end`.

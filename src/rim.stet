@@ -43,12 +43,15 @@ pub proof fn only_the_inside_counts(raw: [u8], other: [u8], first: Int, start: I
   if start < end { only_the_inside_counts(raw, other, first, start + 1, end) }
 }
 
+// What's stored for a row's rim.
+pub spec fn row_bytes(raw: [u8], shape: RowShape) -> [u8] {
+  first = shape.inside.start
+  bytes_of(raw, first, first, shape.core.start)
+    + bytes_of(raw, first, shape.core.end, shape.inside.end)
+}
+
 pub fn write(row: [u8], shape: RowShape, edit out: List<u8>) {
-  spec first = shape.inside.start
-  claim out
-    == old out
-      + bytes_of(row, first, first, shape.core.start)
-      + bytes_of(row, first, shape.core.end, shape.inside.end)
+  claim out == old out + row_bytes(row, shape)
 
   RowShape { inside, core } = shape
   write_columns(row, inside.start, inside.start, core.start, edit out)
@@ -79,7 +82,7 @@ inline fn residual(row: [u8], first: Size, x: Size) -> i32 {
   }
 }
 
-spec fn has_points(row: Row, raw: [u8], start: Int, end: Int) -> Bool {
+pub spec fn has_points(row: Row, raw: [u8], start: Int, end: Int) -> Bool {
   every x in start..end { row.at(x) == stored_point(raw, x) }
 }
 

@@ -2,9 +2,10 @@
 import cursor { Cursor }
 import ./container { Damaged, Sections }
 import ./core_reader { CoreReader }
+import ./grid { stored_point }
 import ./height { Row }
 import ./outside
-import ./oval { Outline, Oval, Span }
+import ./oval { Outline, Oval, RowShape, Span }
 import ./rim
 import ./sums { Above }
 
@@ -21,8 +22,12 @@ pub type Unpacker {
 }
 
 // Whether it can go on, which it can unless a row has failed.
-pub spec fn Unpacker.is_ready(self) -> Bool {
-  @core.columns() == @outline.oval.columns and @core.is_ready(@outline.y, @above.b, @above.c, @row)
+pub spec fn Unpacker.is_ready(self) -> Bool { @is_ready_after(@above.b, @above.c, @row) }
+
+spec fn Unpacker.is_ready_after(self, a: Row, b: Row, c: Row) -> Bool {
+  @outline.oval == @oval
+    and @core.columns() == @oval.columns
+    and @core.is_ready(@outline.y, a, b, c)
 }
 
 pub fn Unpacker.new(sections: Sections) -> Unpacker fails Damaged {
@@ -47,7 +52,11 @@ pub fn Unpacker.advance(edit self) fails Damaged {
   proved require @is_ready()
   claim if succeeds { @is_ready() }
 
-  // Each height in the row's core has just the residual that the file gives for it.
+  // Rows come out in order, one for each call.
+  claim @outline.y == old @outline.y + 1
+  claim @above == Above { a: old @above.b, b: old @above.c, c: old @row }
+
+  // A whole row comes back exactly, and the sections move on to the next row's parts.
   claim if succeeds { @has_restored(old self) }
 
   // Heights are restored by additions alone, since none is ever seen as a plain number.
@@ -62,14 +71,36 @@ pub fn Unpacker.advance(edit self) fails Damaged {
   if @outline.y == @oval.rows and not @is_at_end() { fail :malformed }
 }
 
+// Whether the latest row is whichever raw row the sections had next.
 spec fn Unpacker.has_restored(self, earlier: Unpacker) -> Bool {
-  shape = earlier.outline.oval.row_shape(earlier.outline.y)
+  (shape, columns) = (earlier.next_shape(), @oval.columns)
   @core.has_restored(earlier.core, shape.core, @above, @row)
+    and columns - shape.inside.size() <= earlier.runs.points().size
+    and @runs.points() == earlier.runs.points()[max(columns - shape.inside.size(), 0)..]
+    and every raw: List<u8> {
+      if @was_stored(earlier, raw) {
+        (every x in 0..columns { @row.at(x) == stored_point(raw, x) })
+          and earlier.rim.rest == rim.row_bytes(raw, shape) + @rim.rest
+      }
+    }
 }
 
+// Whether the sections had this raw row next, by the format's rules.
+spec fn Unpacker.was_stored(self, earlier: Unpacker, raw: List<u8>) -> Bool {
+  (shape, fillers) = (earlier.next_shape(), earlier.runs.points())
+  earlier.rim.rest.starts_with(rim.row_bytes(raw, shape))
+    and @core.has_restored(earlier.core, shape.core, @above, Row.of_raw(raw))
+    and (every x in 0..shape.inside.start { fillers.get(x) == stored_point(raw, x) })
+    and every x in shape.inside.end..@oval.columns {
+      fillers.get(x - shape.inside.size()) == stored_point(raw, x)
+    }
+}
+
+spec fn Unpacker.next_shape(self) -> RowShape { @outline.oval.row_shape(@outline.y) }
+
 fn Unpacker.restore_row(edit self) fails cursor.Error {
-  proved require @core.columns() == @outline.oval.columns
-    and @core.is_ready(@outline.y, @above.a, @above.b, @above.c)
+  proved require @is_ready_after(@above.a, @above.b, @above.c)
+  claim @outline.y == old @outline.y + 1
   claim if succeeds { @is_ready() and @has_restored(old self) }
 
   y = @outline.y
@@ -77,6 +108,22 @@ fn Unpacker.restore_row(edit self) fails cursor.Error {
   @runs.fill(Span { start: 0, end: shape.inside.start }, edit @row)
   rim.read_left(edit @rim, shape, edit @row)
   @core.read_row(y, shape.core, @above, edit @row)
+  prove every raw: List<u8> {
+    if @was_stored(old self, raw) {
+      rim.has_points(@row, raw, shape.inside.start, shape.core.end)
+    }
+  } by {
+    prove rim.has_points(@row, raw, shape.inside.start, shape.core.start)
+    core_reader.a_restored_row_is_the_original(
+      @core,
+      old @core,
+      shape.core,
+      @above,
+      @row,
+      Row.of_raw(raw),
+    )
+  }
+
   rim.read_right(edit @rim, shape, edit @row)
   @runs.fill(Span { start: shape.inside.end, end: @oval.columns }, edit @row)
 }
