@@ -13,6 +13,10 @@ pub type Cores = [Span; cell_size]
 
 // Returns the least span that has every row's core.
 pub fn in_any(cores: Cores) -> Span {
+  claim every core in cores {
+    core.is_empty() or result.start <= core.start and core.end <= result.end
+  }
+
   var start = max_side, end = 0
   for core in cores {
     if not core.is_empty() { (start, end) = (min(start, core.start), max(end, core.end)) }
@@ -23,6 +27,10 @@ pub fn in_any(cores: Cores) -> Span {
 
 // Returns the columns that are in every row's core.
 pub fn in_all(cores: Cores) -> Span {
+  claim every core in cores {
+    result.is_empty() or core.start <= result.start and result.end <= core.end
+  }
+
   var common = cores[0]
   for core in cores { common = common.overlap(core) }
   common

@@ -1,9 +1,10 @@
 // Holds a few rows of a raw grid, so that packing never needs all of them in memory.
 import crc
-import ./differences { Times }
+import ./differences { Times, delta, difference }
 import ./grid { bytes_per_point }
 import ./oval { Coordinate, Oval, Span, max_order, max_side }
 import ./regions { cell_size }
+import ./vectors
 
 // Narrow grids are read several bands at a time, in pieces of up to this size.
 const read_size = 1 << 16
@@ -22,32 +23,95 @@ type Stride = Int where 0 < it <= max_side * bytes_per_point
 // could see that they overlap, it would build each one's vectors from the next's, which is slower.
 pub type Rows { a: [u8], b: [u8], c: [u8], d: [u8], stride: Stride }
   where a.size == d.size and b.size == d.size and c.size == d.size
+  claim every at in 0..@d.size - 3 {
+    word_in(@a, at) == @word(at - 12)
+      and word_in(@b, at) == @word(at - 8)
+      and word_in(@c, at) == @word(at - 4)
+  }
+
+spec fn word_in(raw: [u8], at: Int) -> i32 {
+  opaque
+
+  if 0 <= at <= raw.size - 4 { i32.wrap(raw.load_le32(at)) } else { 0 }
+}
+
+// The word that's this many bytes into `d`, or up to three points before it.
+spec fn Rows.word(self, at: Int) -> i32 {
+  if at >= 0 { return word_in(@d, at) }
+  if at >= -4 { return word_in(@c, at + 4) }
+  if at >= -8 { word_in(@b, at + 8) } else { word_in(@a, at + 12) }
+}
+
+// The point in column x of a line. The first three lines are those above the band.
+pub spec fn Rows.point(self, line: Int, x: Int) -> i32 {
+  @word(line * @stride + x * bytes_per_point)
+}
+
+pub spec fn Rows.across_at(self, line: Int, x: Int, times: Times) -> i32 {
+  opaque
+
+  delta(times, @point(line, x - 3), @point(line, x - 2), @point(line, x - 1), @point(line, x))
+}
+
+// The residual of the point in column x of one of the band's own rows.
+pub spec fn Rows.residual(self, row: Int, x: Int, across: Times, down: Times) -> i32 {
+  delta(
+    down,
+    @across_at(row, x, across),
+    @across_at(row + 1, x, across),
+    @across_at(row + 2, x, across),
+    @across_at(row + 3, x, across),
+  )
+}
 
 // Returns the differences across at n columns from x on, for each row from the top.
 pub inline fn Rows.across<n>(self, x: Coordinate, times: Times) -> [[i32; n]; band_rows] {
   require (band_rows - 1) * @stride + (x + n) * bytes_per_point <= @d.size
-
-  var lines = [[i32(0); n]; band_rows]
-  for row in 0..band_rows {
-    at = row * @stride + x * bytes_per_point
-    match times {
-      0 => for k in 0..n { lines[row][k] = lane(@d, at, k) }
-      1 => for k in 0..n { lines[row][k] = lane(@d, at, k) -% lane(@c, at, k) }
-      2 => for k in 0..n {
-        c = lane(@c, at, k)
-        lines[row][k] = (lane(@d, at, k) -% c) +% (lane(@b, at, k) -% c)
-      }
-      else => for k in 0..n {
-        middle = lane(@b, at, k) -% lane(@c, at, k)
-        lines[row][k] = (lane(@d, at, k) -% lane(@a, at, k)) +% middle +% middle +% middle
-      }
-    }
+  claim every line in 0..band_rows {
+    every k in 0..n { result[line][k] == @across_at(line, x + k, times) }
   }
 
+  var lines = [[i32(0); n]; band_rows]
+  for line in 0..band_rows { lines[line] = @line_across<n>(line, x, times) }
   lines
 }
 
+inline fn Rows.line_across<n>(self, line: Size, x: Coordinate, times: Times) -> [i32; n] {
+  require line * @stride + (x + n) * bytes_per_point <= @d.size
+  claim every k in 0..n { result[k] == @across_at(line, x + k, times) }
+
+  var found = [i32(0); n]
+  at = line * @stride + x * bytes_per_point
+  match times {
+    0 => for k in 0..n { found[k] = difference(0, 0, 0, 0, lane(@d, at, k)) }
+    1 => for k in 0..n {
+      found[k] = difference(1, 0, 0, lane(@c, at, k), lane(@d, at, k))
+    }
+    2 => for k in 0..n {
+      found[k] = difference(2, 0, lane(@b, at, k), lane(@c, at, k), lane(@d, at, k))
+    }
+    else => for k in 0..n {
+      found[k] = difference(3, lane(@a, at, k), lane(@b, at, k), lane(@c, at, k), lane(@d, at, k))
+    }
+  }
+
+  found
+}
+
+// Differences each line but the first against the one above it.
+pub inline fn once_down<n>(lines: [[i32; n]; band_rows]) -> [[i32; n]; band_rows] {
+  claim every line in 1..band_rows {
+    every k in 0..n { result[line][k] == lines[line][k] -% lines[line - 1][k] }
+  }
+
+  var found = lines
+  for line in 1..band_rows { found[line] = vectors.less(lines[line], lines[line - 1]) }
+  found
+}
+
 inline fn lane(raw: [u8], at: Size, k: Size) -> i32 {
+  claim result == word_in(raw, at + k * bytes_per_point)
+
   i32.wrap(raw.load_le32(at + k * bytes_per_point))
 }
 

@@ -55,6 +55,22 @@ pub proof fn same_bits_give_same_codes(a: [u8], start: Int, end: Int, b: [u8], s
   }
 }
 
+pub spec fn same_bytes(a: [u8], b: [u8], start: Int, end: Int) -> Bool {
+  every i in start..end { a.get(i) == b.get(i) }
+}
+
+// Codes stay as they are while their bytes do.
+pub proof fn same_bytes_give_same_codes(a: [u8], b: [u8], start: Int, end: Int) {
+  require same_bytes(a, b, start, end), start >= 0
+  claim every position in 8 * start..8 * end + 1 {
+    every width: Width {
+      if position + width <= 8 * end { code_at(a, position, width) == code_at(b, position, width) }
+    }
+  }
+
+  same_bits_give_same_codes(a, 8 * start, 8 * end, b, 0)
+}
+
 // Storing the waiting bits with a code above them adds that code, and keeps all that's before it.
 proof fn storing_adds_a_code(
   before: [u8],
