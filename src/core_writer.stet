@@ -6,7 +6,7 @@ part proofs/core_writer
 
 import ./band { Band, cell_is_evenly_spaced, codes_are_in_order }
 import ./bit_list { BitList }
-import ./coding { Group, Width, code_at, group_padding, masked, same_bytes }
+import ./coding { Group, Width, code_at, group_padding, masked, same_bits, same_bytes }
 import ./differences { Order, Times }
 import ./height { Row }
 import ./oval { Span, max_order }
@@ -36,11 +36,46 @@ spec fn all_fit(band: Band, rows: Rows, cores: Cores, start: Int, end: Int) -> B
   }
 }
 
+// How many bits the codes of a band's first few rows take. Only core points have one.
+spec fn bits_above(band: Band, cores: Cores, row: Int) -> Int {
+  if not (0 < row <= cell_size) { return 0 }
+  bits_above(band, cores, row - 1)
+    + band.bits_before(cores[row - 1].end)
+    - band.bits_before(cores[row - 1].start)
+}
+
+// Whether a row's codes give its core's residuals back, if its band's codes begin at `position`.
+spec fn has_row(
+  band: Band,
+  rows: Rows,
+  cores: Cores,
+  row: Int,
+  codes: [u8],
+  position: Int,
+) -> Bool {
+  opaque
+
+  core = cores.get(row) else return false
+  origin = position + bits_above(band, cores, row) - band.bits_before(core.start)
+  every x in core.start..core.end {
+    band.stored_residual(codes, origin, x) == residual_in(band, rows, row, x)
+  }
+}
+
 // Fails if a code doesn't fit its width, as then these aren't the rows that were planned for.
 // `scratch` gets the codes of each of the band's rows, where each cell's begin on a byte.
 pub fn write_band(band: Band, rows: Rows, cores: Cores, edit scratch: List<u8>, edit out: BitList)
     fails Changed {
   proved require band.has_runs()
+
+  // All that's added is a code for each core point, and each gives its residual back.
+  claim if succeeds {
+    out.count == old out.count + bits_above(band, cores, cell_size)
+      and every row in 0..cell_size { has_row(band, rows, cores, row, out.bytes, old out.count) }
+  }
+
+  claim same_bits(out.bytes, 0, old out.count, old out.bytes, 0)
+  claim succeeds == all_fit(band, rows, cores, 0, oval.max_side)
 
   columns = survey.in_any(cores)
   if columns.is_empty() { return }
@@ -51,10 +86,22 @@ pub fn write_band(band: Band, rows: Rows, cores: Cores, edit scratch: List<u8>, 
   if not write_cells(band, cells, rows, cores, stride, edit scratch) { fail Changed {} }
 
   for row, core in cores {
+    invariant old out.count <= out.count == old out.count + bits_above(band, cores, row)
+    invariant same_bits(out.bytes, 0, old out.count, old out.bytes, 0)
+    invariant every done in 0..row {
+      bits_above(band, cores, done + 1) <= bits_above(band, cores, row)
+        and has_row(band, rows, cores, done, out.bytes, old out.count)
+    }
+
     if core.is_empty() { continue }
     start = band.bits_per_row(cells.start * cell_size, core.start)
     end = size * 8 - band.bits_per_row(core.end, cells.end * cell_size)
-    out.add(scratch.chunk(row, stride), start, end)
+    spec before = out
+    out.add(scratch, 8 * (row * stride) + start, 8 * (row * stride) + end)
+    proof a_row_is_copied(band, rows, cores, row, cells, stride, scratch, out.bytes, old out.count)
+    prove every done in 0..row { has_row(band, rows, cores, done, out.bytes, old out.count) } by {
+      a_row_is_kept(band, rows, cores, done, before.bytes, out.bytes, old out.count)
+    }
   }
 }
 

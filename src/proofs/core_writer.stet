@@ -171,3 +171,57 @@ spec fn has_cell(
     }
   }
 }
+
+proof fn a_row_is_copied(
+  band: Band,
+  rows: Rows,
+  cores: Cores,
+  row: Int,
+  cells: Span,
+  stride: Int,
+  scratch: [u8],
+  codes: [u8],
+  position: Int,
+) {
+  require 0 <= row < cell_size
+
+  spec core = cores[row]
+  spec left = cells.start * cell_size
+  spec start = position + bits_above(band, cores, row)
+  spec end = position + bits_above(band, cores, row + 1)
+  spec shift = 8 * (row * stride) + band.bits_before(core.start) - band.bits_before(left) - start
+
+  require left <= core.start, core.end <= cells.end * cell_size
+  require is_coded(band, rows, cores, left, cells.end * cell_size, stride, scratch)
+  require same_bits(codes, start, end, scratch, shift)
+
+  claim has_row(band, rows, cores, row, codes, position)
+
+  codes_are_in_order(band, core.start, core.end)
+  coding.same_bits_give_same_codes(codes, start, end, scratch, shift)
+}
+
+proof fn a_row_is_kept(
+  band: Band,
+  rows: Rows,
+  cores: Cores,
+  row: Int,
+  before: [u8],
+  codes: [u8],
+  position: Size,
+) {
+  spec end = position + bits_above(band, cores, row + 1)
+
+  require 0 <= row < cell_size,
+    has_row(band, rows, cores, row, before, position),
+    same_bits(codes, 0, end, before, 0)
+
+  claim has_row(band, rows, cores, row, codes, position)
+
+  prove every above in 0..row { bits_above(band, cores, above + 1) >= 0 } by {
+    codes_are_in_order(band, cores[above].start, cores[above].end)
+  }
+
+  codes_are_in_order(band, cores[row].start, cores[row].end)
+  coding.same_bits_give_same_codes(codes, 0, end, before, 0)
+}
