@@ -1,6 +1,8 @@
 // Decides what to do with one area: which coding suits it, and whether to split it.
+part proofs/choices
+
 import ./coding { Coding, Width, fixed_header_bits }
-import ./differences { Order, order_count }
+import ./differences { Order, OrderNumber, order_count }
 import ./regions { Axis, split_mark_bits, whole_mark_bits }
 import ./survey { Ranges }
 import ./vectors { Lanes, lane_count, merge }
@@ -51,11 +53,56 @@ pub inline fn or_split(choice: Choice, axis: Axis, pieces: u64) -> Choice {
   min(choice, (pieces + split_mark_bits) * head_count + split_head(axis))
 }
 
-// Returns the best way to keep an area of this many core points whole.
+// The narrowest coding for an area's residuals of one order.
+spec fn narrowest(ranges: Ranges, number: OrderNumber) -> Coding {
+  (low, high) = (ranges.lows[number], ranges.highs[number])
+  Coding {
+    order: Order.from_number(number),
+    width: u8(u32.wrap(high -% low).bit_width()),
+    base: low,
+  }
+}
+
+spec fn choice_for(ranges: Ranges, count: u32, number: Int) -> Int {
+  opaque
+
+  claim result >= 0
+
+  if not (0 <= number < order_count) { return 0 }
+  coding = narrowest(ranges, number)
+  (whole_mark_bits + coding.bits(count)) * head_count + number * head_widths + coding.width
+}
+
+spec fn best_of_first(ranges: Ranges, count: u32, orders: Int) -> Int {
+  claim result >= 0
+
+  last = choice_for(ranges, count, orders - 1)
+  if orders <= 1 { last } else { min(best_of_first(ranges, count, orders - 1), last) }
+}
+
+// The best way to keep an area of this many core points whole. With none, its base takes one bit.
+pub spec fn best_whole(ranges: Ranges, count: u32) -> Int {
+  opaque
+
+  if count == 0 {
+    return (whole_mark_bits + fixed_header_bits + 1) * head_count
+  }
+
+  best_of_first(ranges, count, order_count)
+}
+
 pub fn whole(ranges: Ranges, count: u32) -> Choice {
+  claim result == best_whole(ranges, count)
+
   if count == 0 { return whole_with(Coding.empty(), 0) }
   var best = u64.max_value()
   for number in 0..order_count {
+    invariant if number == 0 {
+      best == u64.max_value()
+    } else {
+      best == best_of_first(ranges, count, number)
+    }
+
     coding = Coding.fitting(Order.from_number(number), ranges.lows[number], ranges.highs[number])
     best = min(best, whole_with(coding, count))
   }
@@ -77,6 +124,8 @@ const max_small_count = 60_000
 pub inline fn wholes(ranges: [Ranges], counts: [u32], edit choices: [Choice]) {
   require ranges.size == lane_count, counts.size == lane_count, choices.size == lane_count
 
+  claim every i in 0..lane_count { choices[i] == best_whole(ranges[i], counts[i]) }
+
   var most = u32(0)
   for k in 0..lane_count { most = max(most, counts[k]) }
   if most == 0 {
@@ -85,6 +134,13 @@ pub inline fn wholes(ranges: [Ranges], counts: [u32], edit choices: [Choice]) {
   }
 
   best = merge(best_of_eight(ranges, counts, 0), best_of_eight(ranges, counts, 8), 8, min)
+  prove every i in 0..lane_count {
+    if 0 < counts[i] <= max_small_count { best[i] == best_whole(ranges[i], counts[i]) }
+  } by {
+    grouping_makes_no_difference(ranges[i], counts[i])
+    cases i
+  }
+
   var small = [u32(0); lane_count]
   for k in 0..lane_count {
     small[k] = if counts[k] == 0 { empty } else { u32.wrap(best[k]) }
@@ -95,25 +151,52 @@ pub inline fn wholes(ranges: [Ranges], counts: [u32], edit choices: [Choice]) {
 }
 
 fn redo_large(ranges: [Ranges], counts: [u32], edit choices: [Choice]) {
+  require ranges.size == counts.size, choices.size == counts.size
+  claim every i in 0..counts.size {
+    choices[i]
+      == if counts[i] > max_small_count {
+        best_whole(ranges[i], counts[i])
+      } else {
+        Int((old choices)[i])
+      }
+  }
+
   for i, count in counts {
     if count > max_small_count { choices[i] = whole(ranges[i], count) }
   }
 }
 
 inline fn best_of_eight(ranges: [Ranges], counts: [u32], i: Size) -> Lanes {
-  first = merge(best_of_two(ranges, counts, i), best_of_two(ranges, counts, i + 2), 2, min)
-  second = merge(best_of_two(ranges, counts, i + 4), best_of_two(ranges, counts, i + 6), 2, min)
-  merge(first, second, 4, min)
+  claim has_bests(result, ranges, counts, i, 8)
+
+  merge(best_of_four(ranges, counts, i), best_of_four(ranges, counts, i + 4), 4, min)
+}
+
+inline fn best_of_four(ranges: [Ranges], counts: [u32], i: Size) -> Lanes {
+  claim has_bests(result, ranges, counts, i, 4)
+
+  merge(best_of_two(ranges, counts, i), best_of_two(ranges, counts, i + 2), 2, min)
 }
 
 inline fn best_of_two(ranges: [Ranges], counts: [u32], i: Size) -> Lanes {
+  claim has_bests(result, ranges, counts, i, 2)
+
   merge(by_order(ranges, counts, i), by_order(ranges, counts, i + 1), 1, min)
 }
 
 // Returns an area's choice under each order. These wrap if it's empty or large, and aren't used.
 inline fn by_order(ranges: [Ranges], counts: [u32], i: Size) -> Lanes {
+  require i < ranges.size, i < counts.size
+  claim if counts[i] <= max_small_count {
+    every k in 0..order_count { result[k] == choice_for(ranges[i], counts[i], k) }
+  }
+
   var choices = [i32(0); lane_count]
   for k in 0..order_count {
+    invariant if counts[i] <= max_small_count {
+      every done in 0..k { choices[done] == choice_for(ranges[i], counts[i], done) }
+    }
+
     (low, high) = (ranges[i].lows[k], ranges[i].highs[k])
     width = 32 -% u32(u32.wrap(high -% low).leading_zeros())
     spare_base_bits = u32(u32.wrap(low ^ (low >> 31)).leading_zeros())
