@@ -101,14 +101,69 @@ pub inline fn Coding.bits(self, count: u32) -> Size {
   fixed_header_bits + @base_bits() + Int(count) * @width
 }
 
+// The format's rule: whether this coding's header begins at a bit.
+pub spec fn Coding.is_at(self, bytes: [u8], position: Int) -> Bool {
+  number_at(bytes, position, 15)
+      == @order.down + 4 * Int(@order.across) + 16 * Int(@width) + 1024 * (@base_bits() - 1)
+    and code_at(bytes, position + 15, Width(@base_bits())) == masked(@base, Width(@base_bits()))
+}
+
+// Whether some bytes begin with all the bits that have been written.
+pub spec fn begin_with(bytes: [u8], written: low_bits.Writer) -> Bool {
+  opaque
+
+  every i in 0..written.position() {
+    bit_at(bytes, i) == low_bits.written_bit(written.out, written.out.size, written.buffer, i)
+  }
+}
+
+// Writes a number's lowest bits.
+pub inline fn put_field(number: Int, size: Width, edit out: low_bits.Writer) {
+  spec start = (old out).position()
+  claim out.position() == start + size
+  claim every bytes: List<u8> {
+    if begin_with(bytes, out) {
+      begin_with(bytes, old out)
+        and number_at(bytes, start, size) == u64.wrap(number) & low_bits.low_mask(size)
+    }
+  } by {
+    low_bits.written_number_reads_back(bytes, out.out, out.out.size, out.buffer, start, size)
+  }
+
+  proof a_mask_takes_a_remainder(u64.wrap(number), size)
+  out.put(number, size)
+}
+
 pub fn Coding.write_header(self, edit out: low_bits.Writer) {
+  spec start = (old out).position()
+  claim out.position() == start + @bits(0)
+  claim every bytes: List<u8> {
+    if begin_with(bytes, out) { begin_with(bytes, old out) and @is_at(bytes, start) }
+  }
+
   lengths = Int(@width) | ((@base_bits() - 1) << width_bits)
-  out.put(@order.number() | (lengths << order_bits), fixed_header_bits)
-  out.put(@base, @base_bits())
+  put_field(@order.number() | (lengths << order_bits), fixed_header_bits, edit out)
+  put_field(@base, Width(@base_bits()), edit out)
+  proof a_sign_is_masked_off(@base, Width(@base_bits()))
+}
+
+// Whether this coding's header is in the lowest bits.
+pub spec fn Coding.is_in(self, bits: u64) -> Bool {
+  bits & 0x7fff
+      == @order.down + 4 * Int(@order.across) + 16 * Int(@width) + 1024 * (@base_bits() - 1)
+    and field(bits, 15, Width(@base_bits())) == masked(@base, Width(@base_bits()))
 }
 
 // Reads the header in the lowest bits, and returns its size too. Returns none if it's impossible.
 pub inline fn Coding.read_header(bits: u64) -> (Coding, Size)? {
+  claim every written: Coding {
+    if written.is_in(bits) {
+      result is some((found, size)) and found == written and size == written.bits(0)
+    }
+  } by {
+    a_base_reads_back(written, bits)
+  }
+
   order = Order.from_number(Int(bits % (1 << order_bits)))
   width = try Width.of(u8((bits >> order_bits) % (1 << width_bits)))
   base_bits = Int((bits >> (order_bits + width_bits)) % (1 << base_length_bits)) + 1

@@ -1,6 +1,6 @@
 // The tree that divides a grid into regions, and how it's stored.
-import cursor/low_bits
-import ./coding { Coding }
+import cursor/low_bits { bit_at }
+import ./coding { Coding, a_word_has_the_header, begin_with, put_field }
 import ./oval { Oval, Span }
 
 // The smallest regions are *cells* of this many points each way, and every seam runs between cells.
@@ -65,13 +65,68 @@ pub inline fn Area.split(self, axis: Axis) -> (Area, Area)? {
   }
 }
 
+// What a tree has for one area.
+type Node = split(Axis) | whole(Coding)
+
+// The format's rule: whether this node begins at a bit.
+spec fn Node.is_at(self, bytes: [u8], position: Int) -> Bool {
+  match self {
+    :split(axis) =>
+      bit_at(bytes, position) == 1 and bit_at(bytes, position + 1) == Int(axis is :rows)
+    :whole(coding) => bit_at(bytes, position) == 0 and coding.is_at(bytes, position + 1)
+  }
+}
+
+// The size that the planner counts for a node, apart from any codes.
+spec fn Node.bits(self) -> Int {
+  if self is :whole(coding) { whole_mark_bits + coding.bits(0) } else { split_mark_bits }
+}
+
+// Whether a writer has what it had earlier, and then just this node.
+spec fn Node.was_added(self, earlier: low_bits.Writer, out: low_bits.Writer) -> Bool {
+  out.position() == earlier.position() + @bits() and every bytes: List<u8> {
+    if begin_with(bytes, out) {
+      begin_with(bytes, earlier) and @is_at(bytes, earlier.position())
+    }
+  }
+}
+
 pub inline fn write_split(axis: Axis, edit out: low_bits.Writer) {
-  out.put(1 | (Int(axis) << 1), split_mark_bits)
+  claim Node.split(axis).was_added(old out, out)
+
+  put_field(1 | (Int(axis) << 1), split_mark_bits, edit out)
 }
 
 pub inline fn write_region(coding: Coding, edit out: low_bits.Writer) {
-  out.put(0, whole_mark_bits)
+  claim Node.whole(coding).was_added(old out, out)
+
+  put_field(0, whole_mark_bits, edit out)
   coding.write_header(edit out)
+}
+
+// Returns the node that begins at a bit, and its size. Returns none if its header is impossible.
+inline fn read_node(core: [u8], position: Size) -> (Node, Size)? {
+  claim every node: Node {
+    if node.is_at(core, position) {
+      result is some((found, size)) and found == node and size == node.bits()
+    }
+  }
+
+  bits = low_bits.peek_at(core, position)
+  prove low_bits.word_matches(bits, core, position, 0, 48)
+  proof low_bits.right_shift_matches(bits, core, position, 48, 1)
+  prove every written: Coding {
+    if written.is_at(core, position + 1) { written.is_in(bits >> 1) }
+  } by {
+    a_word_has_the_header(written, bits >> 1, core, position + 1)
+  }
+
+  if bits & 1 == 1 {
+    return (:split(if bits & 2 == 0 { :columns } else { :rows }), split_mark_bits)
+  }
+
+  (coding, header_bits) = try Coding.read_header(bits >> whole_mark_bits)
+  (:whole(coding), whole_mark_bits + header_bits)
 }
 
 // Visits the regions of the tree that `core` begins with, and returns how many bits it takes.
@@ -79,17 +134,19 @@ pub inline fn write_region(coding: Coding, edit out: low_bits.Writer) {
 pub inline fn read_tree(whole: Area, core: [u8], visit: fn(Area, Coding)) -> Size? {
   var area = whole, waiting = List<Area>(), position: Size = 0
   loop {
-    bits = low_bits.peek_at(core, position)
-    if bits & 1 == 1 {
-      (first, second) = try area.split(if bits & 2 == 0 { :columns } else { :rows })
-      waiting.push(second)
-      (area, position) = (first, position + split_mark_bits)
-    } else {
-      (coding, header_bits) = try Coding.read_header(bits >> whole_mark_bits)
-      position += whole_mark_bits + header_bits
-      if position > core.size * 8 { return none }
-      visit(area, coding)
-      area = waiting.pop() else return position
+    (node, size) = try read_node(core, position)
+    position += size
+    match node {
+      :split(axis) => {
+        (first, second) = try area.split(axis)
+        waiting.push(second)
+        area = first
+      }
+      :whole(coding) => {
+        if position > core.size * 8 { return none }
+        visit(area, coding)
+        area = waiting.pop() else return position
+      }
     }
   }
 }

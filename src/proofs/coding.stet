@@ -112,3 +112,28 @@ proof fn two_loads_give_a_word(codes: [u8], at: Int, phase: Int) {
     cases phase
   }
 }
+
+proof fn a_mask_takes_a_remainder(word: u64, size: Width) {
+  claim word & low_bits.low_mask(size) == word % (u64(1) << size) by { cases size }
+}
+
+proof fn a_sign_is_masked_off(base: i32, size: Width) {
+  claim i32.wrap(u64.wrap(Int(base)) & low_bits.low_mask(size)) == masked(base, size) by bits
+}
+
+// The bits that a base leaves out are copies of its sign.
+proof fn a_base_reads_back(written: Coding, bits: u64) {
+  spec size = Width(written.base_bits())
+
+  require field(bits, 15, size) == masked(written.base, size)
+
+  claim (i32.wrap(bits >> 15) <<% (32 - size)) >> (32 - size) == written.base
+}
+
+pub proof fn a_word_has_the_header(written: Coding, bits: u64, bytes: [u8], position: Int) {
+  require written.is_at(bytes, position), low_bits.word_matches(bits, bytes, position, 0, 47)
+  claim written.is_in(bits)
+
+  low_bits.field_is_number(bits, bytes, position, 0, 15)
+  field_is_code(bits, bytes, position, 15, Width(written.base_bits()))
+}
