@@ -1,7 +1,7 @@
 // Decides what to do with one area: which coding suits it, and whether to split it.
 part proofs/choices
 
-import ./coding { Coding, Width, fixed_header_bits }
+import ./coding { Coding, Width, fixed_header_bits, max_width }
 import ./differences { Order, OrderNumber, order_count }
 import ./regions { Axis, split_mark_bits, whole_mark_bits }
 import ./survey { Ranges }
@@ -10,7 +10,7 @@ import ./vectors { Lanes, lane_count, merge }
 // An order's number, and then a width in the low six bits. The two largest stand for splits.
 pub type Head = u16 where it < head_count
 
-const head_count = 1 << 10
+pub const head_count = 1 << 10
 pub const head_widths = 1 << 6
 
 // The bits that an area takes, with all its marks and headers, and below them its head. So the
@@ -66,7 +66,7 @@ spec fn narrowest(ranges: Ranges, number: OrderNumber) -> Coding {
 spec fn choice_for(ranges: Ranges, count: u32, number: Int) -> Int {
   opaque
 
-  claim result >= 0
+  claim result >= 0, result % head_widths <= max_width
 
   if not (0 <= number < order_count) { return 0 }
   coding = narrowest(ranges, number)
@@ -74,7 +74,7 @@ spec fn choice_for(ranges: Ranges, count: u32, number: Int) -> Int {
 }
 
 spec fn best_of_first(ranges: Ranges, count: u32, orders: Int) -> Int {
-  claim result >= 0
+  claim result >= 0, result % head_widths <= max_width
 
   last = choice_for(ranges, count, orders - 1)
   if orders <= 1 { last } else { min(best_of_first(ranges, count, orders - 1), last) }
@@ -83,6 +83,8 @@ spec fn best_of_first(ranges: Ranges, count: u32, orders: Int) -> Int {
 // The best way to keep an area of this many core points whole. With none, its base takes one bit.
 pub spec fn best_whole(ranges: Ranges, count: u32) -> Int {
   opaque
+
+  claim result >= 0, result % head_widths <= max_width
 
   if count == 0 {
     return (whole_mark_bits + fixed_header_bits + 1) * head_count

@@ -8,6 +8,7 @@ import ./regions { Area, Axis, cell_size }
 
 // Strips are numbered with the columns of cells first, and each wider one after its two halves.
 pub type Strips { pub readonly columns: Side, pub readonly halves: List<(u16, u16)> = [] }
+  claim every i, pair in @halves { max(pair.0, pair.1) < @columns.ceil_div(cell_size) + i }
 
 pub fn Strips.new(columns: Side) -> Strips {
   var strips = Strips { columns }
@@ -16,6 +17,9 @@ pub fn Strips.new(columns: Side) -> Strips {
 }
 
 fn Strips.add(edit self, columns: Span) -> u16 {
+  require columns.start < columns.end <= @columns
+  claim result < @count(), @count() >= (old self).count(), @columns == old @columns
+
   (left, right) = regions.halves(columns) else return u16(columns.start / cell_size)
   numbers = (@add(left), @add(right))
   @halves.push(numbers)
@@ -36,29 +40,62 @@ const short_base_limit = 1 << 8
 // A band's table, and the same for the two halves of the band, if it has any.
 pub type Steps { table: Table, halves: List<Steps> }
 
+// Whether a strip's step is this choice's, with this base unless it's a split.
+pub spec fn Steps.has(self, strip: Size, choice: Choice, base: i32) -> Bool {
+  opaque
+
+  is_there = match @table {
+    :short(steps) => strip < steps.size
+    :long(heads, bases) => strip < heads.size and strip < bases.size
+  }
+
+  is_there and is_step(@table.step(strip), head_of(choice), base)
+}
+
+spec fn is_step(step: (Head, i32), head: Head, base: i32) -> Bool {
+  step.0 == head and (step.1 == base or split_of(head) is not none)
+}
+
 pub simd fn Steps.new(chosen: [Choice], bases: [i32], take halves: List<Steps>) -> Steps {
   require chosen.size == bases.size
+  claim every strip in 0..chosen.size { result.has(strip, chosen[strip], bases[strip]) }
 
   var short = List.filled(chosen.size, i16(0)), misfits = u32(0)
   for i in 0..chosen.size {
-    (head, base) = (u32(head_of(chosen[i])), bases[i])
-    (order, width) = (head / head_widths, head % head_widths)
-    short[i] = i16.wrap((u32.wrap(base) <<% 7) | (order << 3) | (width % 8))
-    is_long = (width > max_short_width) | (base < -short_base_limit) | (base >= short_base_limit)
-    misfits |= u32(is_long & (head < split_head(:rows)))
+    invariant misfits != 0 or every done in 0..i {
+      is_step(lengthened(short[done]), head_of(chosen[done]), bases[done])
+    }
+
+    (step, is_too_long) = shortened(head_of(chosen[i]), bases[i])
+    short[i] = step
+    misfits |= u32(is_too_long)
   }
 
   table: Table = if misfits == 0 { :short(short) } else { :long(chosen.map(head_of), bases) }
   Steps { table, halves }
 }
 
+// Returns a step in 16 bits, and whether that loses any of it.
+inline fn shortened(head: Head, base: i32) -> (i16, Bool) {
+  claim result.1 or is_step(lengthened(result.0), head, base)
+
+  (order, width) = (u32(head) / head_widths, u32(head) % head_widths)
+  is_long = (width > max_short_width) | (base < -short_base_limit) | (base >= short_base_limit)
+  (
+    i16.wrap((u32.wrap(base) <<% 7) | (order << 3) | (width % 8)),
+    is_long & (u32(head) < split_head(:rows)),
+  )
+}
+
+inline fn lengthened(step: i16) -> (Head, i32) {
+  (order, width) = (u16.wrap(step) / 8 % 16, u16.wrap(step) % 8)
+  full_width = if width > max_short_width { width + (head_widths - 8) } else { width }
+  (order * head_widths + full_width, step >> 7)
+}
+
 inline fn Table.step(self, strip: Size) -> (Head, i32) {
   match self {
-    :short(steps) => {
-      (order, width) = (u16.wrap(steps[strip]) / 8 % 16, u16.wrap(steps[strip]) % 8)
-      full_width = if width > max_short_width { width + (head_widths - 8) } else { width }
-      (order * head_widths + full_width, steps[strip] >> 7)
-    }
+    :short(steps) => lengthened(steps[strip])
     :long(heads, bases) => (heads[strip], bases[strip])
   }
 }
