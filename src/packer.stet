@@ -60,10 +60,13 @@ pub fn pack<S: Owned, E: Copy>(
     },
     (edit so_far, take bits) => {
       so_far.bits.add(bits.bytes, 0, bits.count)
+      so_far.core_bits += bits.count
       so_far.drain(add)
     },
   )
 
+  // The splits were chosen by these sizes, and the front has promised their total.
+  if output.core_bits != plan.bits { panic("the core didn't take the bits that were planned") }
   output.bits.pad()
   output.drain(add)
   add(edit output.sink, output.seal.bytes())
@@ -73,7 +76,7 @@ pub fn pack<S: Owned, E: Copy>(
 // A part of the core section.
 type Part = tree | codes(Span, Fingerprint)
 
-data Output<S> { sink: S, seal: Seal, bits: BitList = BitList {} }
+data Output<S> { sink: S, seal: Seal, bits: BitList = BitList {}, core_bits: Size = 0 }
 
 fn Output.drain<S, E>(edit self, add: fn(edit S, [u8]) fails E) {
   @bits.drain(bytes => {
