@@ -76,22 +76,13 @@ pub inline fn Coding.fitting(order: Order, low: i32, high: i32) -> Coding {
   require low <= high
 
   claim every residual: i32 {
-    if low <= residual <= high { Int(result.code(residual)) < 1 << result.width }
+    if low <= residual <= high { Int(u32.wrap(residual -% result.base)) < 1 << result.width }
   }
 
   claim result.width == 0 or Int(high) - low >= 1 << (result.width - 1)
 
   Coding { order, width: u8(u32(Int(high) - low).bit_width()), base: low }
 }
-
-// This is the plain rule. The packer applies it to a whole cell at once.
-inline fn Coding.code(self, residual: i32) -> u32 {
-  claim @residual(result) == residual by bits
-
-  u32.wrap(residual -% @base)
-}
-
-inline fn Coding.residual(self, code: u32) -> i32 { @base +% i32.wrap(code) }
 
 // Returns how many bits the base takes in two's complement, which is from 1 to 32.
 inline fn Coding.base_bits(self) -> Int { u32.wrap(@base ^ (@base >> 31)).bit_width() + 1 }

@@ -3,7 +3,7 @@ fn write_codes(coding: Coding, residuals: [i32], edit out: low_bits.Writer) {
   for i, group in residuals.chunks(group_size).list() {
     var groups = [[i32(-1); group_size]; group_size], bytes = [u8(0); group_padding]
     row = i % group_size
-    for k, residual in group { groups[row][k] = i32.wrap(coding.code(residual)) }
+    for k, residual in group { groups[row][k] = residual -% coding.base }
     if coding.width <= max_narrow_width {
       bytes.store_le32(0, u32.wrap(narrow_words(groups, coding.width)[row]))
     } else {
