@@ -20,8 +20,35 @@ pub table Damaged | message: LogLine {
 // `core` has the tree of regions, and then their codes.
 pub data Sections { oval: Oval, outside: [u8], rim: [u8], core: [u8] }
 
-// Returns all that comes before the core section's own bytes.
+// The format's rule for all that comes before the core section's own bytes.
+spec fn front_bytes(oval: Oval, outside: [u8], rim: [u8], core_size: Size) -> [u8] {
+  "LENS".bytes
+    + [1]
+    + side_bytes(oval.columns)
+    + side_bytes(oval.rows)
+    + side_bytes(oval.width)
+    + side_bytes(oval.height)
+    + section_bytes(outside)
+    + section_bytes(rim)
+    + leb128.encoding(core_size)
+}
+
+spec fn side_bytes(side: Side) -> [u8] { [u8(side % 256), u8(side / 256)] }
+
+spec fn section_bytes(section: [u8]) -> [u8] { leb128.encoding(section.size) + section }
+
+// What a file was made from.
+data Contents { oval: Oval, outside: List<u8>, rim: List<u8>, core: List<u8> }
+
+spec fn Contents.body(self) -> [u8] { front_bytes(@oval, @outside, @rim, @core.size) + @core }
+
+spec fn Contents.are(self, found: Sections) -> Bool {
+  found.oval == @oval and found.outside == @outside and found.rim == @rim and found.core == @core
+}
+
 pub fn front(oval: Oval, outside: [u8], rim: [u8], core_size: Size) -> List<u8> {
+  claim result == front_bytes(oval, outside, rim, core_size)
+
   var out = copy magic.bytes
   out.push(version)
   for side in [oval.columns, oval.rows, oval.width, oval.height] { out.put_le16(u16(side)) }
@@ -44,6 +71,16 @@ pub fn open(packed: [u8]) -> Sections fails Damaged {
     packed.le32(packed.size - 4) == crc.crc32(0, packed[..packed.size - 4])
   }
 
+  // An undamaged file is always opened, and has the sections that it was made from.
+  claim every made: Contents {
+    size = made.body().size
+    if packed.size == size + 4
+        and packed[..size] == made.body()
+        and packed.le32(size) == crc.crc32(0, packed[..size]) {
+      succeeds and made.are(result)
+    }
+  }
+
   if not packed.starts_with(magic) { fail :not_a_lens }
   body = packed[..packed.size - checksum_size]
   if packed.load_le32(body.size) != crc.crc32(0, body) { fail :wrong_checksum }
@@ -51,6 +88,10 @@ pub fn open(packed: [u8]) -> Sections fails Damaged {
 }
 
 fn read_sections(body: [u8]) -> Sections {
+  claim every made: Contents {
+    if body == made.body() { succeeds and made.are(result) }
+  }
+
   var input = cursor.new(body)
   _ = input.bytes(magic.size)
   if input.u8() != version { fail Damaged.unknown_version }

@@ -172,6 +172,9 @@ fn unpack(input: Path?, output: Path?) {
 // Unpacks for real, and gives the simulation each row's time. The first row's includes the
 // checksum and the tree.
 fn cut(input: Path?, pace: Pace) {
+  // No row reaches the cutter until the whole file has passed its checksum.
+  claim before Unpacker.advance(_) { container.open returned _ }
+
   packed = read_packed(input)
   var previous = micros()
   var unpacker = Unpacker(container.open(packed)), work = List<Duration>()

@@ -50,8 +50,9 @@ test "a grid of the wrong size is refused" with scenarios {
 test "a file that's damaged near its end gives no rows at all" with scenarios {
   var damaged = in_memory.pack(bowl())
   damaged[damaged.size - 5] ^= 1
+  command = each("unpack - -", "cut -")
   with_tool(() => {
-    expect run_command("unpack - -", input: damaged)
+    expect run_command(command, input: damaged)
       == refusal(1, "can't unpack the input: it's damaged or cut short")
   })
 }
