@@ -59,6 +59,23 @@ test "a plain packer writes the same bytes for lenses, in nanometers and in micr
   expect in_memory.pack(grid) == plain_writer.pack(grid)
 }
 
+test "a plain packer writes the same bytes for a long, rough lens with litter outside it" {
+  set_time_limit(120s)
+  oval = each(Oval.inscribed(299, 30), Oval { columns: 30, rows: 299, width: 25, height: 260 })
+  var rng = random.new(1)
+  grid = Grid.filled_by(oval, (x, y) => {
+    noise_bits = if model.is_inside(oval, x, y) {
+      [0, 0, 1, 3, 9, 32][(x / 21 + y / 13) % 6]
+    } else {
+      32
+    }
+
+    i32.wrap(99_991 * (x * x + y * y) + rng.below(1 << noise_bits))
+  })
+
+  expect in_memory.pack(grid) == plain_writer.pack(grid)
+}
+
 test "the size of the jobs makes no difference" (surface: model.Surface) {
   grid = surface.enlarged().grid()
   expect in_memory.pack(grid, job_rows: each(8, 16, 48)) == in_memory.pack(grid)

@@ -63,7 +63,8 @@ test "a forged file gives a whole grid or is refused, and never panics" (
   part: Part,
   changes: List<(u8, u8)>,
 ) {
-  points = unpack_forged(surface, part, bytes => {
+  original = each(surface, surface.enlarged())
+  points = unpack_forged(original, part, bytes => {
     for (at, byte) in changes {
       if not bytes.is_empty() { bytes[Int(at) % bytes.size] = byte }
     }
@@ -72,5 +73,5 @@ test "a forged file gives a whole grid or is refused, and never panics" (
     return
   }
 
-  expect points.size == surface.shape.columns * surface.shape.rows
+  expect points.size == original.shape.columns * original.shape.rows
 }
