@@ -96,8 +96,6 @@ pub simd fn Band.find_runs(edit self) {
 
   @run_ends.clear()
   for number in 0..@widths.size.ceil_div(block) {
-    invariant are_runs(@kinds, @run_ends, number * block + 1)
-
     at = number * block
     kinds = @kinds[at..at + block + 1]
     var changes = u64(masks.bitmask_x32(k => kinds[k] != kinds[k + 1]))
@@ -108,18 +106,9 @@ pub simd fn Band.find_runs(edit self) {
         has_bit(changes, k) == (done <= k < block and @kinds[at + k] != @kinds[at + k + 1])
       }
 
-      spec next = masks.first_set_bit(changes)
-      prove every cell in at + done + 1..at + next + 1 {
-        not has_bit(changes, cell - at - 1) and @kinds.get(cell) == @kinds.get(cell - 1)
-      }
-
-      spec done = next + 1
+      spec done = masks.first_set_bit(changes) + 1
       @run_ends.push(u16(at + 1 + masks.first_set_bit(changes)))
       changes = masks.clear_first_set_bit(changes)
-    }
-
-    prove every cell in at + done + 1..at + block + 1 {
-      not has_bit(changes, cell - at - 1) and @kinds.get(cell) == @kinds.get(cell - 1)
     }
   }
 
@@ -143,12 +132,7 @@ pub inline fn Band.bytes_per_row(self, cells: Span) -> Size {
   claim 8 * result == @bits_before(cells.end * cell_size) - start
 
   var total = 0
-  for i, width in @widths[cells.start..cells.end] {
-    invariant 8 * total == @bits_before((cells.start + i) * cell_size) - start
-
-    proof cell_is_evenly_spaced(self, cells.start + i)
-    total += width
-  }
+  for width in @widths[cells.start..cells.end] { total += width }
 
   total
 }

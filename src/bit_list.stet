@@ -17,14 +17,9 @@ pub simd fn BitList.add(edit self, source: [u8], start: Size, end: Size) {
   (at, used) = (@count / 8, @count % 8)
   size = (end - start).ceil_div(8).round_up(block_size)
   @bytes.grow_to(at + 1 + size, 0)
-  prove same_bits(@bytes, 0, @count, old @bytes, 0)
   fill_byte(edit @bytes, @count, source, start)
-  spec before = @bytes
   edit rest = @bytes[at + 1..at + 1 + size]
   coding.align(source, start + 8 - used, edit rest)
-  spec filled = rest
-  prove same_bits(@bytes, 0, 8 * (at + 1), before, 0)
-  prove same_bits(@bytes, 8 * (at + 1), 8 * (at + 1 + size), filled, -8 * (at + 1))
   @count += end - start
 }
 

@@ -140,7 +140,6 @@ pub inline fn wholes(ranges: [Ranges], counts: [u32], edit choices: [Choice]) {
     if 0 < counts[i] <= max_small_count { best[i] == best_whole(ranges[i], counts[i]) }
   } by {
     grouping_makes_no_difference(ranges[i], counts[i])
-    cases i
   }
 
   var small = [u32(0); lane_count]
@@ -195,10 +194,6 @@ inline fn by_order(ranges: [Ranges], counts: [u32], i: Size) -> Lanes {
 
   var choices = [i32(0); lane_count]
   for k in 0..order_count {
-    invariant if counts[i] <= max_small_count {
-      every done in 0..k { choices[done] == choice_for(ranges[i], counts[i], done) }
-    }
-
     (low, high) = (ranges[i].lows[k], ranges[i].highs[k])
     width = 32 -% u32(u32.wrap(high -% low).leading_zeros())
     spare_base_bits = u32(u32.wrap(low ^ (low >> 31)).leading_zeros())

@@ -175,11 +175,7 @@ pub inline fn narrow_words(groups: [Group; group_size], width: Width) -> Group {
   }
 
   var placed = [[i32(0); group_size]; group_size]
-  for i in 0..group_size {
-    invariant every j in 0..i { placed[j] == in_place(groups[j], width) }
-
-    placed[i] = in_place(groups[i], width)
-  }
+  for i in 0..group_size { placed[i] = in_place(groups[i], width) }
 
   either_of_each(placed)
 }
@@ -198,7 +194,7 @@ inline fn in_place(codes: Group, width: Width) -> Group {
 }
 
 inline fn either_of_each(placed: [Group; group_size]) -> Group {
-  claim every i in 0..group_size { result[i] == bits_in_any(placed[i]) } by { cases i }
+  claim every i in 0..group_size { result[i] == bits_in_any(placed[i]) }
 
   first =
     merge(merge(placed[0], placed[1], 1, either), merge(placed[2], placed[3], 1, either), 2, either)
@@ -222,6 +218,8 @@ pub inline fn write_wide(codes: Group, width: Width, start: Size, edit out: [u8]
   for k in 0..group_size {
     invariant 0 <= count < 8 and 8 * at + count == 8 * start + k * width
     invariant word >> count == 0 and (count == 0 or at < out.size and out[at] == word)
+
+    // A flush stores the waiting bits too, so every code so far is already in `out`.
     invariant every j in 0..k {
       code_at(out, 8 * start + j * width, width) == masked(codes[j], width)
     }
@@ -270,10 +268,6 @@ pub inline fn read_wide(codes: [u8], at: Size, width: Width) -> Group {
   (bytes, mask) = (codes[at..at + group_padding], mask_of(width))
   var words = [u32(0); group_size], group = [i32(0); group_size]
   for k in 0..group_size {
-    invariant every j in 0..k {
-      i32.wrap(words[j] & mask) == code_at(codes, 8 * at + j * width, width)
-    }
-
     bit = k * Int(width)
     word = bytes.load_le64(bit / 8) >> (bit % 8)
     words[k] = u32.wrap(word)
@@ -296,25 +290,17 @@ pub inline fn align(codes: [u8], position: Size, edit bytes: [u8]) {
     for i in 0..bytes.size / 8 {
       invariant same_bits(bytes, 0, 64 * i, codes, position)
 
-      spec before = bytes
       (low, high) = (source.load_le64(8 * i), source.load_le64(8 * i + 1))
       bytes.store_le64(8 * i, (low >> phase) | (high <<% (8 - phase)))
       proof two_loads_give_a_word(codes, at + 8 * i, phase)
       proof low_bits.load_matches(bytes, 8 * i)
-      prove same_bits(bytes, 0, 64 * i, before, 0)
-      prove same_bits(bytes, 64 * i, 64 * i + 64, codes, position)
     }
   } else {
     for i in 0..bytes.size {
-      invariant same_bits(bytes, 0, 8 * i, codes, position)
-
-      spec before = bytes
       word = low_bits.peek_at(codes, position + 8 * i)
       bytes[i] = u8.wrap(word)
       prove low_bits.word_matches(word, codes, position + 8 * i, 0, 8)
       prove low_bits.word_matches(word, bytes, 8 * i, 0, 8)
-      prove same_bits(bytes, 0, 8 * i, before, 0)
-      prove same_bits(bytes, 8 * i, 8 * i + 8, codes, position)
     }
   }
 }

@@ -229,8 +229,6 @@ inline fn CoreReader.read_cells(edit self, cells: Span, above: Above, edit row: 
   size = @band.bytes_per_row(cells)
   edit codes = @aligned[..size.round_up(32)]
   coding.align(@section, @position, edit codes)
-  spec filled = codes
-  prove coding.same_bits(@aligned, 0, 8 * size, filled, 0)
   proof coding.same_bits_give_same_codes(@aligned, 0, 8 * size, @section, @position)
   proof codes_are_in_order(@band, start, end)
   @position += size * 8
@@ -265,11 +263,10 @@ simd fn restore_cells(
   spec var done = start
   band.each_run(cells, run => {
     invariant start <= done and 8 * at == origin + band.bits_before(done)
-    invariant columns_follow(band, slopes, curves, start, done, above.b, above.c, row)
+
+    // The columns up to `done` are restored, and their sums are ready for the next row.
     invariant is_restored(band, codes, origin, start, done, above, row)
-    invariant row.is_same_outside(old row, start, done)
-    invariant slopes.is_same_outside(old slopes, start, done)
-      and curves.is_same_outside(old curves, start, done)
+      and columns_follow(band, slopes, curves, start, done, above.b, above.c, row)
 
     prove run.start * cell_size == done
     spec done = run.end * cell_size
@@ -282,7 +279,6 @@ simd fn restore_cells(
         invariant running.reach(above, row, left, across, down)
         invariant columns_follow(band, slopes, curves, start, left, above.b, above.c, row)
         invariant is_restored(band, codes, origin, start, left, above, row)
-        invariant row.is_same_outside(old row, start, left)
         invariant slopes.is_same_outside(old slopes, start, left)
           and curves.is_same_outside(old curves, start, left)
 

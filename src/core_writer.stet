@@ -87,7 +87,6 @@ pub fn write_band(band: Band, rows: Rows, cores: Cores, edit scratch: List<u8>, 
 
   for row, core in cores {
     invariant old out.count <= out.count == old out.count + bits_above(band, cores, row)
-    invariant same_bits(out.bytes, 0, old out.count, old out.bytes, 0)
     invariant every done in 0..row {
       bits_above(band, cores, done + 1) <= bits_above(band, cores, row)
         and has_row(band, rows, cores, done, out.bytes, old out.count)
@@ -145,7 +144,6 @@ simd fn write_cells(
         excess = with_excess(excess, codes, width)
         spec before = out
         put_cell(codes, width, is_narrow, at, stride, edit out)
-        proof cell_is_evenly_spaced(band, cell)
         proof codes_are_in_order(band, x, end)
         proof one_more_cell(band, rows, cores, start, cell, codes, at, stride, before, out)
         at += width
@@ -199,9 +197,6 @@ inline fn with_excess(so_far: [u32; cell_size], codes: Cell, width: Width) -> [u
 
   var any_bits = [u32(0); cell_size], excess = so_far
   beyond = ~coding.mask_of(width)
-  prove every code: i32 {
-    (masked(code, width) == code) == (u32.wrap(code) & beyond == 0)
-  }
 
   for row in 0..cell_size {
     invariant every k in 0..cell_size {
@@ -245,10 +240,6 @@ inline fn put_cell(
     }
   } else {
     for row in 0..cell_size {
-      invariant if has_room {
-        has_cell(out, codes, width, at, stride, row) and rows_begin_alike(out, old out, stride, at)
-      }
-
       spec before = out
       coding.write_wide(codes[row], width, at + row * stride, edit out)
       proof coding.same_bytes_give_same_codes(out, before, 0, row * stride)
@@ -270,8 +261,6 @@ inline fn put_words(words: Group, at: Size, stride: Size, edit out: [u8]) {
 inline fn residuals(rows: Rows, x: Size, across: Times, down: Times) -> Cell {
   claim every row in 0..cell_size {
     every k in 0..cell_size { result[row][k] == rows.residual(row, x + k, across, down) }
-  } by {
-    cases down
   }
 
   var lines = rows.across<cell_size>(x, across)

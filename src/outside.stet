@@ -60,10 +60,7 @@ pub simd fn Writer.add(edit self, raw: [u8]) {
     changes |= point_at(raw, x) ^ filler
   }
 
-  if changes == 0 {
-    prove points_of(raw) == repeated(filler, size)
-    return @add_run(filler, size)
-  }
+  if changes == 0 { return @add_run(filler, size) }
 
   for x in 0..size {
     invariant @points() == (old self).points() + points_of(raw)[..x]
@@ -91,7 +88,6 @@ inline fn Writer.add_run(edit self, value: i32, count: Size) {
   claim @points() == (old self).points() + repeated(value, count)
 
   if value != @value { @end_run() }
-  prove repeated(value, @count + count) == repeated(@value, @count) + repeated(value, count)
   (@value, @count) = (value, @count + count)
 }
 
@@ -110,7 +106,6 @@ fn Writer.end_run(edit self) {
   proof runs_can_be_joined(@out, run_bytes(@value, @count))
   leb128.put(edit @out, u64(@count))
   @out.put_le32(u32.wrap(@value))
-  prove @out == old @out + run_bytes(@value, @count)
   @count = 0
 }
 
@@ -132,13 +127,10 @@ pub simd fn Reader.fill(edit self, columns: Span, edit row: Row) {
 
   var at: Size = columns.start
   while at < columns.end {
-    invariant @has_given(old self, row, columns.start, at)
-
     if @count == 0 { @read_run() }
     repeats = min(@count, columns.end - at)
     value = Height(@value)
     for x in at..at + repeats { row.set(x, value) }
-    prove repeated(@value, @count - repeats) == repeated(@value, @count)[repeats..]
     @count -= repeats
     at += repeats
   }

@@ -206,8 +206,6 @@ inline fn join_strips(strips: Strips, edit ranges: [Ranges], edit counts: [u32])
 
   cells = strips.cells()
   for i, (left, right) in strips.halves {
-    invariant are_joined(strips, ranges, counts, i)
-
     ranges[cells + i] = ranges[left].joined(ranges[right])
     counts[cells + i] = counts[left] + counts[right]
   }
@@ -221,10 +219,6 @@ inline fn choose_wholes(ranges: [Ranges], counts: [u32], edit chosen: [Choice], 
   }
 
   for i in 0..ranges.size / lane_count {
-    invariant every done in 0..i * lane_count {
-      chosen[done] == best_whole(ranges[done], counts[done])
-    }
-
     choices.wholes(
       ranges.chunk(i, lane_count),
       counts.chunk(i, lane_count),
@@ -251,15 +245,7 @@ inline fn choose_splits(strips: Strips, by_rows: [u64], edit chosen: [Choice]) {
     )
   }
 
-  for i in 0..by_rows.size {
-    invariant every strip in 0..i {
-      is_best(chosen[strip], Int((old chosen)[strip]), by_rows[strip], none)
-    }
-
-    invariant every strip in i..chosen.size { chosen[strip] == (old chosen)[strip] }
-
-    chosen[i] = or_split(chosen[i], :rows, by_rows[i])
-  }
+  for i in 0..by_rows.size { chosen[i] = or_split(chosen[i], :rows, by_rows[i]) }
 
   cells = strips.cells()
   for i, (left, right) in strips.halves {
@@ -270,10 +256,6 @@ inline fn choose_splits(strips: Strips, by_rows: [u64], edit chosen: [Choice]) {
         by_rows.get(strip),
         by_columns(strips, chosen, strip),
       )
-    }
-
-    invariant every strip in cells + i..strips.count() {
-      is_best(chosen[strip], Int((old chosen)[strip]), by_rows.get(strip), none)
     }
 
     chosen[cells + i] =

@@ -113,7 +113,6 @@ inline fn read_node(core: [u8], position: Size) -> (Node, Size)? {
   }
 
   bits = low_bits.peek_at(core, position)
-  prove low_bits.word_matches(bits, core, position, 0, 48)
   proof low_bits.right_shift_matches(bits, core, position, 48, 1)
   prove every written: Coding {
     if written.is_at(core, position + 1) { written.is_in(bits >> 1) }

@@ -261,7 +261,6 @@ pub inline fn GroupSums.restore(
   proof {
     if was_ready {
       a_group_has_its_residuals((old self).sums(), across, a, b, c, residuals, terms)
-      prove every i in x - 3..end { above.down(row, i, down) == in_line(a, b, c, terms, i - x) }
     }
   }
 }
@@ -284,8 +283,6 @@ inline fn add_group_down(
       above.down(row, i, down) == terms.at(i - x)
         and column_follows(slopes, curves, i, down, above.b, above.c, row)
     }
-  } by {
-    cases down
   }
 
   var group = terms

@@ -249,11 +249,6 @@ inline fn measure_columns(
 
   var lows = [i32.max_value(); lane_count], highs = [i32.min_value(); lane_count]
   for row in 0..cell_size {
-    invariant every k in 0..lane_count {
-      lows[k] == End.low.of_lane(lines, cores, x, k, row)
-        and highs[k] == End.high.of_lane(lines, cores, x, k, row)
-    }
-
     (start, end) = (i32(cores[row].start - x), i32(cores[row].end - x))
     lows = End.low.with_row(lows, lines[max_order + row], row == 0, is_inner, start, end)
     highs = End.high.with_row(highs, lines[max_order + row], row == 0, is_inner, start, end)
@@ -293,8 +288,6 @@ inline fn End.by_fours(self, a: Lanes, b: Lanes, c: Lanes, d: Lanes) -> Lanes {
     (lanes, first) = ([a, b, c, d][k % 4], k / 4 * 4)
     result[k]
       == @pick(@pick(lanes[first], lanes[first + 1]), @pick(lanes[first + 2], lanes[first + 3]))
-  } by {
-    cases k
   }
 
   @merged(@merged(a, b, 1), @merged(c, d, 1), 2)
@@ -304,8 +297,6 @@ inline fn End.by_fours(self, a: Lanes, b: Lanes, c: Lanes, d: Lanes) -> Lanes {
 inline fn End.by_eights(self, a: Lanes, b: Lanes) -> Lanes {
   claim every k in 0..lane_count {
     result[k] == if k % 8 < 4 { @pick(a[k], a[k + 4]) } else { @pick(b[k - 4], b[k]) }
-  } by {
-    cases k
   }
 
   @merged(a, b, 4)

@@ -31,9 +31,6 @@ proof fn the_narrowest_fits(ranges: Ranges, number: OrderNumber) {
 
   (low, high, width) = (ranges.lows[number], ranges.highs[number], narrowest(ranges, number).width)
   prove u32.wrap(high -% low) <= coding.mask_of(width)
-  prove every code: i32 {
-    if u32.wrap(code) <= coding.mask_of(width) { coding.masked(code, width) == code }
-  }
 }
 
 spec fn holds_range(region: Coding, ranges: Ranges) -> Bool {
@@ -62,7 +59,6 @@ proof fn grouping_makes_no_difference(ranges: Ranges, count: u32) {
   claim min(best_in_group(ranges, count, 0, 8), best_in_group(ranges, count, 8, 8))
       == best_of_first(ranges, count, order_count) by {
     unfold best_of_first(ranges, count, order_count) 16
-    unfold best_in_group(ranges, count, 0, 8) 4
     unfold best_in_group(ranges, count, 8, 8) 4
   }
 }

@@ -37,8 +37,6 @@ pub proof fn word_has_codes(codes: [u8], at: Int, width: Width) {
   } by {
     field_is_code(word, codes, 8 * at, k * width, width)
   }
-
-  prove low_bits.word_matches(word, codes, 8 * at, 0, 32)
 }
 
 // Codes move with their bits.
@@ -67,8 +65,6 @@ pub proof fn same_bytes_give_same_codes(a: [u8], b: [u8], start: Int, end: Int) 
       if position + width <= 8 * end { code_at(a, position, width) == code_at(b, position, width) }
     }
   }
-
-  same_bits_give_same_codes(a, 8 * start, 8 * end, b, 0)
 }
 
 // Storing the waiting bits with a code above them adds that code, and keeps all that's before it.
@@ -93,7 +89,6 @@ proof fn storing_adds_a_code(
 
   low_bits.load_matches(out, at)
   field_is_code(stored, out, 8 * at, count, width)
-  prove field(stored, count, width) == masked(code, width) by bits
 }
 
 // Two loads a byte apart give the 64 bits from any position on.
@@ -105,16 +100,10 @@ proof fn two_loads_give_a_word(codes: [u8], at: Int, phase: Int) {
 
   low_bits.load_matches(codes, at)
   low_bits.load_matches(codes, at + 1)
-  low_bits.shift_advances_word(codes, 8 * at, phase)
-  low_bits.shift_advances_word(codes, 8 * at + phase, 8 - phase)
-  low_bits.word_at_matches(codes, 8 * at + phase)
-  prove (low >> phase) | (high <<% (8 - phase)) == low_bits.word_at(codes, 8 * at + phase) by {
-    cases phase
-  }
 }
 
 proof fn a_mask_takes_a_remainder(word: u64, size: Width) {
-  claim word & low_bits.low_mask(size) == word % (u64(1) << size) by { cases size }
+  claim word & low_bits.low_mask(size) == word % (u64(1) << size)
 }
 
 proof fn a_sign_is_masked_off(base: i32, size: Width) {

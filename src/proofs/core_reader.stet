@@ -15,7 +15,6 @@ pub proof fn a_restored_row_is_the_original(
     or every x in core.start - max_order..core.start { row.at(x) == original.at(x) }
   claim every x in core.start..core.end { row.at(x) == original.at(x) } by {
     (across, down) = (reader.band.across_at(x / cell_size), reader.band.down_at(x / cell_size))
-    prove every left in x - max_order..x { row.at(left) == original.at(left) }
     sums.a_residual_fixes_its_height(above, row, original, x, across, down)
   }
 }

@@ -218,10 +218,6 @@ proof fn a_row_is_kept(
 
   claim has_row(band, rows, cores, row, codes, position)
 
-  prove every above in 0..row { bits_above(band, cores, above + 1) >= 0 } by {
-    codes_are_in_order(band, cores[above].start, cores[above].end)
-  }
-
   codes_are_in_order(band, cores[row].start, cores[row].end)
   coding.same_bits_give_same_codes(codes, 0, end, before, 0)
 }

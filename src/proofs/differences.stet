@@ -7,7 +7,7 @@ pub proof fn delta_loses_nothing(times: Times, a: i32, b: i32, c: i32, d: i32, o
 
 // The packer differences across first, and the unpacker undoes differencing that went down first.
 pub proof fn either_direction_can_go_first(order: Order, block: Block) {
-  claim across_first(order, block) == down_first(order, block) by { cases order.down }
+  claim across_first(order, block) == down_first(order, block)
 
   [a, b, c, d] = block
   (ab, bc, cd) = (less(b, a), less(c, b), less(d, c))

@@ -3,8 +3,6 @@ part of outside
 proof fn a_run_reads_back(value: i32, count: Size) {
   spec run = run_bytes(value, count)
   claim are_whole(run) and points_in(run) == repeated(value, count)
-
-  leb128.reads_back(run, u64(count))
 }
 
 proof fn a_varint_ignores_what_follows(bytes: [u8], more: [u8]) {
@@ -30,7 +28,6 @@ proof fn runs_can_be_joined(runs: [u8], more: [u8]) {
   if runs.size > 0 {
     end = leb128.end(runs, 0) + 4
     a_varint_ignores_what_follows(runs, more)
-    prove (runs + more)[end..] == runs[end..] + more
     runs_can_be_joined(runs[end..], more)
   }
 }

@@ -18,7 +18,5 @@ proof fn a_step_restores(sums: Sums, first: Int, x: Int) {
   claim every raw: List<u8> {
     next = sums.add(times, Height(residual_of(raw, first, x)))
     if follows(sums, times, raw, x) { follows(next, u8(min(x + 1 - first, max_order)), raw, x + 1) }
-  } by {
-    cases times
   }
 }

@@ -21,8 +21,6 @@ pub proof fn differencing_undoes_adding(
   claim if times == 0 or sums.follow(times, a, b, c) {
     delta(times, a, b, c, next.value.number()) == residual.number()
       and next.follow(times, b, c, next.value.number())
-  } by {
-    cases times
   }
 }
 
@@ -88,13 +86,5 @@ pub proof fn a_residual_fixes_its_height(
     c,
     above.down(row, x, down),
     above.down(other, x, down),
-  )
-  differences.delta_loses_nothing(
-    down,
-    above.a.at(x),
-    above.b.at(x),
-    above.c.at(x),
-    row.at(x),
-    other.at(x),
   )
 }
