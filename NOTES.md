@@ -24,7 +24,9 @@
 ## Other rules
 - An output file is replaced whole or not at all, and can't be the input.
 - A raw file is refused, with exit code 2, if its size or modification time changes while it's
-  being packed, or if two readings of any of its rows have different checksums.
+  being packed, if two readings of any of its rows have different checksums, or if a code from the
+  second reading doesn't fit the width planned in the first. A file that stays half rewritten all
+  the while is packed as it stands.
 - A file whose checksum is right but whose contents are malformed, which `pack` never writes, is
   refused where the fault is met. Rows before that may already have gone to a pipe.
 - The simulated cutter starts once its buffer is full. A row that's ready just as it's wanted is on

@@ -45,30 +45,62 @@ of regions and four rows of heights. `pack` reads a file twice, a few rows at a 
 took 1.5 s and 360 MB. A grid that comes through a pipe is held in memory.
 
 ## What's proved
-These hold for every call that returns.
-- Each step of a running sum undoes a difference exactly, whatever overflows, and the sums can
-  start from any three neighbors, as they do at a seam. Adding eight terms at once, in a vector,
-  gives the same running totals as adding them in turn.
-- By the plain rule for one region, a residual in its range fits in its width, and comes back from
-  its code. That the vector loops, which do nearly all the work, follow that rule is only tested.
-- A row's inside points are exactly those in the ellipse. A point is set aside for the regions to
-  code only if its neighbors, up to three to the left and three above, are all inside. That the
-  packer keeps to those points is only tested.
-- Given an area's best size so far and the size of its pieces, a split is chosen only if it's
-  strictly smaller, and a smaller split is never passed up.
-- `unpack` starts its output only after the file's checksum has been found right, and no input can
-  crash the reading of the file's frame.
+These hold for every call that returns, and are about the vector code that really runs. Each covers
+one stage. No proof joins the stages into a whole file's round trip.
+
+**Every height comes back, whatever overflows.**
+- Given a band of eight rows and its cells' codings, the packer stores one code for each core
+  point, and each code gives that point's residual back. It refuses the band just when a code
+  wouldn't fit its width.
+- The rim, the outside's runs, each split's mark, each region's header and the file's frame read
+  back as they were written.
+- Given its cells' codings and the three rows above it, a row that the unpacker accepts is exactly
+  the one whose runs, rim and residuals came next in the file. That covers the sums along the row,
+  down the columns and across seams. Both sides mean the same thing by a residual.
+
+**Points outside the oval influence nothing.**
+- A row's inside points are exactly those in the ellipse. A point is in the core only if its
+  neighbors, up to three to the left and three above, are all inside, and its residual depends on
+  no others.
+- Given each row's core, a cell's ranges, its count and its stored codes come from its core points'
+  residuals alone, though the vectors load other points too. The rim depends only on points inside.
+
+**A region is split only if that's smaller.**
+- An area's size as a whole is that of its mark, its header and a code for each point counted, at a
+  width that all of its range fits. No other order is smaller. Marks, headers and codes are written
+  in just those numbers of bits.
+- When a band is solved, each area in it is split only if the mark and its two pieces' sizes come
+  to strictly less than that, and no smaller split is passed up. Its ranges and its count are joined
+  from its pieces', and its choice is recorded without loss.
+
+**Damage and order.** Rows come out in order, one for each step. `unpack` starts its output, and
+`cut` its first row, only after the file's checksum has been found right. No input can crash the
+reading of the file's frame.
+
+## What the compiler checks
+Heights are restored by additions alone. The unpacker holds them in types whose numbers are private
+to src/height.stet, which can only add them, add their complement and move them. Restoring a row
+can't call the one function that gives the numbers out. A test looks through that module's text for
+other arithmetic.
+
+## What's checked on every run
+- That every code fits its width.
+- That the core takes exactly the bits that were planned.
+- That all the readings of a raw file's rows have the same CRC-32. A change has about one chance in
+  four billion of getting past that, unless it's made to.
+- Any index that isn't proved safe.
 
 ## What's only tested
-- That a whole file comes back exactly, through the unpacker and through a separate plain reader.
-- That the packer writes the same bytes as a separate plain one, however its work is shared out.
-- That changing the points outside the oval changes nothing that's stored for those inside. At the
-  oval's edge the packer's vectors do load such points, and what comes of them is thrown away.
-- That the sizes behind each split are the real ones, and that no other tree of halves is smaller.
-- That a raw file that's rewritten while it's being packed is refused, or packed as one lens.
-- That a forged file with a right checksum doesn't crash the unpacker. Indexes that aren't proved
-  safe are checked at run time.
+- That a whole file is accepted and comes back exactly, through the unpacker and through a separate
+  plain reader, and that the packer writes the same bytes as a separate plain one, however its work
+  is shared out. These cover what lies between the proved stages:
+  - fetching the right rows and cores for each band
+  - pairing each area with its real halves, so that no other tree of halves is smaller
+  - walking the tree in the same order on both sides, and giving each cell its region's coding
+  - joining the jobs' output, and sealing it with its checksum.
+- That changing the points outside the oval changes nothing in a whole file's rim or core, on sides
+  of up to 65,535.
+- That a raw file that's rewritten while it's being packed, even through a memory map, is refused,
+  or packed as every reading found it.
+- That a forged file with a right checksum doesn't crash the unpacker.
 - The cutter's simulation, and that the built program stays ahead of it.
-
-That heights are restored by additions alone is checked only by reading: see src/sums.stet,
-src/core_reader.stet, `difference` in src/differences.stet and `Coding.residual` in src/coding.stet.
