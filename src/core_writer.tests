@@ -1,4 +1,3 @@
-import arrays
 import ./coding { Coding }
 import ./differences { Order }
 import ./grid { Grid }
@@ -34,7 +33,8 @@ fn write_bump(at: (Int, Int), bump: i32, width: Width, cores: Cores) {
 
 test "a code that doesn't fit is refused at each core point, and nowhere else" {
   (width, row) = (Width(each(0, 4, 5, 31)), each(0..cell_size))
-  cores = arrays.map([0, 1, 2, 3, 4, 5, 6, 7], y => Span { start: 3 + y % 4, end: 17 + y })
+  var cores = [Span { start: 0, end: 0 }; cell_size]
+  for y, edit core in cores { core = Span { start: 3 + y % 4, end: 17 + y } }
   for x in 0..24 {
     expect write_bump((x, row), i32((1 << width) - 1), width, cores) succeeds
     for misfit in [i32.wrap(1 << width), -1] {
