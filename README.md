@@ -42,7 +42,8 @@ four-core Xeon that takes about 2 s. These are its times for one lens, from star
 
 Most of `unpack`'s time goes to writing and syncing its output. It holds the packed file, its list
 of regions and four rows of heights. `pack` reads a file twice, a few rows at a time: one of 4.2 GB
-took 1.5 s and 360 MB. A grid that comes through a pipe is held in memory.
+took 1.5 s and 360 MB. A grid that comes through a pipe is held in memory. `pack`'s times were taken
+before it compared the checksums of its two readings, which adds from 3% to 10%.
 
 ## What's proved
 These hold for every call that returns, and are about the vector code that really runs. Each covers
