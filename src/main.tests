@@ -103,6 +103,25 @@ test "a raw file that's rewritten while it's packed is refused, or packed as one
   })
 }
 
+test "a larger lens that's copied over a raw file is never packed in part" with scenarios {
+  larger = Grid.filled_by(Oval.inscribed(30, 16), (x, y) => i32(2 * x * x + y * y))
+  operation = each(1..=30)
+  with_tool(() => {
+    (outcome, _) = sim.pause_at_file_operation(
+      operation,
+      1m,
+      () => run_command("pack bowl.raw out --columns 20 --rows 12"),
+      _ => write_file("bowl.raw", raw_of(larger)),
+    )
+
+    if outcome.exit_code == 0 {
+      expect read_file_bytes("out") == in_memory.pack(bowl())
+    } else {
+      expect read_file_bytes("out") is none
+    }
+  })
+}
+
 test "each sample is written, packed and restored" with scenarios {
   design = each(Design.all)
   with_tool(() => {
