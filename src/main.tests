@@ -122,6 +122,43 @@ test "a larger lens that's copied over a raw file is never packed in part" with 
   })
 }
 
+// The bowl's raw file has 960 bytes. A rewrite keeps some of them, and fills up to its new size.
+data Rewrite { kept: BowlBytes, size_change: BowlBytes, filler: u8 }
+
+type BowlBytes = Int where 0 <= it <= 960
+type FileOperation = Int where 1 <= it <= 30
+
+test "however and whenever a raw file changes, pack refuses it, or acts as just before or after" (
+  rewrite: Rewrite,
+  operation: FileOperation,
+  is_piped: Bool,
+) with scenarios {
+  var changed = raw_of(bowl())
+  size = changed.size + each(-1, 0, 1) * rewrite.size_change
+  changed.truncate(min(rewrite.kept, size))
+  changed.grow_to(size, rewrite.filler)
+  with_tool(() => {
+    before = pack_bowl(if is_piped { "-" } else { "before" })
+    (during, _) = sim.pause_at_file_operation(
+      operation,
+      1m,
+      () => pack_bowl(if is_piped { "-" } else { "during" }),
+      _ => write_file("bowl.raw", changed),
+    )
+
+    after = pack_bowl(if is_piped { "-" } else { "after" })
+    if during != before and during != after {
+      expect during.0 == refusal(2, "\"bowl.raw\": it has changed since it was read")
+      expect during.1 is none
+    }
+  })
+}
+
+// Returns how the command ended, and the file that it left.
+fn pack_bowl(output: Str) -> (CommandResult, List<u8>?) {
+  (run_command("pack bowl.raw {output} --columns 20 --rows 12"), read_file_bytes(output))
+}
+
 test "each sample is written, packed and restored" with scenarios {
   design = each(Design.all)
   with_tool(() => {
