@@ -112,17 +112,19 @@ fn pack(input: Path?, output: Path?, oval: Oval) {
 }
 
 // A raw grid of the right size. One that can only be read once, as from a pipe, is kept in memory.
-type Raw = file(io.File) | memory(List<u8>)
+// A file comes with the stat that its size was checked by, and has to keep that to the end.
+type Raw = file(io.File, checked: io.Stat) | memory(List<u8>)
 
 fn Raw.open(input: Path?, oval: Oval) -> Raw {
   file = open_regular(input) else return :memory(read_stream(input, oval))
-  if file.size() != grid.raw_size(oval) { fail WrongSize { oval } }
-  :file(file)
+  checked = file.stat()
+  if checked.size != grid.raw_size(oval) { fail WrongSize { oval } }
+  :file(file, checked)
 }
 
 fn Raw.read(self, at: Size, edit into: [u8]) {
   match self {
-    :file(file) => if file.read_at(at, edit into) < into.size { fail file.error(:changed) }
+    :file(file, _) => if file.read_at(at, edit into) < into.size { fail file.error(:changed) }
     :memory(bytes) => into.copy_from(bytes[at..at + into.size])
   }
 }
@@ -133,8 +135,6 @@ fn Raw.pack<S: Owned>(
   take sink: S,
   add: concurrent fn(edit S, [u8]) fails io.Error,
 ) -> S {
-  // The packer notices if its readings differ. They don't if a rewrite is waiting halfway through.
-  before = if self is :file(file) { some(file.stat()) } else { none }
   jobs = packer.jobs_for(oval)
   filled = packer.pack(
     oval,
@@ -143,11 +143,12 @@ fn Raw.pack<S: Owned>(
     sink,
     add,
   ) catch Changed(_) {
-    :file(file) = self else panic("a grid in memory can't change")
+    :file(file, _) = self else panic("a grid in memory can't change")
     fail file.error(:changed)
   }
 
-  if self is :file(file) and file.stat() != before { fail file.error(:changed) }
+  // The packer notices if its readings differ. They don't if a rewrite is waiting halfway through.
+  if self is :file(file, checked) and file.stat() != checked { fail file.error(:changed) }
   filled
 }
 
