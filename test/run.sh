@@ -31,6 +31,10 @@ expect_exit 1 "$PROGRAM" unpack short.lens restored.raw
 expect_text err 'damaged or cut short'
 cmp rough.raw restored.raw
 
+expect_exit 2 "$PROGRAM" pack - restored.raw --columns 100 --rows 60 < restored.raw
+expect_text err 'the output would replace the input'
+cmp rough.raw restored.raw
+
 expect_exit 2 "$PROGRAM" unpack missing restored.raw
 expect_text err 'no such file or folder'
 
