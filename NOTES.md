@@ -22,7 +22,10 @@
 6. A damaged file is refused before any of it reaches the cutter.
 
 ## Other rules
-- An output file is replaced whole or not at all, and can't be the input.
+- An output file is replaced whole or not at all.
+- No command writes to its own input, whether that's named, linked or redirected by the shell. It
+  exits with 2 instead. A terminal or a socket may be both. It can't see a file behind a pipe, and
+  with `>` the shell has already emptied the file.
 - A raw file is refused, with exit code 2, if its size or modification time changes while it's
   being packed, if two readings of any of its rows have different checksums, or if a code from the
   second reading doesn't fit the width planned in the first. A file that stays half rewritten all

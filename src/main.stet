@@ -76,6 +76,7 @@ fn main() -> u8 {
 }
 
 fn run(command: Command) {
+  if command.writes_to_its_input() { fail OutputIsInput {} }
   match command {
     :pack(raw, packed, shape) => pack(raw.path(), packed.path(), shape.oval())
     :unpack(packed, raw) => unpack(packed.path(), raw.path())
@@ -96,7 +97,6 @@ fn Shape.oval(self) -> Oval {
 
 // Here and below, a path of none means standard input or output.
 fn pack(input: Path?, output: Path?, oval: Oval) {
-  check_distinct(input, output)
   raw = Raw.open(input, oval)
   if oval.columns * oval.rows < min_parallel_points { cores.at_most(1) }
 
@@ -156,7 +156,6 @@ fn unpack(input: Path?, output: Path?) {
   // Nothing is written until the whole file has passed its checksum.
   claim before io.save_or_print(_, _) { container.open returned _ }
 
-  check_distinct(input, output)
   packed = read_packed(input)
   var unpacker = Unpacker(container.open(packed))
   io.save_or_print(output, add => {
@@ -201,10 +200,19 @@ fn show_info(input: Path?, detail: Detail) {
   )
 }
 
-fn check_distinct(input: Path?, output: Path?) {
-  if input is some(from) and output is some(to) and io.is_same_file(from, to) {
-    fail OutputIsInput {}
+fn Command.writes_to_its_input(self) -> Bool {
+  match self {
+    :pack(input, output, _) | :unpack(input, output) => are_one_file(input.path(), output.path())
+    :cut(input, _) | :info(input, _) => are_one_file(input.path(), none)
+    :sample(_, _, _) => false
   }
+}
+
+// The shell may have redirected either stream. A terminal or a socket can be both without harm.
+fn are_one_file(input: Path?, output: Path?) -> Bool {
+  from = io.stat(input else "/dev/stdin") else return false
+  to = io.stat(output else "/dev/stdout") else return false
+  from.is_same_file(to) and not (from.kind is :char_device | :socket)
 }
 
 fn read_packed(input: Path?) -> List<u8> {

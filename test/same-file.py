@@ -25,7 +25,6 @@ def make(name, contents):
         old.unlink()
     Path(name).write_bytes(contents)
     os.symlink(name, f"{name}.symlink")
-    os.link(name, f"{name}.hardlink")
 
 
 raw = run(f"sample toric - {SHAPE}", stdout=subprocess.PIPE, check=True).stdout
@@ -39,6 +38,7 @@ for command, given, outputs in [
 ]:
     for way_in, way_out, target in product(INPUTS, outputs, ["given", "other"]):
         make("given", given)
+        os.link("given", "given.hardlink")
         make("other", b"")
         line = f"{command} {' '.join(way_in).format('given')} {' '.join(way_out).format(target)}"
         ended = run(line)
