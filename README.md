@@ -23,6 +23,7 @@ The oval is centered, and touches the grid's sides unless you give `--oval-width
 filler, and up to 5 bytes each otherwise, so if your surface fills the grid, give a larger oval.
 
 `cut` times the unpacking of each row, and reports whether a simulated cutter would have waited.
+`info` checks a file's checksum and its tree, but doesn't unpack it.
 
 The exit code is 1 for input that's damaged or the wrong size, 2 for a mistake in the command or a
 file that can't be read or written, and 3 if the cutter waited.
@@ -42,8 +43,11 @@ four-core Xeon that takes about 2 s. These are its times for one lens, from star
 
 Most of `unpack`'s time goes to writing and syncing its output. It holds the packed file, its list
 of regions and four rows of heights. `pack` reads a file twice, a few rows at a time: one of 4.2 GB
-took 1.5 s and 360 MB. A grid that comes through a pipe is held in memory. `pack`'s times were taken
-before it compared the checksums of its two readings, which adds from 3% to 10%.
+took 1.5 s and 360 MB. `pack`'s times were taken before it compared the checksums of its two
+readings, which adds from 3% to 10%.
+
+`pack` holds in memory a grid that comes from a pipe, and a packed file that goes to one. If the
+points outside the oval vary, it needs up to 10 bytes for each. `sample` holds its whole grid.
 
 ## What's proved
 These hold for every call that returns, and are about the vector code that really runs. Each covers
@@ -68,8 +72,8 @@ one stage. No proof joins the stages into a whole file's round trip.
 
 **A region is split only if that's smaller.**
 - An area's size as a whole is that of its mark, its header and a code for each point counted, at a
-  width that all of its range fits. No other order is smaller. Marks, headers and codes are written
-  in just those numbers of bits.
+  width that all of its range fits, with its least residual as the base. No other order is smaller,
+  though another base can be. Marks, headers and codes are written in just those numbers of bits.
 - When a band is solved, each area in it is split only if the mark and its two pieces' sizes come
   to strictly less than that, and no smaller split is passed up. Its ranges and its count are joined
   from its pieces', and its choice is recorded without loss.
@@ -79,10 +83,13 @@ one stage. No proof joins the stages into a whole file's round trip.
 reading of the file's frame.
 
 ## What the compiler checks
-Heights are restored by additions alone. The unpacker holds them in types whose numbers are private
-to src/height.stet, which can only add them, add their complement and move them. Restoring a row
-can't call the one function that gives the numbers out. A test looks through that module's text for
-other arithmetic.
+Heights are restored by additions alone, and the compiler keeps part of that rule. The unpacker
+holds them in types whose numbers are private to src/height.stet, and restoring a row can't call the
+one function that gives the numbers out.
+
+That module only adds heights, adds their complement and moves them. A test looks through its text
+for other arithmetic. Nothing checks the helpers that it calls, or what's done to a stored code or
+base before it becomes a height.
 
 ## What's checked on every run
 - That every code fits its width.
@@ -98,10 +105,12 @@ other arithmetic.
   - fetching the right rows and cores for each band
   - pairing each area with its real halves, so that no other tree of halves is smaller
   - walking the tree in the same order on both sides, and giving each cell its region's coding
-  - joining the jobs' output, and sealing it with its checksum.
+  - joining the jobs' output, and sealing it with its checksum
+  - starting each reader at its own section, and writing the restored rows out.
 - That changing the points outside the oval changes nothing in a whole file's rim or core, on sides
   of up to 65,535.
 - That a raw file that's rewritten while it's being packed, even through a memory map, is refused,
-  or packed as every reading found it.
+  or packed as every reading found it, and never in part.
+- That no command writes to its own input.
 - That a forged file with a right checksum doesn't crash the unpacker.
 - The cutter's simulation, and that the built program stays ahead of it.
