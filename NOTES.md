@@ -12,6 +12,20 @@
 - **Do the points outside the oval matter?** They're kept, apart from the heights, so that nothing
   is lost if the laboratory's oval isn't quite the one that the command was given.
 - **How fast is the cutter?** The spec doesn't say, so its pace and its buffer are options.
+- **Should `pack` refuse a raw file that another program has open for writing?** If a rewrite in
+  place stalls for as long as `pack` runs, the top of the new lens and the bottom of the old are
+  packed, with exit code 0. A rewrite through a memory map that's made to keep the CRC-32 gets
+  through too. Linux can often tell that a file is open for writing, but refusing it would also
+  stop a finished file whose writer hasn't closed it. Writing under another name and then renaming
+  is safe today.
+- **Does rule 6 cover a malformed file with a right checksum?** Only another packer or a forger
+  would make one. It's refused, but nearly all of its rows, wrong ones too, may have gone down a
+  pipe by then, and `info` often accepts it. Unpacking it once beforehand would stop that, at the
+  cost of rule 5: the first row would wait for all the others, about 5 ms on a dense lens.
+- **Is "the whole" in rule 3 the smallest that the format allows?** A region's base is always its
+  least residual. One nearer 0 can have a shorter header, so a region may be split into 140 bits
+  where 134 would hold it whole. One that wraps would narrow the codes of residuals that lie on both
+  sides of 2³¹. Trying other bases would change the packed bytes, but not the format.
 
 ## Rules that must always hold
 1. I get every height back exactly, even where the differences overflow 32 bits.
