@@ -1,31 +1,10 @@
 # Notes
 
 ## Open questions
-- **Does "only additions" allow adding a negative?** Inside a region, each height is a running sum.
-  But to carry on across a seam, the sums have to start from differences of heights that are
-  already restored, and they do the same beside a cell that the oval's edge cuts. Those are taken by
-  adding the two's complement, so an adder that can flip bits is enough. The rule is read as being
-  about heights: finding the oval's outline, cutting codes out of bytes and the checksum use other
-  arithmetic.
-- **What is the laboratory's file format?** The spec gives none. A grid is taken to be raw signed
-  32-bit little-endian numbers, row by row, with the oval centered in it.
-- **Do the points outside the oval matter?** They're kept, apart from the heights, so that nothing
-  is lost if the laboratory's oval isn't quite the one that the command was given.
-- **How fast is the cutter?** The spec doesn't say, so its pace and its buffer are options.
-- **Should `pack` refuse a raw file that another program has open for writing?** If a rewrite in
-  place stalls for as long as `pack` runs, the top of the new lens and the bottom of the old are
-  packed, with exit code 0. A rewrite through a memory map that's made to keep the CRC-32 gets
-  through too. Linux can often tell that a file is open for writing, but refusing it would also
-  stop a finished file whose writer hasn't closed it. Writing under another name and then renaming
-  is safe today.
-- **Does rule 6 cover a malformed file with a right checksum?** Only another packer or a forger
-  would make one. It's refused, but nearly all of its rows, wrong ones too, may have gone down a
-  pipe by then, and `info` often accepts it. Unpacking it once beforehand would stop that, at the
-  cost of rule 5: the first row would wait for all the others, about 5 ms on a dense lens.
-- **Is "the whole" in rule 3 the smallest that the format allows?** A region's base is always its
-  least residual. One nearer 0 can have a shorter header, so a region may be split into 140 bits
-  where 134 would hold it whole. One that wraps would narrow the codes of residuals that lie on both
-  sides of 2³¹. Trying other bases would change the packed bytes, but not the format.
+- **Should `info` escape a job number?** It prints the `JOB=` line's value byte for byte, as the
+  ticket says, so control characters in it reach the terminal.
+- **May a `SURFMT=` line's whole numbers have a point?** Columns and rows are taken to be digits
+  alone, so `007` is accepted and `7.0` isn't. The first field has to be exactly `1`.
 
 ## Rules that must always hold
 1. I get every height back exactly, even where the differences overflow 32 bits.
@@ -34,17 +13,40 @@
 4. My heights are restored by additions alone.
 5. The cutter never waits: rows come out in order, each without unpacking the ones after it.
 6. A damaged file is refused before any of it reaches the cutter.
+7. Every job file that's accepted comes back byte for byte.
+8. Nothing outside a surface's oval changes its unit or how it's predicted.
+9. Damage anywhere in a packed job is refused before any of it comes out.
 
 ## Other rules
+- "The whole" in rule 3 has its least residual as its base, as every region does, even where
+  another base would be smaller.
+- Rule 4 is about heights, and allows adding a two's complement, as is done at seams and beside the
+  oval's edge. It doesn't bind finding the outline, cutting codes out of bytes, the checksum or
+  printing digits.
+- Damage, in rules 6 and 9, means what the checksum or the frame shows. A file that passes both but
+  whose contents are malformed, which lenspack never writes, is refused where the fault is met. Rows
+  before that, wrong ones too, may already have gone to a pipe, and `info` may accept it.
+- A raw grid is signed 32-bit little-endian numbers, row by row, with the oval centered in it.
+- The points outside the oval are kept, apart from the heights.
+- The cutter's pace and its buffer are options. It starts once its buffer is full. A row that's
+  ready just as it's wanted is on time.
 - An output file is replaced whole or not at all.
 - No command writes to its own input, whether that's named, linked or redirected by the shell. It
   exits with 2 instead. A terminal or a socket may be both. It can't see a file behind a pipe, and
   with `>` the shell has already emptied the file.
-- A raw file is refused, with exit code 2, if its size or modification time changes while it's
-  being packed, if two readings of any of its rows have different checksums, or if a code from the
-  second reading doesn't fit the width planned in the first. A file that stays half rewritten all
+- A raw file or a job file is refused, with exit code 2, if its size or modification time changes
+  while it's being packed, or if two readings of it differ. A raw file's readings are compared by
+  their checksums, and by whether each code fits the width that was planned. A job file that changed
+  gets 2 even if what was read of it has a fault.
+- A file that another program has open for writing is accepted. One that stays half rewritten all
   the while is packed as it stands.
-- A file whose checksum is right but whose contents are malformed, which `pack` never writes, is
-  refused where the fault is met. Rows before that may already have gone to a pipe.
-- The simulated cutter starts once its buffer is full. A row that's ready just as it's wanted is on
-  time.
+- In a job file, only a line that begins with exactly `SURFMT=`, `ZZ=` or `JOB=` is of that kind. A
+  CR is part of a line's ending only if an LF follows it.
+- If a job file has several faults, one is named, and it needn't be the first.
+- A surface written with fixed decimals, or with trailing zeros dropped, packs within 5% plus 100
+  bytes of its packed raw grid. Other lines, further fields, mixed endings, odd spellings and varied
+  outside points may cost extra.
+- Two surfaces of 2801 by 2401 pack or unpack in a few seconds at most.
+- `info --surface` gives the size that the surface has as a packed raw grid, without its text.
+- A packed file is checked for damage before `--surface` is looked up, so a damaged one always
+  exits with 1.
