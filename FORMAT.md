@@ -54,3 +54,34 @@ gets half of them, rounded up. A header is:
 
 After the tree comes a code for each core point, of its own region's width. The point's residual is
 the code plus that region's base. Differences read the real neighbors, even those in other regions.
+
+# A packed job
+A **part** is a varint size and then that many bytes.
+
+| Size | Contents |
+|-|-|
+| 5 bytes | `LJOB`, and the version, which is 1 |
+| 1 byte | How many surfaces there are, from 1 to 4. No two have the same name |
+| | Each surface, in the text's order |
+| part | The text after the last surface |
+| 4 bytes | The CRC-32 of all that's before it |
+
+A surface is:
+
+| Size | Contents |
+|-|-|
+| 1 byte | Its unit, as a number of decimals from 0 to 9 |
+| 1 byte | The fewest decimals that a point is printed with, which is no more than that |
+| part | The text since the last surface, or since the start |
+| part | Its `SURFMT=` line, without the ending |
+| part | Runs of line endings: that line's, and then each row's |
+| part | Runs of spellings, one for each point inside the oval |
+| part | Runs of spellings, one for each point outside it |
+| part | Its grid as a packed lens, without that format's last 4 bytes, the checksum |
+
+A run is a varint count, and then a part with the text that's repeated. It may span rows.
+
+A row is `ZZ=` and its points' spellings, with semicolons between them. An empty spelling stands for
+the grid's point, printed in millimeters: a minus if it's below 0, the whole millimeters, and the
+unit's decimals, whose trailing zeros are dropped while more than the fewest are left. With no
+decimals left there's no point.

@@ -8,7 +8,7 @@ import ./oval { Oval, Side }
 
 const magic = "LENS"
 const version = 1
-const checksum_size = 4
+pub const checksum_size = 4
 
 pub table Damaged | message: LogLine {
   not_a_lens      | "it isn't a packed lens"
@@ -87,13 +87,14 @@ pub fn open(packed: [u8]) -> Sections fails Damaged {
   read_sections(body) catch cursor.Error(_) { fail :malformed }
 }
 
-fn read_sections(body: [u8]) -> Sections {
+// Reads a packed lens without its checksum, which the caller answers for.
+pub fn read_sections(body: [u8]) -> Sections {
   claim every made: Contents {
     if body == made.body() { succeeds and made.are(result) }
   }
 
   var input = cursor.new(body)
-  _ = input.bytes(magic.size)
+  if input.bytes(magic.size) != magic { fail Damaged.malformed }
   if input.u8() != version { fail Damaged.unknown_version }
 
   (columns, rows) = (read_side(edit input), read_side(edit input))
