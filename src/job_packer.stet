@@ -1,0 +1,72 @@
+// Packs a job file's text. Each surface's grid is packed as a lens, just as a raw grid would be.
+import ./container { checksum_size }
+import ./job_container { Parts }
+import ./job_grid
+import ./job_text { Fault, Surface }
+import ./job_unpacker
+import ./oval { Oval, Side }
+import ./packer
+import ./repeats
+import ./window { Changed }
+
+// Where the oval has no width or height, it has each surface's own.
+pub fn pack(text: [u8], oval_width: Side?, oval_height: Side?) -> List<u8> fails Fault {
+  job = job_text.read(text)
+  var out = job_container.front(u8(job.surfaces.size))
+  for surface in job.surfaces {
+    (columns, rows) = (surface.header.columns, surface.header.rows)
+    oval = Oval { columns, rows, width: oval_width else columns, height: oval_height else rows }
+    put_surface(edit out, surface, oval)
+  }
+
+  job_container.finish(edit out, job.after)
+
+  // The laboratory may keep nothing but the packed file.
+  if not comes_back(out, text) { panic("the packed job doesn't give its text back") }
+  out
+}
+
+fn put_surface(edit out: List<u8>, surface: Surface, oval: Oval) {
+  var writer = repeats.Writer()
+  writer.add(surface.start.ending)
+  for row in surface.rows { writer.add(row.ending) }
+  endings = writer.finish()
+
+  converted = job_grid.convert(surface.rows, oval)
+  lens = pack_grid(converted.raw, oval)
+  job_container.put_surface(edit out, Parts {
+    before: surface.before,
+    start: surface.start.text,
+    style: converted.style,
+    endings,
+    inside: converted.inside,
+    outside: converted.outside,
+    lens: lens[..lens.size - checksum_size],
+  })
+}
+
+fn pack_grid(raw: [u8], oval: Oval) -> List<u8> {
+  packer.pack(
+    oval,
+    packer.jobs_for(oval),
+    (at, edit into) => into.copy_from(raw[at..at + into.size]),
+    List<u8>(),
+    (edit out, bytes) => out.extend(bytes),
+  ) catch Changed(_) {
+    panic("a grid in memory can't change")
+  }
+}
+
+type Differs {}
+
+fn comes_back(packed: [u8], text: [u8]) -> Bool {
+  var at = 0
+  job_unpacker.write_text(job_container.open(packed), piece => {
+    if not text[at..].starts_with(piece) { fail Differs {} }
+    at += piece.size
+  }) catch _ {
+    return false
+  }
+
+  at == text.size
+}

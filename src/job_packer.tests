@@ -1,0 +1,112 @@
+import crc
+import ./container { Damaged }
+import ./grid { Grid }
+import ./in_memory
+import ./job_model { fixed, text_of, trimmed }
+import ./model
+import ./samples { Design }
+
+fn unpacked(packed: [u8]) -> List<u8> {
+  var text = List<u8>()
+  job_unpacker.write_text(job_container.open(packed), piece => text.extend(piece))
+  text
+}
+
+// The bytes are made into other lines, which come before the surface.
+data Entry { surface: job_model.Surface, other: List<u8> }
+
+type Entries = List<Entry> where 1 <= it.size <= 4
+
+fn other_lines(bytes: [u8]) -> List<u8> { concat(["#", bytes.replace("\n", "\n#")]) }
+
+test "a job comes back byte for byte, and each surface is packed as its raw grid is" (
+  entries: Entries,
+  width: model.SmallSide?,
+  height: model.SmallSide?,
+  after: List<u8>?,
+) {
+  var text = List<u8>(), grids = List<Grid>()
+  for i, entry in entries {
+    model.SmallOval { columns, rows, .. } = entry.surface.heights.shape
+    oval = Oval { columns, rows, width: width else columns, height: height else rows }
+    (lines, grid) = entry.surface.written(["LB", "RF", "RB", "LF"][i], oval)
+    if not entry.other.is_empty() { text.extend(concat([other_lines(entry.other), "\n"])) }
+    text.extend(lines)
+    grids.push(grid)
+  }
+
+  text = if after is some(bytes) { text + other_lines(bytes) } else { copy text.trim_end() }
+  packed = pack(text, width, height)
+  expect unpacked(packed) == text
+  for i, surface in job_container.open(packed).surfaces {
+    lens = in_memory.pack(grids[i])
+    expect surface.parts.lens == lens[..lens.size - 4]
+  }
+}
+
+test "what's outside the oval changes neither the unit nor what's stored for the inside" (
+  surface: job_model.Surface,
+  litter: u16,
+) {
+  oval = surface.heights.shape.oval()
+  packed = [surface, job_model.Surface { ..surface, litter }].map(version => {
+    pack(version.written("RB", oval).0, oval.width, oval.height)
+  })
+
+  first = job_container.open(packed[0]).surfaces[0]
+  second = job_container.open(packed[1]).surfaces[0]
+  expect first.parts.style == second.parts.style and first.parts.inside == second.parts.inside
+  expect first.sections.rim == second.sections.rim and first.sections.core == second.sections.core
+}
+
+const small_job =
+  "JOB=1\r\nSURFMT=1;R;B;4;4;1;1\nZZ=?;1.5;-2;9\r\nZZ=0;1;2;3\nZZ=4;5;6;7\nZZ=?;08;9;?"
+
+test "a job with a few bytes changed is refused, or comes back" (changes: List<(u8, u8)>) {
+  var text = copy small_job.bytes
+  for (at, kind) in changes.first_items(3) {
+    text[Int(at) % text.size] = "0019.-;?\r\nZ=".bytes[kind % 12]
+  }
+
+  packed = pack(text, none, none) catch _ { return }
+  expect unpacked(packed) == text
+}
+
+test "the packer's own check notices any other text" {
+  packed = pack(small_job, none, none)
+  expect comes_back(packed, small_job)
+  expect not comes_back(packed, each("{small_job}\n", small_job.replace("08", "8"), "JOB=1\r\n"))
+}
+
+test "a forged job gives some text or is refused, and never panics" (changes: List<(u8, u8)>) {
+  var packed = pack(small_job, none, none)
+  packed.truncate(packed.size - 4)
+  for (at, byte) in changes.first_items(3) { packed[5 + Int(at) % (packed.size - 5)] = byte }
+  packed.put_le32(crc.crc32(0, packed))
+  text = unpacked(packed) catch reason {
+    expect reason is :malformed | :unknown_version
+    return
+  }
+
+  expect text.contains("SURFMT=")
+}
+
+test "a plainly written surface packs within 5% plus 100 bytes of its raw grid" {
+  // With the small oval, the raw grid packs to almost nothing.
+  oval = each(Oval.inscribed(1, 1), Oval.inscribed(61, 47), Oval {
+    columns: 9,
+    rows: 300,
+    width: 2,
+    height: 2,
+  })
+
+  (is_fixed, filler) = (each(true, false), each("?", "0", "0.000", "-9999999.99999"))
+  lens = samples.lens(Design.bifocal, oval)
+  microns = Grid { ..lens, points: lens.points.map(height => height / 1000) }
+  text = text_of("RB", oval, "\r\n", (x, y) => {
+    if not model.is_inside(oval, x, y) { return filler }
+    if is_fixed { fixed(microns.row(y)[x], 3) } else { trimmed(microns.row(y)[x], 3) }
+  })
+
+  expect pack(text, oval.width, oval.height).size <= in_memory.pack(microns).size * 105 / 100 + 100
+}

@@ -1,0 +1,49 @@
+// Gives a packed job's text back, a row at a time.
+import ./container { Damaged }
+import ./grid { point_at }
+import ./job_container { Job, Surface }
+import ./job_text { row_prefix }
+import ./repeats
+import ./unpacker { Unpacker }
+
+pub fn write_text<E>(job: Job, add: fn([u8]) fails E) {
+  for surface in job.surfaces { write_surface(surface, add) }
+  add(job.after)
+}
+
+fn write_surface<E>(surface: Surface, add: fn([u8]) fails E) {
+  (parts, oval) = (surface.parts, surface.sections.oval)
+  var unpacker = Unpacker(surface.sections), endings = repeats.Reader(parts.endings)
+  var inside = repeats.Reader(parts.inside), outside = repeats.Reader(parts.outside)
+  add(parts.before)
+  add(parts.start)
+  add(next_of(edit endings))
+
+  var line = List<u8>()
+  for y in 0..oval.rows {
+    unpacker.advance()
+    (points, span) = (unpacker.row.raw(), oval.inside(y))
+    line.clear()
+    line.extend(row_prefix)
+    for x in 0..oval.columns {
+      if x > 0 { line.push(';') }
+      spelling = if span.has(x) { next_of(edit inside) } else { next_of(edit outside) }
+      if spelling.is_empty() {
+        parts.style.write(point_at(points, x), edit line)
+      } else {
+        line.extend(spelling)
+      }
+    }
+
+    line.extend(next_of(edit endings))
+    add(line)
+  }
+
+  if not (endings.is_at_end() and inside.is_at_end() and outside.is_at_end()) {
+    fail Damaged.malformed
+  }
+}
+
+inline fn next_of(edit texts: repeats.Reader) -> [u8] fails Damaged {
+  texts.next() catch _ { fail :malformed }
+}
