@@ -1,5 +1,4 @@
 import crc
-import ./container { Damaged }
 import ./grid { Grid }
 import ./in_memory
 import ./job_model { fixed, text_of, trimmed }

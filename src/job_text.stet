@@ -36,7 +36,7 @@ pub type Problem =
   | too_large(column: Size, unit: numbers.Decimals)
 
 // Columns count from 0 in the code, and from 1 in a message.
-pub fn Problem.message(self) -> Text {
+fn Problem.message(self) -> Text {
   match self {
     :too_few_fields => "SURFMT= needs 1, an eye, a side, columns, rows, a width and a height"
     :unknown_format => "the first field of SURFMT= has to be 1"
@@ -57,6 +57,13 @@ pub fn Problem.message(self) -> Text {
 }
 
 pub type Fault = at(line: Size, Problem) | no_surface
+
+pub fn Fault.message(self) -> Text {
+  match self {
+    :at(line, problem) => "line {line}: {problem.message()}"
+    :no_surface => "the input has no surface: no line begins with SURFMT="
+  }
+}
 
 pub fn Line.fault(self, take problem: Problem) -> Fault { :at(@number, problem) }
 

@@ -4,9 +4,14 @@ import clock { FineClock }
 import cores
 import file_changes
 import io
-import ./container { Damaged }
+import system
+import ./container { Damaged, Sections }
 import ./cutter { BufferRows, Cutter, RowTime }
 import ./grid { Grid, bytes_per_point }
+import ./job_container
+import ./job_packer
+import ./job_text { Fault }
+import ./job_unpacker
 import ./oval { Oval, Side }
 import ./packer
 import ./samples { Design }
@@ -17,7 +22,8 @@ import ./window { Changed }
 // Packs a lens's height map without loss. A raw grid is signed 32-bit little-endian, row by row.
 type Command =
   | pack(raw: cli.FileOrDash, packed: cli.FileOrDash, Shape)  // pack a raw grid
-  | unpack(packed: cli.FileOrDash, raw: cli.FileOrDash)  // restore a raw grid
+  | pack_job(text: cli.FileOrDash, packed: cli.FileOrDash, OvalSize)  // pack a job file
+  | unpack(packed: cli.FileOrDash, output: cli.FileOrDash)  // restore a raw grid or a job file
   | cut(packed: cli.FileOrDash, Pace)  // time unpacking against a simulated cutter
   | info(packed: cli.FileOrDash, Detail)  // show how a lens was packed
   // make up a toric, progressive or bifocal lens
@@ -28,6 +34,11 @@ data Shape {
   rows: Side,          // how many rows there are
   oval_width: Side?,   // the centered oval's width in points, if it isn't the grid's
   oval_height: Side?,  // its height in points, if it isn't the grid's
+}
+
+data OvalSize {
+  oval_width: Side?,   // every surface's oval's width in points, if it isn't its grid's
+  oval_height: Side?,  // its height in points, if it isn't its grid's
 }
 
 data Pace {
@@ -57,6 +68,9 @@ type FellBehind {}
 // faster.
 const write_size = 1 << 18
 
+// A job file's second reading is in pieces of this size.
+const reread_size = 1 << 16
+
 // A smaller grid is packed sooner than other threads can start and help.
 const min_parallel_points = 1 << 19
 
@@ -66,6 +80,7 @@ fn main() -> u8 {
     return match failure {
       Damaged(reason) => io.report(1, "lenspack: can't unpack the input: {reason.message}")
       WrongSize(reason) => io.report(1, "lenspack: {reason}")
+      Fault(fault) => io.report(1, "lenspack: {system.unquoted_line(fault.message())}")
       OutputIsInput(_) => io.report(2, "lenspack: the output would replace the input")
       io.Error(reason) => io.report(2, "lenspack: {reason}")
       FellBehind(_) => io.report(3, "lenspack: unpacking didn't stay ahead of the cutter")
@@ -79,7 +94,8 @@ fn run(command: Command) {
   if command.writes_to_its_input() { fail OutputIsInput {} }
   match command {
     :pack(raw, packed, shape) => pack(raw.path(), packed.path(), shape.oval())
-    :unpack(packed, raw) => unpack(packed.path(), raw.path())
+    :pack_job(text, packed, size) => pack_job(text.path(), packed.path(), size)
+    :unpack(packed, output) => unpack(packed.path(), output.path())
     :cut(packed, pace) => cut(packed.path(), pace)
     :info(packed, detail) => show_info(packed.path(), detail)
     :sample(design, raw, shape) => write_grid(raw.path(), samples.lens(design, shape.oval()))
@@ -152,12 +168,55 @@ fn Raw.pack<S: Owned>(
   filled
 }
 
+fn pack_job(input: Path?, output: Path?, size: OvalSize) {
+  packed = if open_regular(input) is some(file) {
+    pack_job_file(file, size)
+  } else {
+    job_packer.pack(io.reader_or_stdin(input).read_all(), size.oval_width, size.oval_height)
+  }
+
+  io.save_or_print(output, add => add(packed))
+}
+
+fn pack_job_file(file: io.File, size: OvalSize) -> List<u8> {
+  checked = file.stat()
+  text = file.read_all()
+  packed = job_packer.pack(text, size.oval_width, size.oval_height) catch fault {
+    // Text that was read in the middle of a rewrite may have a fault that neither version has.
+    check_unchanged(file, checked, text)
+    fail fault
+  }
+
+  check_unchanged(file, checked, text)
+  packed
+}
+
+// A write through a memory map may not change the stat, so this also reads the file again.
+fn check_unchanged(file: io.File, checked: io.Stat, text: [u8]) {
+  var buffer = List.filled(reread_size, u8(0))
+  for at in 0..text.size by reread_size {
+    count = file.read_at(at, edit buffer)
+    if buffer[..count] != text[at..].first_items(reread_size) { fail file.error(:changed) }
+  }
+
+  if file.stat() != checked { fail file.error(:changed) }
+}
+
 fn unpack(input: Path?, output: Path?) {
   // Nothing is written until the whole file has passed its checksum.
-  claim before io.save_or_print(_, _) { container.open returned _ }
+  claim before io.save_or_print(_, _) { container.open returned _ or job_container.open returned _ }
 
   packed = read_packed(input)
-  var unpacker = Unpacker(container.open(packed))
+  if job_container.is_job(packed) {
+    job = job_container.open(packed)
+    io.save_or_print(output, add => job_unpacker.write_text(job, add))
+  } else {
+    write_raw(container.open(packed), output)
+  }
+}
+
+fn write_raw(sections: Sections, output: Path?) {
+  var unpacker = Unpacker(sections)
   io.save_or_print(output, add => {
     for y in 0..unpacker.oval.rows {
       unpacker.advance()
@@ -202,7 +261,8 @@ fn show_info(input: Path?, detail: Detail) {
 
 fn Command.writes_to_its_input(self) -> Bool {
   match self {
-    :pack(input, output, _) | :unpack(input, output) => are_one_file(input.path(), output.path())
+    :pack(input, output, _) | :pack_job(input, output, _) | :unpack(input, output) =>
+      are_one_file(input.path(), output.path())
     :cut(input, _) | :info(input, _) => are_one_file(input.path(), none)
     :sample(_, _, _) => false
   }

@@ -188,3 +188,88 @@ test "cut reports on every row, and refuses an impossible cutter" with scenarios
     expect run_command("cut bowl.lens --buffer-rows 0").exit_code == 2
   })
 }
+
+const pair: Text = "REQ=SDF\r\nJOB=4711\r\nSURFMT=1;R;B;3;2;1.0;0.5;0\r\n"
+  + "ZZ=1.250;-0.000;1.50\r\nZZ=007;-0.125;2\r\n\nJOB=ignored\nSURFMT=1;L;B;4;4;1.5;1.5\n"
+  + "ZZ=?;0.65;0.66;0.001\nZZ=0.67;0.68;0.69;0.7\nZZ=0.71;0.72;0.73;1\n"
+  + "ZZ=0.7500;0.76;0.77;99999999\nNOTE=rush"
+
+fn packed_pair() -> List<u8> { job_packer.pack(pair, none, none) }
+
+// Adds a job with two surfaces to the machine, both as text and packed.
+fn with_job(scene: fn()) {
+  with_tool(() => {
+    write_file("pair.txt", pair)
+    write_file("pair.lens", packed_pair())
+    scene()
+  })
+}
+
+test "a job file comes back byte for byte" with scenarios {
+  source = each("pair.txt", "-")
+  with_job(() => {
+    expect run_command("pack-job {source} packed", input: pair) == CommandResult {}
+    expect read_file_bytes("packed") == packed_pair()
+    expect run_command("unpack packed -") == CommandResult { stdout: pair }
+    expect run_command("pack-job pair.txt ./pair.txt")
+      == refusal(2, "the output would replace the input")
+  })
+}
+
+test "a faulty job file is refused by its line, and nothing is written" with scenarios {
+  (options, text, message) = each(
+    (
+      "--oval-width 6 --oval-height 6",
+      "SURFMT=1;R;B;4;4;3;3\nZZ=0;1;1;0\nZZ=1;2;2;1\nZZ=1;2;2;1\nZZ=0;1;1;?\n",
+      "line 5: height 4 is ?, but it's inside the oval",
+    ),
+    (
+      "",
+      "SURFMT=1;L;F;2;2;1;1\nZZ=-2147.483648;2147.483647\nZZ=0;2148\n",
+      "line 3: height 2 doesn't fit a signed 32-bit number in units of 0.000001 mm",
+    ),
+    (
+      "",
+      "JOB=9\nSURFMT=1;R;B;2;1;1;1\nZZ=1;2\nSURFMT=1;L;B;2;2;1;1\nZZ=1;2\n",
+      "line 4: rows are missing: this surface has 1 of its 2",
+    ),
+    ("", "JOB=9\n", "the input has no surface: no line begins with SURFMT="),
+  )
+
+  with_job(() => {
+    write_file("faulty.txt", text)
+    expect run_command("pack-job - - {options}", input: text) == refusal(1, message)
+    expect run_command("pack-job faulty.txt pair.lens {options}") == refusal(1, message)
+    expect read_file_bytes("pair.lens") == packed_pair()
+  })
+}
+
+test "whatever fails, a job's output is whole or absent" with scenarios {
+  command = each("pack-job pair.txt out", "unpack pair.lens out")
+  with_job(() => check_all_or_nothing(command))
+}
+
+test "however and whenever a job file changes, it's refused, or packed as just before or after"
+    with scenarios {
+  changed = each(pair.replace("0.6", "0.5"), "{pair}\nmore", "{pair[..70]}")
+  operation = each(1..=30)
+  with_job(() => {
+    before = pack_pair("before")
+    (during, rewrite) = sim.pause_at_file_operation(
+      operation,
+      1m,
+      () => pack_pair("during"),
+      _ => write_file("pair.txt", changed),
+    )
+
+    if operation == 30 { expect rewrite is none }
+    if during != before and during != pack_pair("after") {
+      expect during.0 == refusal(2, "\"pair.txt\": it has changed since it was read")
+      expect during.1 is none
+    }
+  })
+}
+
+fn pack_pair(output: Str) -> (CommandResult, List<u8>?) {
+  (run_command("pack-job pair.txt {output}"), read_file_bytes(output))
+}

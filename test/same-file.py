@@ -29,9 +29,11 @@ def make(name, contents):
 
 raw = run(f"sample toric - {SHAPE}", stdout=subprocess.PIPE, check=True).stdout
 packed = run(f"pack - - {SHAPE}", input=raw, stdout=subprocess.PIPE, check=True).stdout
+job = b"SURFMT=1;R;B;2;1;1;1\nZZ=1;2\n"
 
 for command, given, outputs in [
     (f"pack {SHAPE}", raw, OUTPUTS),
+    ("pack-job", job, OUTPUTS),
     ("unpack", packed, OUTPUTS),
     ("info", packed, REPORTS),
     ("cut", packed, REPORTS),
