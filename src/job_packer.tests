@@ -109,3 +109,16 @@ test "a plainly written surface packs within 5% plus 100 bytes of its raw grid" 
 
   expect pack(text, oval.width, oval.height).size <= in_memory.pack(microns).size * 105 / 100 + 100
 }
+
+test "swapping two surfaces' lenses of one size is noticed" {
+  packed = pack("SURFMT=1;R;B;1;1;1;1\nZZ=1\nSURFMT=1;L;B;1;1;1;1\nZZ=2\n", none, none)
+  job = job_container.open(packed)
+  (right, left) = (job.surfaces[0].parts.lens, job.surfaces[1].parts.lens)
+  var swapped = copy packed
+  for (from, to) in [(right, left), (left, right)] {
+    at = packed.find_bytes(from) else panic("each lens is in the job")
+    swapped[at..at + from.size].copy_from(to)
+  }
+
+  expect job_container.open(swapped) fails :wrong_checksum
+}

@@ -5,10 +5,10 @@ import cores
 import file_changes
 import io
 import system
+import ./archive { BadSurface }
 import ./container { Damaged, Sections }
 import ./cutter { BufferRows, Cutter, RowTime }
 import ./grid { Grid, bytes_per_point }
-import ./job_container
 import ./job_packer
 import ./job_text { Fault }
 import ./job_unpacker
@@ -21,10 +21,11 @@ import ./window { Changed }
 
 // Packs a lens's height map without loss. A raw grid is signed 32-bit little-endian, row by row.
 type Command =
-  | pack(raw: cli.FileOrDash, packed: cli.FileOrDash, Shape)  // pack a raw grid
+  | pack(raw: cli.FileOrDash, packed: cli.FileOrDash, Shape)          // pack a raw grid
   | pack_job(text: cli.FileOrDash, packed: cli.FileOrDash, OvalSize)  // pack a job file
-  | unpack(packed: cli.FileOrDash, output: cli.FileOrDash)  // restore a raw grid or a job file
-  | cut(packed: cli.FileOrDash, Pace)  // time unpacking against a simulated cutter
+  // restore a raw grid or a job file
+  | unpack(packed: cli.FileOrDash, output: cli.FileOrDash, Choice)
+  | cut(packed: cli.FileOrDash, Pace)     // time unpacking against a simulated cutter
   | info(packed: cli.FileOrDash, Detail)  // show how a lens was packed
   // make up a toric, progressive or bifocal lens
   | sample(design: Design, raw: cli.FileOrDash, Shape)
@@ -41,13 +42,19 @@ data OvalSize {
   oval_height: Side?,  // its height in points, if it isn't its grid's
 }
 
+data Choice {
+  surface: Text?,  // give just this surface of a job, such as RB, as a raw grid
+}
+
 data Pace {
   row_time: RowTime = 1ms,       // how long the cutter spends on a row
   buffer_rows: BufferRows = 64,  // how many rows it can hold
+  surface: Text?,                // which surface of a job to cut, such as RB
 }
 
 data Detail {
-  regions: Bool,  // list every region instead
+  regions: Bool,   // list every region instead
+  surface: Text?,  // which surface of a job to show, such as RB
 }
 
 Command is cli.Cli
@@ -81,6 +88,7 @@ fn main() -> u8 {
       Damaged(reason) => io.report(1, "lenspack: can't unpack the input: {reason.message}")
       WrongSize(reason) => io.report(1, "lenspack: {reason}")
       Fault(fault) => io.report(1, "lenspack: {system.unquoted_line(fault.message())}")
+      BadSurface(reason) => io.report(2, "lenspack: {system.unquoted_line(reason.message())}")
       OutputIsInput(_) => io.report(2, "lenspack: the output would replace the input")
       io.Error(reason) => io.report(2, "lenspack: {reason}")
       FellBehind(_) => io.report(3, "lenspack: unpacking didn't stay ahead of the cutter")
@@ -95,7 +103,7 @@ fn run(command: Command) {
   match command {
     :pack(raw, packed, shape) => pack(raw.path(), packed.path(), shape.oval())
     :pack_job(text, packed, size) => pack_job(text.path(), packed.path(), size)
-    :unpack(packed, output) => unpack(packed.path(), output.path())
+    :unpack(packed, output, choice) => unpack(packed.path(), output.path(), choice.surface)
     :cut(packed, pace) => cut(packed.path(), pace)
     :info(packed, detail) => show_info(packed.path(), detail)
     :sample(design, raw, shape) => write_grid(raw.path(), samples.lens(design, shape.oval()))
@@ -202,16 +210,16 @@ fn check_unchanged(file: io.File, checked: io.Stat, text: [u8]) {
   if file.stat() != checked { fail file.error(:changed) }
 }
 
-fn unpack(input: Path?, output: Path?) {
+fn unpack(input: Path?, output: Path?, surface: Text?) {
   // Nothing is written until the whole file has passed its checksum.
-  claim before io.save_or_print(_, _) { container.open returned _ or job_container.open returned _ }
+  claim before io.save_or_print(_, _) { archive.open returned _ }
 
   packed = read_packed(input)
-  if job_container.is_job(packed) {
-    job = job_container.open(packed)
+  opened = archive.open(packed)
+  if surface is none and opened is :job(job) {
     io.save_or_print(output, add => job_unpacker.write_text(job, add))
   } else {
-    write_raw(container.open(packed), output)
+    write_raw(opened.choose(surface).sections, output)
   }
 }
 
@@ -232,11 +240,12 @@ fn write_raw(sections: Sections, output: Path?) {
 // checksum and the tree.
 fn cut(input: Path?, pace: Pace) {
   // No row reaches the cutter until the whole file has passed its checksum.
-  claim before Unpacker.advance(_) { container.open returned _ }
+  claim before Unpacker.advance(_) { archive.open returned _ }
 
   packed = read_packed(input)
   var previous = micros()
-  var unpacker = Unpacker(container.open(packed)), work = List<Duration>()
+  opened = archive.open(packed)
+  var unpacker = Unpacker(opened.choose(pace.surface).sections), work = List<Duration>()
   for _ in 0..unpacker.oval.rows {
     unpacker.advance()
     now = micros()
@@ -253,15 +262,22 @@ fn cut(input: Path?, pace: Pace) {
 fn micros() -> Int { FineClock.nanos() / 1000 }
 
 fn show_info(input: Path?, detail: Detail) {
+  // Nothing is printed until the whole file has passed its checksum.
+  claim before io.write_stdout(_) { archive.open returned _ }
+
   packed = read_packed(input)
-  io.write_stdout(
-    if detail.regions { summary.regions_table(packed) } else { summary.overview(packed) }
-  )
+  opened = archive.open(packed)
+  if detail.surface is none and not detail.regions and opened is :job(job) {
+    return io.write_stdout(summary.job_overview(job))
+  }
+
+  lens = opened.choose(detail.surface)
+  io.write_stdout(if detail.regions { summary.regions_table(lens) } else { summary.overview(lens) })
 }
 
 fn Command.writes_to_its_input(self) -> Bool {
   match self {
-    :pack(input, output, _) | :pack_job(input, output, _) | :unpack(input, output) =>
+    :pack(input, output, _) | :pack_job(input, output, _) | :unpack(input, output, _) =>
       are_one_file(input.path(), output.path())
     :cut(input, _) | :info(input, _) => are_one_file(input.path(), none)
     :sample(_, _, _) => false

@@ -171,10 +171,11 @@ test "each sample is written, packed and restored" with scenarios {
 
 test "info prints an overview, or the regions" with scenarios {
   packed = in_memory.pack(bowl())
+  lens = archive.open(packed).choose(none)
   with_tool(() => {
-    expect run_command("info bowl.lens") == CommandResult { stdout: summary.overview(packed) }
+    expect run_command("info bowl.lens") == CommandResult { stdout: summary.overview(lens) }
     expect run_command("info bowl.lens --regions")
-      == CommandResult { stdout: summary.regions_table(packed) }
+      == CommandResult { stdout: summary.regions_table(lens) }
   })
 }
 
@@ -272,4 +273,65 @@ test "however and whenever a job file changes, it's refused, or packed as just b
 
 fn pack_pair(output: Str) -> (CommandResult, List<u8>?) {
   (run_command("pack-job pair.txt {output}"), read_file_bytes(output))
+}
+
+test "info lists a job's surfaces" with scenarios {
+  listing = """
+    job 4711
+    RB: 3 by 2 points, 1.0 by 0.5 mm, unit 0.001 mm
+    LB: 4 by 4 points, 1.5 by 1.5 mm, unit 0.01 mm
+
+    """
+
+  with_job(() => {
+    expect run_command("info pair.lens") == CommandResult { stdout: listing }
+  })
+}
+
+test "a surface comes out as a raw grid, and is reported on as that grid would be" with scenarios {
+  points: List<i32> = [0, 65, 66, 0, 67, 68, 69, 70, 71, 72, 73, 100, 75, 76, 77, 0]
+  left = Grid { oval: Oval.inscribed(4, 4), points }
+  with_job(() => {
+    expect run_command("unpack pair.lens out --surface LB") == CommandResult {}
+    expect read_file_bytes("out") == raw_of(left)
+    write_file("left.lens", in_memory.pack(left))
+    for command in ["info", "info --regions"] {
+      expect run_command("{command} pair.lens --surface LB") == run_command("{command} left.lens")
+    }
+
+    expect run_command("cut pair.lens --surface RB").stdout.starts_with("unpacked 2 rows in ")
+    expect run_command("cut pair.lens --surface LB").stdout.starts_with("unpacked 4 rows in ")
+  })
+}
+
+test "--surface is needed only where a job has several" with scenarios {
+  command = each("cut", "info --regions")
+  with_job(() => {
+    expect run_command("{command} pair.lens")
+      == refusal(2, "--surface is needed: this job has RB, LB")
+    expect run_command("pack-job - one.lens", input: "SURFMT=1;L;F;1;1;1;1\nZZ=5")
+      == CommandResult {}
+    expect run_command("{command} one.lens").exit_code == 0
+  })
+}
+
+test "a --surface that isn't there is refused" with scenarios {
+  (command, name) = (each("unpack - out", "cut -", "info -", "info - --regions"), each("RF", "rb"))
+  with_job(() => {
+    expect run_command("{command} --surface {name}", input: packed_pair())
+      == refusal(2, "that --surface isn't in this job, which has RB, LB")
+    expect run_command("{command} --surface {name}", input: in_memory.pack(bowl()))
+      == refusal(2, "--surface is only for a packed job, and this is a packed raw grid")
+    expect read_file_bytes("out") is none
+  })
+}
+
+test "damage to a job's last line keeps back even its first surface" with scenarios {
+  var damaged = packed_pair()
+  damaged[damaged.size - 5] ^= 1
+  (command, choice) = (each("unpack - -", "cut -", "info -"), each("", "--surface RB"))
+  with_job(() => {
+    expect run_command("{command} {choice}", input: damaged)
+      == refusal(1, "can't unpack the input: it's damaged or cut short")
+  })
 }

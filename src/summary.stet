@@ -1,24 +1,46 @@
-// Describes a packed lens: where its bytes went, and which orders were chosen.
+// Describes a packed lens: where its bytes went, and which orders were chosen. Lists a job.
 import unicode
+import ./archive { Lens }
 import ./coding { Coding }
 import ./container { Damaged, Sections }
 import ./differences { Order, order_count }
 import ./grid
+import ./job_container { Job }
+import ./job_text { Header }
+import ./numbers
 import ./oval { RowShape }
 import ./regions { Area, Region, read_tree }
 
-pub fn overview(packed: [u8]) -> Text {
-  sections = container.open(packed)
+// Returns bytes, since a job's number may not be UTF-8.
+pub fn job_overview(job: Job) -> List<u8> {
+  var out = List<u8>(), texts = job.surfaces.map(surface => surface.parts.before)
+  texts.push(job.after)
+  if texts.filter_map(text => job_text.job_number(text)).first() is some(number) {
+    out.extend(concat(["job ", number, "\n"]))
+  }
+
+  for surface in job.surfaces {
+    Header { name, columns, rows, width, height } = surface.header
+    unit = numbers.unit_text(surface.parts.style.unit)
+    out.extend("{name}: {columns} by {rows} points, ")
+    out.extend(concat([width, " by ", height, " mm, unit {unit}\n"]))
+  }
+
+  out
+}
+
+pub fn overview(lens: Lens) -> Text {
+  sections = lens.sections
   oval = sections.oval
   shapes = oval.row_shapes()
   regions = regions_of(sections)
   inside = shapes.sum(shape => Int(shape.inside.size()))
   core = shapes.sum(shape => Int(shape.core.size()))
-  share_of_raw = 100.0 * F64(packed.size) / F64(grid.raw_size(oval))
+  share_of_raw = 100.0 * F64(lens.size) / F64(grid.raw_size(oval))
   """
     grid     {oval.columns} by {oval.rows}
     oval     {oval.width} by {oval.height}
-    packed   {packed.size} bytes, {share_of_raw.to_fixed(1)}% of the raw grid
+    packed   {lens.size} bytes, {share_of_raw.to_fixed(1)}% of the raw grid
     outside  {oval.columns * oval.rows - inside} points in {sections.outside.size} bytes
     rim      {inside - core} points in {sections.rim.size} bytes
     core     {core} points in {sections.core.size} bytes
@@ -28,8 +50,8 @@ pub fn overview(packed: [u8]) -> Text {
 }
 
 // Lists every region, from the top down.
-pub fn regions_table(packed: [u8]) -> Text {
-  lines = regions_of(container.open(packed)).map(region => {
+pub fn regions_table(lens: Lens) -> Text {
+  lines = regions_of(lens.sections).map(region => {
     Area { columns, rows } = region.area
     Coding { order, width, base } = region.coding
     [

@@ -1,4 +1,5 @@
 import ./in_memory
+import ./job_packer
 import ./oval { Oval }
 
 // The top half is rough from column to column, and the bottom half from row to row.
@@ -10,7 +11,7 @@ fn two_halves() -> List<u8> {
 }
 
 // The core has two splits of 2 bits, regions of 17, 20 and 17 bits, and 232 codes of 7 bits.
-expect overview(two_halves()) == """
+expect overview(archive.open(two_halves()).choose(none)) == """
   grid     32 by 24
   oval     40 by 32
   packed   491 bytes, 16.0% of the raw grid
@@ -25,10 +26,23 @@ expect overview(two_halves()) == """
 
   """
 
-expect regions_table(two_halves()) == """
+expect regions_table(archive.open(two_halves()).choose(none)) == """
   left  top  columns  rows  across  down  bits  base
      0    0       32     8       0     1     0     0
      0    8       32     8       0     0     7     6
      0   16       32     8       1     0     0     0
 
   """
+
+test "a job's number is its first, wherever that is and whatever its bytes" {
+  surface = "SURFMT=1;L;F;01;1;070;0.50\nZZ=1\n"
+  line = "LF: 1 by 1 points, 070 by 0.50 mm, unit 1 mm\n"
+  expect job_listing(surface) == line.bytes
+  expect job_listing(concat([surface, "JOB=", [0xff], "\r\nJOB=2"]))
+    == concat(["job ", [0xff], "\n", line])
+  expect job_listing("JOB=\n{surface}JOB=2") == "job \n{line}".bytes
+}
+
+fn job_listing(text: [u8]) -> List<u8> {
+  job_overview(job_container.open(job_packer.pack(text, none, none)))
+}
