@@ -1,0 +1,69 @@
+#!/usr/bin/env python3
+"""Runs full-size job files through the built program, and checks their size and speed."""
+import array
+import os
+import resource
+import subprocess
+from pathlib import Path
+
+PROGRAM = os.environ["PROGRAM"]
+
+
+def run(*arguments, given=None):
+    return subprocess.check_output([PROGRAM, *arguments], input=given)
+
+
+def run_quickly(*arguments):
+    """Counts processor time, which a busy test machine doesn't stretch much."""
+    before = resource.getrusage(resource.RUSAGE_CHILDREN)
+    run(*arguments)
+    after = resource.getrusage(resource.RUSAGE_CHILDREN)
+    seconds = after.ru_utime + after.ru_stime - before.ru_utime - before.ru_stime
+    assert seconds < 5, (arguments, seconds)
+
+
+def fixed(nanometers):
+    return "%.6f" % (nanometers / 1e6)
+
+
+def trimmed(nanometers):
+    return fixed(nanometers).rstrip("0").rstrip(".")
+
+
+def surface(name, design, columns, rows, spell):
+    """Returns a sample's text, its raw grid, and that grid packed."""
+    shape = ["--columns", str(columns), "--rows", str(rows)]
+    raw = run("sample", design, "-", *shape)
+    points = array.array("i", raw)
+    lines = [f"SURFMT=1;{name[0]};{name[1]};{columns};{rows};70;60"]
+    for at in range(0, len(points), columns):
+        lines.append("ZZ=" + ";".join(map(spell, points[at : at + columns])))
+    return "\r\n".join(lines + [""]).encode(), raw, run("pack", "-", "-", *shape, given=raw)
+
+
+def check(*specifications):
+    surfaces = {name: surface(name, *rest) for name, *rest in specifications}
+    job = b"".join(text for text, _, _ in surfaces.values())
+    Path("job.txt").write_bytes(job)
+    run_quickly("pack-job", "job.txt", "job.lens")
+    run_quickly("unpack", "job.lens", "restored.txt")
+    assert Path("restored.txt").read_bytes() == job
+
+    for name, (text, raw, packed) in surfaces.items():
+        assert run("unpack", "job.lens", "-", "--surface", name) == raw
+        assert run("info", "job.lens", "--surface", name) == run("info", "-", given=packed)
+        assert len(run("pack-job", "-", "-", given=text)) <= len(packed) * 1.05 + 100
+
+        # The large buffer rides out the pauses of a busy test machine.
+        run("cut", "job.lens", "--surface", name, "--buffer-rows", "1000")
+
+
+check(("RB", "bifocal", 2801, 2401, fixed), ("LB", "progressive", 2801, 2401, trimmed))
+
+# The most surfaces, with the longest sides that a job allows.
+check(
+    ("RF", "toric", 65535, 9, fixed),
+    ("RB", "toric", 9, 65535, trimmed),
+    ("LF", "toric", 65535, 1, trimmed),
+    ("LB", "toric", 1, 65535, fixed),
+)
