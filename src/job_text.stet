@@ -5,7 +5,7 @@ import ./oval { Side }
 // `number` counts from 1. The ending is LF, CR LF, or nothing at the end of the text.
 pub data Line { number: Size, text: [u8], ending: [u8] }
 
-type Lines { rest: [u8], count: Size = 0 }
+type Lines { rest: [u8], count: Size = 0 } where Size.of(count + rest.size) is not none
 
 Lines is Iterator {
   fn next(edit self) -> Line? {
@@ -13,9 +13,8 @@ Lines is Iterator {
     var text_end = @rest.find_or_end('\n')
     end = min(text_end + 1, @rest.size)
     if @rest[..end].ends_with("\r\n") { text_end -= 1 }
-    @count += 1
-    line = Line { number: @count, text: @rest[..text_end], ending: @rest[text_end..end] }
-    @rest = @rest[end..]
+    line = Line { number: @count + 1, text: @rest[..text_end], ending: @rest[text_end..end] }
+    self = Lines { rest: @rest[end..], count: line.number }
     line
   }
 }

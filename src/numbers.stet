@@ -61,26 +61,25 @@ pub fn unit_text(unit: Decimals) -> Text {
 // `min_decimals` are left. So fixed decimals have both fields the same.
 pub data Style { unit: Decimals, min_decimals: Decimals } where min_decimals <= unit
 
+// The most that a signed 32-bit number has.
+const max_digits = 10
+
 pub fn Style.write(self, point: i32, edit out: List<u8>) {
-  var rest = Int(point).abs(), decimals: Int = @unit
-  while decimals > @min_decimals and rest % 10 == 0 {
+  var text = [u8('0'); max_digits], rest = u32(Int(point).abs()), start = max_digits
+  while rest > 0 and start > 0 {
+    start -= 1
+    text[start] = '0' + u8(rest % 10)
     rest /= 10
-    decimals -= 1
   }
 
-  // The text is built from its end. The longest has ten digits and a point.
-  var text = [u8(0); 11], at = 11, written = 0
-  while rest > 0 or written <= decimals {
-    at -= 1
-    text[at] = '0' + u8(rest % 10)
-    rest /= 10
-    written += 1
-    if written == decimals {
-      at -= 1
-      text[at] = '.'
-    }
-  }
+  whole_end = max_digits - @unit
+  var end = max_digits
+  while end > whole_end + @min_decimals and text[end - 1] == '0' { end -= 1 }
 
   if point < 0 { out.push('-') }
-  out.extend(text[at..])
+  out.extend(text[min(start, whole_end - 1)..whole_end])
+  if end > whole_end {
+    out.push('.')
+    out.extend(text[whole_end..end])
+  }
 }
