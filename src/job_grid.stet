@@ -1,7 +1,7 @@
 // Turns a surface's rows of text into a raw grid, and notes how each point was spelled.
 import ./grid { bytes_per_point, set_point }
 import ./job_text { Fault, Line, Problem, row_prefix }
-import ./numbers { Decimals, Number, Style, max_decimals }
+import ./numbers { Decimals, Number, Style, decimals_in, max_decimals }
 import ./oval { Oval, Span }
 import ./repeats
 
@@ -11,6 +11,7 @@ pub data Converted { raw: List<u8>, style: Style, inside: List<u8>, outside: Lis
 
 pub fn convert(rows: [Line], oval: Oval) -> Converted fails Fault {
   require rows.size == oval.rows
+  claim if succeeds { result.style.unit == unit_of(rows, oval) }
 
   // This comes first, so that no memory is taken for points that the text doesn't have.
   style = find_style(rows, oval)
@@ -43,10 +44,56 @@ fn point_of(height: [u8], unit: Decimals, is_inside: Bool) -> i32? {
   if is_inside { point } else { point else 0 }
 }
 
+// A surface's unit: the most decimals that are written in any height inside the oval.
+spec fn unit_of(rows: [Line], oval: Oval) -> Int {
+  last = rows.last() else return 0
+  y = rows.size - 1
+  if y >= oval.rows { return 0 }
+  max(unit_of(rows[..y], oval), most_decimals(heights_in(last), oval.inside(y)))
+}
+
+spec fn heights_in(row: Line) -> [[u8]] { row.text[min(3, row.text.size)..].parts(';') }
+
+spec fn most_decimals(heights: [[u8]], inside: Span) -> Int {
+  last = heights.last() else return 0
+  x = heights.size - 1
+  max(most_decimals(heights[..x], inside), if inside.has(x) { decimals_in(last) } else { 0 })
+}
+
+// Nothing outside the oval changes the unit.
+pub proof fn the_outside_is_ignored(a: [Line], b: [Line], oval: Oval) {
+  require a.size == b.size, a.size <= oval.rows
+  require every y in 0..a.size { agree(heights_in(a[y]), heights_in(b[y]), oval.inside(y)) }
+  claim unit_of(a, oval) == unit_of(b, oval)
+
+  if a.size == 0 { return }
+  y = a.size - 1
+  the_outside_is_ignored(a[..y], b[..y], oval)
+  a_rows_outside_is_ignored(heights_in(a[y]), heights_in(b[y]), oval.inside(y))
+}
+
+proof fn a_rows_outside_is_ignored(a: [[u8]], b: [[u8]], inside: Span) {
+  require agree(a, b, inside)
+  claim most_decimals(a, inside) == most_decimals(b, inside)
+
+  if a.size > 0 {
+    a_rows_outside_is_ignored(a[..a.size - 1], b[..b.size - 1], inside)
+  }
+}
+
+spec fn agree(a: [[u8]], b: [[u8]], inside: Span) -> Bool {
+  a.size == b.size and every x in 0..a.size { not inside.has(x) or a[x] == b[x] }
+}
+
 // Checks the form of every row too.
 fn find_style(rows: [Line], oval: Oval) -> Style fails Fault {
+  require rows.size == oval.rows
+  claim if succeeds { result.unit == unit_of(rows, oval) }
+
   var tally = Tally {}
   for y, row in rows {
+    invariant tally.unit == unit_of(rows[..y], oval)
+
     heights = heights_of(row)
     if heights.size != oval.columns { fail row.fault(:wrong_count(heights.size, oval.columns)) }
     tally.add_row(heights, oval.inside(y)) catch problem { fail row.fault(problem) }
@@ -64,7 +111,11 @@ data Tally {
 }
 
 fn Tally.add_row(edit self, heights: [[u8]], inside: Span) fails Problem {
+  claim if succeeds { @unit == max(old @unit, most_decimals(heights, inside)) }
+
   for x, height in heights {
+    invariant @unit == max(old @unit, most_decimals(heights[..x], inside))
+
     if height == "?" {
       if inside.has(x) { fail :unknown_inside(x) }
     } else {

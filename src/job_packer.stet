@@ -11,6 +11,9 @@ import ./window { Changed }
 
 // Where the oval has no width or height, it has each surface's own.
 pub fn pack(text: [u8], oval_width: Side?, oval_height: Side?) -> List<u8> fails Fault {
+  // No job is accepted until it has been unpacked, and found to give its text back.
+  claim if succeeds { comes_back(_, text) returned true }
+
   job = job_text.read(text)
   var out = job_container.front(u8(job.surfaces.size))
   for surface in job.surfaces {
@@ -21,7 +24,6 @@ pub fn pack(text: [u8], oval_width: Side?, oval_height: Side?) -> List<u8> fails
 
   job_container.finish(edit out, job.after)
 
-  // The laboratory may keep nothing but the packed file.
   if not comes_back(out, text) { panic("the packed job doesn't give its text back") }
   out
 }

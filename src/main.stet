@@ -177,6 +177,9 @@ fn Raw.pack<S: Owned>(
 }
 
 fn pack_job(input: Path?, output: Path?, size: OvalSize) {
+  // Nothing is written until the whole job has been accepted.
+  claim before io.save_or_print(_, _) { job_packer.pack returned _ }
+
   packed = if open_regular(input) is some(file) {
     pack_job_file(file, size)
   } else {

@@ -11,8 +11,36 @@ const digits = ascii_set("0123456789")
 pub data Number { is_negative: Bool, whole: [u8], fraction: [u8] }
   where fraction.size <= max_decimals
 
+// How many digits are written after a number's point.
+pub spec fn decimals_in(text: [u8]) -> Int {
+  if text.find('.') is some(point) { text.size - point - 1 } else { 0 }
+}
+
+spec fn Number.text(self) -> [u8] {
+  sign = if @is_negative { "-".bytes } else { [] }
+  sign + @whole + if @fraction.size > 0 { ".".bytes + @fraction } else { [] }
+}
+
+spec fn Number.is_well_formed(self) -> Bool {
+  @whole.size > 0
+    and (every digit in @whole { '0' <= digit <= '9' })
+    and every digit in @fraction { '0' <= digit <= '9' }
+}
+
+spec fn Number.nanometers(self) -> Int {
+  size = value_of_digits(@whole, 10) * 1_000_000_000
+    + value_of_digits(@fraction, 10) * nanometers_in(@fraction.size)
+  if @is_negative { -size } else { size }
+}
+
 // Reads an optional minus, digits, and optionally a point and one to nine digits.
 pub inline fn read(text: [u8]) -> Number? {
+  claim if result is some(number) { number.is_well_formed() and number.text() == text }
+  claim if result is some(number) { number.fraction.size == decimals_in(text) }
+  claim every number: Number {
+    if number.is_well_formed() and number.text() == text { result is not none }
+  }
+
   is_negative = text.starts_with("-")
   start = if is_negative { 1 } else { 0 }
   point = text.skip(start, digits)
@@ -32,6 +60,12 @@ pub fn Number.is_positive(self) -> Bool {
 
 // Returns none unless this is a whole number of units that fits.
 pub fn Number.in_units(self, unit: Decimals) -> i32? {
+  claim every units: i32 {
+    if @is_well_formed() {
+      (result == units) == (Int(units) * nanometers_in(unit) == @nanometers())
+    }
+  }
+
   whole = try @whole.parse_digits_max(10, 1 << 31)
   fraction = if @fraction.is_empty() { 0 } else { try @fraction.parse_digits(10) }
   size = whole * nanometers_in(0) + fraction * nanometers_in(@fraction.size)
@@ -52,6 +86,8 @@ table nanometers_in(unit: Decimals) -> Int {
   8    => 10
   else => 1
 }
+
+claim every unit: Decimals { nanometers_in(unit) == 10.pow(max_decimals - unit) }
 
 pub fn unit_text(unit: Decimals) -> Text {
   if unit == 0 { "1 mm" } else { "0.{"0".repeat(unit - 1)}1 mm" }
