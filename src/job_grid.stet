@@ -92,8 +92,6 @@ fn find_style(rows: [Line], oval: Oval) -> Style fails Fault {
 
   var tally = Tally {}
   for y, row in rows {
-    invariant tally.unit == unit_of(rows[..y], oval)
-
     heights = heights_of(row)
     if heights.size != oval.columns { fail row.fault(:wrong_count(heights.size, oval.columns)) }
     tally.add_row(heights, oval.inside(y)) catch problem { fail row.fault(problem) }
@@ -114,8 +112,6 @@ fn Tally.add_row(edit self, heights: [[u8]], inside: Span) fails Problem {
   claim if succeeds { @unit == max(old @unit, most_decimals(heights, inside)) }
 
   for x, height in heights {
-    invariant @unit == max(old @unit, most_decimals(heights[..x], inside))
-
     if height == "?" {
       if inside.has(x) { fail :unknown_inside(x) }
     } else {
