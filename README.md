@@ -3,7 +3,7 @@
 Packs the cutting surface of an eyeglass lens without loss. It splits the grid into regions, picks
 how many times (0 to 3) to difference each one across and down, and bit-packs what's left.
 Differences carry on across the seams, so a new region costs only its header. Unpacking restores a
-row at a time with running sums. [FORMAT.md](FORMAT.md) describes the packed file.
+row at a time with running sums. [FORMAT.md](FORMAT.md) describes the packed files.
 
 ## Use
 `stet build -o tmp/lenspack` builds it. With that on your PATH:
@@ -23,10 +23,41 @@ The oval is centered, and touches the grid's sides unless you give `--oval-width
 filler, and up to 5 bytes each otherwise, so if your surface fills the grid, give a larger oval.
 
 `cut` times the unpacking of each row, and reports whether a simulated cutter would have waited.
-`info` checks a file's checksum and its tree, but doesn't unpack it.
+`info` checks a file's checksum and the tree of the lens that it reports on, but doesn't unpack it.
 
-The exit code is 1 for input that's damaged or the wrong size, 2 for a mistake in the command or a
-file that can't be read or written, and 3 if the cutter waited.
+The exit code is 1 for input that's damaged, faulty or the wrong size, 2 for a mistake in the command
+or a file that can't be read or written, and 3 if the cutter waited.
+
+## Job files
+    lenspack pack-job job.txt job.lens
+    lenspack unpack job.lens job.txt
+    lenspack unpack job.lens right.raw --surface RB
+    lenspack info job.lens
+    lenspack cut job.lens --surface RB
+
+A job file is text, with one to four surfaces in millimeters. Its lines end in LF or CR LF, and the
+last may have no ending.
+
+    JOB=4711
+    SURFMT=1;R;B;3;2;1.0;0.5
+    ZZ=1.250;-0.000;1.50
+    ZZ=007;-0.125;2
+
+A `SURFMT=` line has 1, the eye (R or L), the side (F or B), the columns and rows (1 to 65,535), and
+a positive width and height. The eye and side name the surface, here RB, and no two may share a
+name. A `ZZ=` line for each row follows directly, and any other is a fault. Further fields and all
+other lines are kept, and `unpack` gives the whole text back, byte for byte.
+
+A number is an optional minus, digits, and optionally a point and one to nine digits. A surface's
+unit comes from the most decimals written inside its oval, so three make it 0.001 mm. In that unit,
+each height inside has to fit a signed 32-bit number. A point outside may be any number, or `?`.
+`--oval-width` and `--oval-height` apply to every surface. Text that breaks these rules is refused
+with its line's number, and nothing is written.
+
+`unpack --surface` gives one surface as a raw grid, in its unit. There, an outside point is 0 if
+it's `?`, or isn't a whole number of units that fits. `info` lists the first `JOB=` line's value and
+the surfaces. With `--surface`, `cut`, `info` and `info --regions` report on that one as on a lens.
+`cut` and `info --regions` need it only if the job has several.
 
 ## Size and speed
 The sample above has a point every 0.05 mm, in nanometers. Its 6.16 MB pack to 323 KB, or 2.1 bits a
@@ -48,6 +79,13 @@ readings, which adds from 3% to 10%.
 
 `pack` holds in memory a grid that comes from a pipe, and a packed file that goes to one. If the
 points outside the oval vary, it needs up to 10 bytes for each. `sample` holds its whole grid.
+
+A job's surface takes about 30 bytes more than its packed raw grid, plus its `SURFMT=` line, if it's
+written with fixed decimals or with trailing zeros dropped. Each odd spelling, such as `-0.000`,
+costs its text and a few bytes. Two surfaces of 2801 by 2401, in 110 MB of text, pack to 2.7 MB in
+1.5 s, and unpack in 0.4 s. `pack-job` holds the whole text in memory, and 4 bytes for each point of
+one surface: 65,535 by 9,000 points, in 1.2 GB of text, took 50 s and 3.5 GB. `unpack` prints a row
+at a time.
 
 ## What's proved
 These hold for every call that returns, and are about the vector code that really runs. Each covers
@@ -78,9 +116,16 @@ one stage. No proof joins the stages into a whole file's round trip.
   to strictly less than that, and no smaller split is passed up. Its ranges and its count are joined
   from its pieces', and its choice is recorded without loss.
 
-**Damage and order.** Rows come out in order, one for each step. `unpack` starts its output, and
-`cut` its first row, only after the file's checksum has been found right. No input can crash the
-reading of the file's frame.
+**A job's heights.**
+- A text is read as a number just when it has that form. It becomes a number of units just when
+  it's exactly that many, and they fit.
+- Given a surface's rows and its oval, its unit is the most decimals written inside the oval, and no
+  point outside changes it.
+- `pack-job` writes nothing until the whole job has been accepted.
+
+**Damage and order.** Rows come out in order, one for each step. `unpack` and `info` start their
+output, and `cut` its first row, only after the file's checksum has been found right. A job's covers
+all its surfaces and its text. No input can crash the reading of a lens's frame or a job's.
 
 ## What the compiler checks
 Heights are restored by additions alone, and the compiler keeps part of that rule. The unpacker
@@ -96,6 +141,8 @@ base before it becomes a height.
 - That the core takes exactly the bits that were planned.
 - That all the readings of a raw file's rows have the same CRC-32. A change has about one chance in
   four billion of getting past that, unless it's made to.
+- That a packed job gives its text back, byte for byte. `pack-job` unpacks it before writing it.
+- That a second reading of a job file is the same as the first.
 - Any index that isn't proved safe.
 
 ## What's only tested
@@ -111,6 +158,10 @@ base before it becomes a height.
   of up to 65,535.
 - That a raw file that's rewritten while it's being packed, even through a memory map, is refused,
   or packed as every reading found it, and never in part.
+- That a job file is accepted just when it follows the rules, and that a fault's line is named.
+- That each of a job's surfaces is packed as its raw grid would be, so that nothing outside its oval
+  changes how it's predicted, and that it stays within 5% plus 100 bytes of that.
+- What `--surface` chooses, and what `info` prints.
 - That no command writes to its own input.
 - That a forged file with a right checksum doesn't crash the unpacker.
 - The cutter's simulation, and that the built program stays ahead of it.
