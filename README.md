@@ -25,8 +25,8 @@ filler, and up to 5 bytes each otherwise, so if your surface fills the grid, giv
 `cut` times the unpacking of each row, and reports whether a simulated cutter would have waited.
 `info` checks a file's checksum and the tree of the lens that it reports on, but doesn't unpack it.
 
-The exit code is 1 for input that's damaged, faulty or the wrong size, 2 for a mistake in the command
-or a file that can't be read or written, and 3 if the cutter waited.
+The exit code is 1 for input that's damaged, faulty or the wrong size, 2 for a mistake in the
+command or a file that can't be read or written, and 3 if the cutter waited.
 
 ## Job files
     lenspack pack-job job.txt job.lens
