@@ -1,10 +1,13 @@
 # Notes
 
 ## Open questions
-- **Should `info` escape a job number?** It prints the `JOB=` line's value byte for byte, as the
-  ticket says, so control characters in it reach the terminal.
-- **May a `SURFMT=` line's whole numbers have a point?** Columns and rows are taken to be digits
-  alone, so `007` is accepted and `7.0` isn't. The first field has to be exactly `1`.
+- **What should `--unit` do with a height inside the oval that the unit can't hold?** The ticket
+  doesn't say. Rounding 0.0705 to units of 0.001, or capping a height that overflows, would break
+  rule 1. So the surface is refused with exit code 1, and nothing is written, even to a pipe.
+- **May `--unit` read a surface through before its first row comes out?** A packed job doesn't say
+  whether its heights suit another unit, and finding out halfway would leave the cutter with half a
+  lens. So if the unit isn't the surface's own, every height is checked first. Rule 5 is taken to
+  start after that check, as it does after the checksum, though this check does unpack the rows.
 
 ## Rules that must always hold
 1. I get every height back exactly, even where the differences overflow 32 bits.
@@ -16,13 +19,14 @@
 7. Every job file that's accepted comes back byte for byte.
 8. Nothing outside a surface's oval changes its unit or how it's predicted.
 9. Damage anywhere in a packed job is refused before any of it comes out.
+10. With the same `--unit`, the same surface gives the same grid, however its numbers were spelled.
 
 ## Other rules
 - "The whole" in rule 3 has its least residual as its base, as every region does, even where
   another base would be smaller.
 - Rule 4 is about heights, and allows adding a two's complement, as is done at seams and beside the
-  oval's edge. It doesn't bind finding the outline, cutting codes out of bytes, the checksum or
-  printing digits.
+  oval's edge. It doesn't bind finding the outline, cutting codes out of bytes, the checksum,
+  printing digits or putting a restored height in another unit.
 - Damage, in rules 6 and 9, means what the checksum or the frame shows. A file that passes both but
   whose contents are malformed, which lenspack never writes, is refused where the fault is met. Rows
   before that, wrong ones too, may already have gone to a pipe, and `info` may accept it.
@@ -42,11 +46,16 @@
   the while is packed as it stands.
 - In a job file, only a line that begins with exactly `SURFMT=`, `ZZ=` or `JOB=` is of that kind. A
   CR is part of a line's ending only if an LF follows it.
+- A `SURFMT=` line's columns and rows are digits alone, so `007` is accepted and `7.0` isn't. Its
+  first field has to be exactly `1`.
+- `info` prints the job number byte for byte, control characters too.
 - If a job file has several faults, one is named, and it needn't be the first.
 - A surface written with fixed decimals, or with trailing zeros dropped, packs within 5% plus 100
-  bytes of its packed raw grid. Other lines, further fields, mixed endings, odd spellings and varied
-  outside points may cost extra.
-- Two surfaces of 2801 by 2401 pack or unpack in a few seconds at most.
+  bytes of its packed raw grid. Other lines, further `SURFMT=` fields, mixed endings, odd spellings
+  and varied outside points may cost extra.
+- Two surfaces of 2801 by 2401 pack or unpack in a few seconds at most. With `--unit`, one comes
+  out in under a second.
 - `info --surface` gives the size that the surface has as a packed raw grid, without its text.
 - A packed file is checked for damage before `--surface` is looked up, so a damaged one always
-  exits with 1.
+  exits with 1. A misspelled `--unit` exits with 2 before the file is read.
+- `--unit` needs `--surface` even if the job has just one surface.
