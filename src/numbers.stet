@@ -74,6 +74,17 @@ pub fn Number.in_units(self, unit: Decimals) -> i32? {
   i32.of(if @is_negative { -units } else { units })
 }
 
+// Puts a point in another unit. Returns none unless it's a whole number of those units that fits.
+pub inline fn rescale(point: i32, from: Decimals, to: Decimals) -> i32? {
+  claim every units: i32 {
+    (result == units) == (Int(units) * nanometers_in(to) == Int(point) * nanometers_in(from))
+  }
+
+  nanometers = Int(point) * nanometers_in(from)
+  if nanometers % nanometers_in(to) != 0 { return none }
+  i32.of(nanometers / nanometers_in(to))
+}
+
 table nanometers_in(unit: Decimals) -> Int {
   0    => 1_000_000_000
   1    => 100_000_000
@@ -89,8 +100,28 @@ table nanometers_in(unit: Decimals) -> Int {
 
 claim every unit: Decimals { nanometers_in(unit) == 10.pow(max_decimals - unit) }
 
-pub fn unit_text(unit: Decimals) -> Text {
-  if unit == 0 { "1 mm" } else { "0.{"0".repeat(unit - 1)}1 mm" }
+pub fn unit_text(unit: Decimals) -> Text { "{Unit { decimals: unit }} mm" }
+
+// A unit in millimeters, as `info` prints it and `--unit` takes it.
+pub data Unit { decimals: Decimals }
+
+pub Unit is Shown {
+  fn text(self) -> Text {
+    if @decimals == 0 { "1" } else { "0.{"0".repeat(@decimals - 1)}1" }
+  }
+}
+
+pub Unit is FromText {
+  misfit = "must be 1, 0.1, 0.01 and so on, down to 0.000000001"
+
+  fn read(text: Str) -> Unit? {
+    for decimals in 0..=max_decimals {
+      unit = Unit { decimals }
+      if text == unit.text() { return unit }
+    }
+
+    none
+  }
 }
 
 // How a surface's points are usually written: with trailing zeros dropped, but only as long as

@@ -49,6 +49,23 @@ test units {
   "000000000000000000000000000012.50", 1 => 125
 }
 
+test rescale {
+  7, 2, 3           => 70
+  7000, 5, 3        => 70
+  -2, 0, 3          => -2000
+  705, 4, 3         => none
+  -705, 4, 3        => none
+  0, 0, 9           => 0
+  2, 0, 9           => 2_000_000_000
+  3, 0, 9           => none
+  214748364, 0, 1   => 2147483640
+  214748365, 0, 1   => none
+  -214748365, 0, 1  => none
+  -2147483648, 0, 9 => none
+  -2147483648, 9, 9 => -2147483648
+  -2000000000, 9, 0 => -2
+}
+
 test written {
   1500, 3, 3        => "1.500"
   1500, 3, 0        => "1.5"
@@ -74,3 +91,15 @@ test "a positive number has no minus, and some digit that isn't 0" {
 }
 
 expect [0, 1, 3, 9].map(unit => unit_text(unit)) == ["1 mm", "0.1 mm", "0.001 mm", "0.000000001 mm"]
+
+test "a unit is read only as it's printed" {
+  for decimals in 0..=9 {
+    expect Unit.read(unit_text(decimals).trim_suffix(" mm")) == Unit { decimals }
+  }
+
+  for text in [
+    "", "0", "10", "1.0", "01", ".1", "-0.1", "0.005", "0.0010", "1e-3", "0.0000000001",
+  ] {
+    expect Unit.read(text) is none
+  }
+}
