@@ -44,6 +44,6 @@ fn write_surface<E>(surface: Surface, add: fn([u8]) fails E) {
   }
 }
 
-inline fn next_of(edit texts: repeats.Reader) -> [u8] fails Damaged {
+pub inline fn next_of(edit texts: repeats.Reader) -> [u8] fails Damaged {
   texts.next() catch _ { fail :malformed }
 }
