@@ -1,6 +1,6 @@
 // A packed file of either kind, and the lens in it that a command is about.
 import ./container { Damaged, Sections, checksum_size }
-import ./job_container { Job }
+import ./job_container { Job, Surface }
 
 // `size` is what it takes as a file of its own.
 pub data Lens { sections: Sections, size: Size }
@@ -15,12 +15,13 @@ pub fn open(packed: [u8]) -> Archive fails Damaged {
   :lens(Lens { sections: container.open(packed), size: packed.size })
 }
 
-// A mistake with --surface. The lists have the names that there are.
-pub type BadSurface = not_a_job | needed(List<Text>) | unknown(List<Text>)
+// A mistake with --surface or --unit. The lists have the names that there are.
+pub type BadSurface = not_a_job | no_unit | needed(List<Text>) | unknown(List<Text>)
 
 pub fn BadSurface.message(self) -> Text {
   match self {
     :not_a_job => "--surface is only for a packed job, and this is a packed raw grid"
+    :no_unit => "--unit is only for a packed job: a packed raw grid has no known unit"
     :needed(names) => "--surface is needed: this job has {names.join(", ")}"
     :unknown(names) => "that --surface isn't in this job, which has {names.join(", ")}"
   }
@@ -31,11 +32,20 @@ pub fn Archive.choose(self, name: Text?) -> Lens fails BadSurface {
   match self {
     :lens(lens) => if name is none { lens } else { fail :not_a_job }
     :job(job) => {
-      surface = job.surfaces[position_of(name, job.surfaces.map(each => each.header.name))]
+      surface = job.surfaces[position_of(name, names_in(job))]
       Lens { sections: surface.sections, size: surface.parts.lens.size + checksum_size }
     }
   }
 }
+
+// Returns the surface that --unit is for. It has to be named, even if it's the only one.
+pub fn Archive.choose_for_unit(self, name: Text?) -> read Surface fails BadSurface {
+  :job(job) = self else fail :no_unit
+  if name is none { fail :needed(names_in(job)) }
+  job.surfaces[position_of(name, names_in(job))]
+}
+
+fn names_in(job: Job) -> List<Text> { job.surfaces.map(surface => surface.header.name) }
 
 fn position_of(name: Text?, take names: List<Text>) -> Int fails BadSurface {
   if name is some(wanted) { return names.find(wanted) else fail :unknown(names) }

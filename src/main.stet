@@ -10,8 +10,10 @@ import ./container { Damaged, Sections }
 import ./cutter { BufferRows, Cutter, RowTime }
 import ./grid { Grid, bytes_per_point }
 import ./job_packer
+import ./job_rescaler { Misfit }
 import ./job_text { Fault }
 import ./job_unpacker
+import ./numbers { Unit }
 import ./oval { Oval, Side }
 import ./packer
 import ./samples { Design }
@@ -44,6 +46,7 @@ data OvalSize {
 
 data Choice {
   surface: Text?,  // give just this surface of a job, such as RB, as a raw grid
+  unit: Unit?,     // give that surface in this unit of millimeters, such as 0.001
 }
 
 data Pace {
@@ -88,6 +91,7 @@ fn main() -> u8 {
       Damaged(reason) => io.report(1, "lenspack: can't unpack the input: {reason.message}")
       WrongSize(reason) => io.report(1, "lenspack: {reason}")
       Fault(fault) => io.report(1, "lenspack: {system.unquoted_line(fault.message())}")
+      Misfit(misfit) => io.report(1, "lenspack: {system.unquoted_line(misfit.message())}")
       BadSurface(reason) => io.report(2, "lenspack: {system.unquoted_line(reason.message())}")
       OutputIsInput(_) => io.report(2, "lenspack: the output would replace the input")
       io.Error(reason) => io.report(2, "lenspack: {reason}")
@@ -103,7 +107,7 @@ fn run(command: Command) {
   match command {
     :pack(raw, packed, shape) => pack(raw.path(), packed.path(), shape.oval())
     :pack_job(text, packed, size) => pack_job(text.path(), packed.path(), size)
-    :unpack(packed, output, choice) => unpack(packed.path(), output.path(), choice.surface)
+    :unpack(packed, output, choice) => unpack(packed.path(), output.path(), choice)
     :cut(packed, pace) => cut(packed.path(), pace)
     :info(packed, detail) => show_info(packed.path(), detail)
     :sample(design, raw, shape) => write_grid(raw.path(), samples.lens(design, shape.oval()))
@@ -213,16 +217,20 @@ fn check_unchanged(file: io.File, checked: io.Stat, text: [u8]) {
   if file.stat() != checked { fail file.error(:changed) }
 }
 
-fn unpack(input: Path?, output: Path?, surface: Text?) {
+fn unpack(input: Path?, output: Path?, choice: Choice) {
   // Nothing is written until the whole file has passed its checksum.
   claim before io.save_or_print(_, _) { archive.open returned _ }
 
   packed = read_packed(input)
   opened = archive.open(packed)
-  if surface is none and opened is :job(job) {
+  if choice.unit is some(unit) {
+    surface = opened.choose_for_unit(choice.surface)
+    job_rescaler.check(surface, unit.decimals)
+    io.save_or_print(output, add => job_rescaler.write_raw(surface, unit.decimals, add))
+  } else if choice.surface is none and opened is :job(job) {
     io.save_or_print(output, add => job_unpacker.write_text(job, add))
   } else {
-    write_raw(opened.choose(surface).sections, output)
+    write_raw(opened.choose(choice.surface).sections, output)
   }
 }
 
