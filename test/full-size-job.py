@@ -13,13 +13,13 @@ def run(*arguments, given=None):
     return subprocess.check_output([PROGRAM, *arguments], input=given)
 
 
-def run_quickly(*arguments):
+def run_quickly(*arguments, limit=5):
     """Counts processor time, which a busy test machine doesn't stretch much."""
     before = resource.getrusage(resource.RUSAGE_CHILDREN)
     run(*arguments)
     after = resource.getrusage(resource.RUSAGE_CHILDREN)
     seconds = after.ru_utime + after.ru_stime - before.ru_utime - before.ru_stime
-    assert seconds < 5, (arguments, seconds)
+    assert seconds < limit, (arguments, seconds)
 
 
 def fixed(nanometers):
@@ -41,6 +41,10 @@ def surface(name, design, columns, rows, spell):
     return "\r\n".join(lines + [""]).encode(), raw, run("pack", "-", "-", *shape, given=raw)
 
 
+def ten_times(raw):
+    return array.array("i", (10 * point for point in array.array("i", raw))).tobytes()
+
+
 def check(*specifications):
     surfaces = {name: surface(name, *rest) for name, *rest in specifications}
     job = b"".join(text for text, _, _ in surfaces.values())
@@ -53,6 +57,9 @@ def check(*specifications):
         assert run("unpack", "job.lens", "-", "--surface", name) == raw
         assert run("info", "job.lens", "--surface", name) == run("info", "-", given=packed)
         assert len(run("pack-job", "-", "-", given=text)) <= len(packed) * 1.05 + 100
+
+        run_quickly("unpack", "job.lens", "out", "--surface", name, "--unit", "0.0000001", limit=1)
+        assert Path("out").read_bytes() == ten_times(raw)
 
         # The large buffer rides out the pauses of a busy test machine.
         run("cut", "job.lens", "--surface", name, "--buffer-rows", "1000")
@@ -67,3 +74,13 @@ check(
     ("LF", "toric", 65535, 1, trimmed),
     ("LB", "toric", 1, 65535, fixed),
 )
+
+# A misfit in the last row keeps back all the others, though they'd overflow any buffer.
+row = "ZZ=" + ";".join(["0.07"] * 2801) + "\n"
+job = "SURFMT=1;R;B;2801;2401;70;60\n" + row * 2400 + row.replace("0.07", "0.0705")
+refused = subprocess.run(
+    [PROGRAM, "unpack", "-", "-", "--surface", "RB", "--unit", "0.001"],
+    input=run("pack-job", "-", "-", given=job.encode()),
+    capture_output=True,
+)
+assert (refused.returncode, refused.stdout) == (1, b"") and b"row 2401" in refused.stderr
