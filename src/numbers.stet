@@ -59,7 +59,7 @@ pub fn Number.is_positive(self) -> Bool {
 }
 
 // Returns none unless this is a whole number of units that fits.
-pub fn Number.in_units(self, unit: Decimals) -> i32? {
+pub inline fn Number.in_units(self, unit: Decimals) -> i32? {
   claim every units: i32 {
     if @is_well_formed() {
       (result == units) == (Int(units) * nanometers_in(unit) == @nanometers())
