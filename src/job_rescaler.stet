@@ -19,8 +19,14 @@ pub fn Misfit.message(self) -> Text {
 
 // Fails if `write_raw` would meet a misfit, so that no part of such a lens need be written.
 pub fn check(surface: Surface, unit: Decimals) {
-  if unit != surface.parts.style.unit {
-    write_raw(surface, unit, _ => {})
+  (own_unit, oval) = (surface.parts.style.unit, surface.sections.oval)
+  if unit == own_unit { return }
+
+  var unpacker = Unpacker(surface.sections)
+  var row = List.filled(oval.columns * bytes_per_point, u8(0))
+  for y in 0..oval.rows {
+    unpacker.advance()
+    rescale_inside(unpacker.row.raw(), y, oval.inside(y), own_unit, unit, edit row)
   }
 }
 
@@ -31,30 +37,24 @@ pub fn write_raw<E>(surface: Surface, unit: Decimals, add: fn([u8]) fails E) {
   for y in 0..oval.rows {
     unpacker.advance()
     (points, span) = (unpacker.row.raw(), oval.inside(y))
-    if rescale_inside(points, span, own_unit, unit, edit row) is some(column) {
-      fail Misfit { row: y, column, from: own_unit, to: unit }
-    }
-
     for x in 0..oval.columns {
       if span.has(x) { continue }
       point = outside_point(next_of(edit outside), point_at(points, x), own_unit, unit)
       set_point(edit row, x, point)
     }
 
+    rescale_inside(points, y, span, own_unit, unit, edit row)
     add(row)
   }
 
   if not outside.is_at_end() { fail Damaged.malformed }
 }
 
-// Returns the column of the first misfit, if there is one.
-fn rescale_inside(points: [u8], span: Span, from: Decimals, to: Decimals, edit row: [u8]) -> Size? {
+fn rescale_inside(points: [u8], y: Size, span: Span, from: Decimals, to: Decimals, edit row: [u8]) {
   for x in span.start..span.end {
-    point = rescale(point_at(points, x), from, to) else return x
+    point = rescale(point_at(points, x), from, to) else fail Misfit { row: y, column: x, from, to }
     set_point(edit row, x, point)
   }
-
-  none
 }
 
 // The grid has 0 for a number that didn't suit the surface's own unit. It may suit this one, so a
