@@ -1,6 +1,6 @@
 // Gives a job's surface as a raw grid in a chosen unit, a row at a time.
 import ./container { Damaged }
-import ./grid { bytes_per_point, point_at, set_point }
+import ./grid { bytes_per_point, point_at, set_point, stored_point }
 import ./job_container { Surface }
 import ./job_unpacker { next_of }
 import ./numbers { Decimals, rescale }
@@ -51,6 +51,15 @@ pub fn write_raw<E>(surface: Surface, unit: Decimals, add: fn([u8]) fails E) {
 }
 
 fn rescale_inside(points: [u8], y: Size, span: Span, from: Decimals, to: Decimals, edit row: [u8]) {
+  // A row is refused just when the unit can't hold one of its heights, and none is ever rounded.
+  claim succeeds
+    == every x in span.start..span.end { rescale(stored_point(points, x), from, to) is not none }
+  claim if succeeds {
+    every x in span.start..span.end {
+      stored_point(row, x) == rescale(stored_point(points, x), from, to)
+    }
+  }
+
   for x in span.start..span.end {
     point = rescale(point_at(points, x), from, to) else fail Misfit { row: y, column: x, from, to }
     set_point(edit row, x, point)

@@ -221,6 +221,9 @@ fn unpack(input: Path?, output: Path?, choice: Choice) {
   // Nothing is written until the whole file has passed its checksum.
   claim before io.save_or_print(_, _) { archive.open returned _ }
 
+  // With --unit, nothing is written until the surface's heights have been checked either.
+  claim before io.save_or_print(_, _) { choice.unit is none or job_rescaler.check returned _ }
+
   packed = read_packed(input)
   opened = archive.open(packed)
   if choice.unit is some(unit) {

@@ -85,6 +85,13 @@ pub inline fn rescale(point: i32, from: Decimals, to: Decimals) -> i32? {
   i32.of(nanometers / nanometers_in(to))
 }
 
+// However a length is spelled, and whichever unit it was stored in, it's the same in a chosen unit.
+pub proof fn spelling_is_ignored(a: Number, b: Number, stored: i32, from: Decimals, to: Decimals) {
+  require a.is_well_formed(), b.is_well_formed(), a.nanometers() == b.nanometers()
+  claim a.in_units(to) == b.in_units(to)
+  claim if a.in_units(from) == stored { rescale(stored, from, to) == b.in_units(to) }
+}
+
 table nanometers_in(unit: Decimals) -> Int {
   0    => 1_000_000_000
   1    => 100_000_000
