@@ -25,13 +25,14 @@ filler, and up to 5 bytes each otherwise, so if your surface fills the grid, giv
 `cut` times the unpacking of each row, and reports whether a simulated cutter would have waited.
 `info` checks a file's checksum and the tree of the lens that it reports on, but doesn't unpack it.
 
-The exit code is 1 for input that's damaged, faulty or the wrong size, 2 for a mistake in the
-command or a file that can't be read or written, and 3 if the cutter waited.
+The exit code is 1 for input that's damaged, faulty, the wrong size or unsuited to `--unit`, 2 for a
+mistake in the command or a file that can't be read or written, and 3 if the cutter waited.
 
 ## Job files
     lenspack pack-job job.txt job.lens
     lenspack unpack job.lens job.txt
     lenspack unpack job.lens right.raw --surface RB
+    lenspack unpack job.lens right.raw --surface RB --unit 0.001
     lenspack info job.lens
     lenspack cut job.lens --surface RB
 
@@ -58,6 +59,12 @@ with its line's number, and nothing is written.
 it's `?`, or isn't a whole number of units that fits. `info` lists the first `JOB=` line's value and
 the surfaces. With `--surface`, `cut`, `info` and `info --regions` report on that one as on a lens.
 `cut` and `info --regions` need it only if the job has several.
+
+`unpack --surface --unit` gives the grid in the unit that you name, in millimeters: `1`, `0.1`,
+`0.01` and so on, down to `0.000000001`. With `0.001`, heights of `0.07` and `0.07000` both come out
+as 70. An outside point is 0 if it's `?`, or if the number as it was written isn't a whole number of
+those units that fits. A height inside is never rounded. If one isn't a whole number of them that
+fits, its row and column are named, and nothing is written. `--unit` always needs `--surface`.
 
 ## Size and speed
 The sample above has a point every 0.05 mm, in nanometers. Its 6.16 MB pack to 323 KB, or 2.1 bits a
@@ -86,6 +93,9 @@ costs its text and a few bytes. Two surfaces of 2801 by 2401, in 110 MB of text,
 1.5 s, and unpack in 0.4 s. `pack-job` holds the whole text in memory, and 4 bytes for each point of
 one surface: 65,535 by 9,000 points, in 1.2 GB of text, took 50 s and 3.5 GB. `unpack` prints a row
 at a time.
+
+With `--unit`, a surface of 2801 by 2401 comes out in 0.1 s. Unless the unit is the surface's own,
+it's unpacked twice, a row at a time: first to check its heights, and then to write them.
 
 ## What's proved
 These hold for every call that returns, and are about the vector code that really runs. Each covers
@@ -122,6 +132,11 @@ one stage. No proof joins the stages into a whole file's round trip.
 - Given a surface's rows and its oval, its unit is the most decimals written inside the oval, and no
   point outside changes it.
 - `pack-job` writes nothing until the whole job has been accepted.
+- Two spellings of one length give the same number in any unit, whether that's worked out from the
+  text or from the height that was stored.
+- Given a restored row and its part inside the oval, `--unit` gives each height there exactly, and
+  refuses the row just when the unit can't hold one. No output starts until the check of the
+  surface's heights has passed. That this check covers every row is only tested.
 
 **Damage and order.** Rows come out in order, one for each step. `unpack` and `info` start their
 output, and `cut` its first row, only after the file's checksum has been found right. A job's covers
@@ -161,6 +176,8 @@ base before it becomes a height.
 - That a job file is accepted just when it follows the rules, and that a fault's line is named.
 - That each of a job's surfaces is packed as its raw grid would be, so that nothing outside its oval
   changes how it's predicted, and that it stays within 5% plus 100 bytes of that.
+- That with `--unit` a whole surface, with its outside points, gives what its text says, however
+  it's spelled, and which spellings of a unit are accepted.
 - What `--surface` chooses, and what `info` prints.
 - That no command writes to its own input.
 - That a forged file with a right checksum doesn't crash the unpacker.
