@@ -98,49 +98,63 @@ With `--unit`, a surface of 2801 by 2401 comes out in 0.1 s. Unless the unit is 
 it's unpacked twice, a row at a time: first to check its heights, and then to write them.
 
 ## What's proved
-These hold for every call that returns, and are about the vector code that really runs. Each covers
-one stage. No proof joins the stages into a whole file's round trip.
+Each proof covers one stage of the code that really runs, and holds whenever that stage finishes.
+No proof joins the stages into a whole file's round trip, or shows that each is handed the right
+rows, oval and units. That's only tested.
+
+Inside the oval, the *rim* is a thin strip along the edge, and the *core* is the rest. A *residual*
+is what's left of a height after its differences. In the core, it's stored as a *code*: how far it
+lies above its region's *base*. A region's *coding* is that base, the width of its codes and its
+order of differencing. A *cell* is 8 by 8 points, and a *band* is a row of cells, or several such
+rows. A packed file's *frame* is what surrounds its sections.
 
 **Every height comes back, whatever overflows.**
-- Given a band of eight rows and its cells' codings, the packer stores one code for each core
-  point, and each code gives that point's residual back. It refuses the band just when a code
-  wouldn't fit its width.
-- The rim, the outside's runs, each split's mark, each region's header and the file's frame read
-  back as they were written.
+- Given eight rows and their cells' codings, the packer stores one code for each core point, and
+  each code gives that point's residual back. It refuses those rows just when a code wouldn't fit
+  its width.
+- The rim, the points outside, the mark for each split, each region's header and a lens's frame read
+  back as they were written. A job's frame has no such proof, but `pack-job` checks every job.
 - Given its cells' codings and the three rows above it, a row that the unpacker accepts is exactly
-  the one whose runs, rim and residuals came next in the file. That covers the sums along the row,
-  down the columns and across seams. Both sides mean the same thing by a residual.
+  the one that was stored next in the file, across seams too.
 
 **Points outside the oval influence nothing.**
 - A row's inside points are exactly those in the ellipse. A point is in the core only if its
   neighbors, up to three to the left and three above, are all inside, and its residual depends on
   no others.
-- Given each row's core, a cell's ranges, its count and its stored codes come from its core points'
-  residuals alone, though the vectors load other points too. The rim depends only on points inside.
+- Only a cell's core points count toward its measurements and its codes. The rim depends only on
+  points inside.
 
 **A region is split only if that's smaller.**
-- An area's size as a whole is that of its mark, its header and a code for each point counted, at a
-  width that all of its range fits, with its least residual as the base. No other order is smaller,
-  though another base can be. Marks, headers and codes are written in just those numbers of bits.
-- When a band is solved, each area in it is split only if the mark and its two pieces' sizes come
-  to strictly less than that, and no smaller split is passed up. Its ranges and its count are joined
-  from its pieces', and its choice is recorded without loss.
+- An area's size as a whole is that of its mark, its header and a code for each point counted, with
+  its least residual as the base. No other order of differencing is smaller, though another base can
+  be. Marks, headers and codes are written in just those numbers of bits.
+- Given the sizes of an area's pieces, it's split only if they and the mark come to strictly less
+  than that, and no smaller split is passed up. Its measurements are joined from its pieces', and
+  its choice is recorded without loss.
 
 **A job's heights.**
-- A text is read as a number just when it has that form. It becomes a number of units just when
-  it's exactly that many, and they fit.
-- Given a surface's rows and its oval, its unit is the most decimals written inside the oval, and no
+- Text is read as a number just when it's an optional minus, digits, and optionally a point and one
+  to nine digits. It becomes a number of units just when it's exactly that many, and they fit a
+  signed 32-bit number.
+- The unit that `pack-job` finds for a surface is the most decimals written inside the oval, and no
   point outside changes it.
 - `pack-job` writes nothing until the whole job has been accepted.
-- Two spellings of one length give the same number in any unit, whether that's worked out from the
-  text or from the height that was stored.
-- Given a restored row and its part inside the oval, `--unit` gives each height there exactly, and
-  refuses the row just when the unit can't hold one. No output starts until the check of the
-  surface's heights has passed. That this check covers every row is only tested.
 
-**Damage and order.** Rows come out in order, one for each step. `unpack` and `info` start their
-output, and `cut` its first row, only after the file's checksum has been found right. A job's covers
-all its surfaces and its text. No input can crash the reading of a lens's frame or a job's.
+**`--unit` rounds no height.**
+- Two spellings of one length, such as `0.07` and `0.07000`, give the same number in any unit. But
+  trailing zeros make a surface's own unit finer, so `pack-job` refuses `3.000000000` inside the
+  oval as too large, though it accepts `3`.
+- Given a row and two units, each height inside the oval is converted exactly. The row is refused
+  just when the new unit can't hold one of them. That those units are the surface's own and the one
+  that you typed is only tested, and so are the points outside.
+- Nothing is written until the check of the heights has passed. That it finds every height that the
+  unit can't hold is only tested.
+
+**Damage and order.**
+- `unpack` and `info` start their output, and `cut` its first row, only after the file's checksum
+  has been found right. A job's checksum covers all its surfaces and its text.
+- No input can crash the reading of a lens's frame or a job's.
+- Rows are restored one at a time, in order.
 
 ## What the compiler checks
 Heights are restored by additions alone, and the compiler keeps part of that rule. The unpacker
