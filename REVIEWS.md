@@ -50,3 +50,44 @@ These follow the rules as they're written, but could hurt a user. Each was tried
   leaves a hidden `.saving~` file beside it.
 - The gap in rule 3: one grid was split into 56 bits where the whole, with another base, takes 53.
   That's harmless.
+
+## 2027-01-08, a second look
+No new bug. The program hasn't changed since the review above, so its bug and gaps still stand.
+
+### For the owner to decide
+Each was tried. They're numbered on from those above.
+
+9. **A job can lose an eye, or gain another job's, with no warning.** One that's cut short just
+   after its first surface is packed with exit code 0. So are two files run together, `JOB=1` with
+   RB and `JOB=2` with LB, and `info` then lists both surfaces under `job 1`.
+10. **An oval that's too small gives a flat lens, with no warning.** Take 4 by 4 heights of `1.5`,
+    packed with `--oval-width 1 --oval-height 1`. No point is inside, so the unit is 1 mm, and
+    `unpack --surface RB` gives sixteen zeros. The text still comes back.
+11. **A sender who uses plain `%.3f` can miss the size rule.** That prints `-0.000`, which counts as
+    an odd spelling. A flat surface of 701 by 601 with 0.3 µm of noise packed to 904 KB, where its
+    raw grid packs to 85 KB. A shallow, smooth saddle was 9% over its raw grid's size.
+12. **So can a very long filler,** though it's the same at every outside point. With the most
+    negative double printed by `%.3f`, in 314 characters, a lens of 141 by 121 took 4,559 bytes,
+    where the rule allows 4,500. That's harmless, but NOTES.md doesn't say that it counts as odd.
+13. **The last of two options wins silently.** `--surface RB --surface LB` gives LB, and
+    `--unit 1 --unit 0.1` gives tenths. That matters if a script adds one of its own.
+14. **Ctrl-C leaves the hidden `.saving~` file behind,** as SIGTERM and SIGHUP do, and not just
+    SIGKILL. The old output is kept.
+
+### What was tried
+- 3,000 random raw grids of up to 70 by 70, against a reader of the core and a search of every tree,
+  both written from FORMAT.md. Each tree was the smallest, and the sizes, counts and regions that
+  `info` prints agreed. The first version and the one before `--unit` packed the same bytes.
+- Speed without `--unit`, against the build before it: the same, within this machine's noise.
+- The size rule on 345 jobs, in five styles with five fillers. Only 11 and 12 above missed it.
+- Jobs of 2801 by 2401 with nearly every spelling odd: two surfaces packed in 3.5 s at most, and
+  `--unit` took up to 0.83 s, on a job of four.
+- A cutter or a sender that stalls for 130 s, on a pipe or a socket, blocking or not, and a cutter
+  that does so on a raw terminal. Named pipes whose other end comes late, a partly read standard
+  input, and closed streams. Nothing was lost.
+- Odd output names, dangling and looping links, file modes, limits on file size and on open files,
+  two packed files run together, and an input that's renamed or linked while it's packed.
+- 120 runs that were sent a signal, about half in mid-run: the output was always wholly old or new.
+- One to four cores, and valgrind's processor, which has no AVX-512: the same bytes.
+- `cut` at the limits of its options, `sample` with odd ovals, and a lens of 1.3 million regions,
+  which `info --regions` listed in 1.2 s.
