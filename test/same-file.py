@@ -56,3 +56,11 @@ ours.shutdown(socket.SHUT_WR)
 run("unpack - -", stdin=theirs, stdout=theirs, check=True)
 theirs.close()
 assert ours.makefile("rb").read() == raw
+
+# A refusal isn't added to the input either.
+for line, given, code in [
+    ("info given >> given 2>&1", packed, 2),
+    ("pack-job given out.lens 2>> given", b"ZZ=1\n", 1),
+]:
+    make("given", given)
+    assert (run(line).returncode, Path("given").read_bytes()) == (code, given), line
