@@ -1,0 +1,93 @@
+#!/usr/bin/env python3
+"""However a command ends, sending its standard error to its input loses only the messages.
+
+The input is unchanged, and the exit code and the output are what they'd otherwise have been.
+"""
+import os
+import pty
+import socket
+import subprocess
+from itertools import product
+from pathlib import Path
+
+PROGRAM = os.environ["PROGRAM"]
+SHAPE = "--columns 30 --rows 20"
+
+# No machine unpacks one of these rows in a microsecond.
+WIDE = "--columns 65535 --rows 20"
+
+# The ways to reach a file: an operand, and what the shell redirects.
+INPUTS = [("given", ""), ("symlink", ""), ("hardlink", "")]
+INPUTS += product(["-", "/dev/stdin"], ["< given", "<> given"])
+ERRORS = ["2>> given", "2<> given", "2>> symlink", "2>> hardlink", "3>> given 2>&3"]
+
+
+def output_of(line, given=None):
+    return subprocess.check_output(f'"$PROGRAM" {line}', shell=True, input=given)
+
+
+def run(line, given):
+    """Returns the exit code, the output file and the messages."""
+    Path("given").write_bytes(given)
+    out = Path("out")
+    out.unlink(missing_ok=True)
+    ended = subprocess.run(f'"$PROGRAM" {line}', shell=True, capture_output=True)
+    assert Path("given").read_bytes() == given, ("the input was changed", line)
+    return ended.returncode, out.read_bytes() if out.exists() else None, ended.stderr
+
+
+Path("given").touch()
+os.link("given", "hardlink")
+os.symlink("given", "symlink")
+os.symlink("loop", "loop")
+os.symlink("missing/out", "dangling")
+
+raw = output_of(f"sample toric - {SHAPE}")
+wide = output_of(f"pack - - {WIDE}", output_of(f"sample toric - {WIDE}"))
+text = b"SURFMT=1;R;B;2;1;1;1\nZZ=1;2.5\n"
+job = output_of("pack-job - -", text)
+
+ENDINGS = [
+    (f"pack {{}} out {SHAPE}", raw[1:], 1),
+    ("pack-job {} out", text + b"ZZ=1", 1),
+    ("unpack {} out", job[:-1], 1),
+    ("unpack {} out --surface RB --unit 1", job, 1),
+    ("unpack {} out --surface LB", job, 2),
+    ("cut {} --row-time 1us --buffer-rows 1", wide, 3),
+]
+for command, given in [(f"pack {SHAPE}", raw), ("pack-job", text), ("unpack", job)]:
+    ENDINGS.append((command + " {} out", given, 0))
+    # A loop can't even be looked at, and the runtime has a message of its own for a dangling link.
+    for output in ["given", "- >> given", "missing/out", "/dev/full", "loop", "dangling"]:
+        ENDINGS.append((command + " {} " + output, given, 2))
+for command in ["info {}", "cut {} --row-time 1s"]:
+    ENDINGS += [(f"{command} > /dev/null", job, 0), (command, job[:-1], 1)]
+    for mistake in [">> given", "> /dev/full", "--surface LB"]:
+        ENDINGS.append((f"{command} {mistake}", job, 2))
+
+for (command, given, code), (operand, redirection) in product(ENDINGS, INPUTS):
+    line = f"{command.format(operand)} {redirection}"
+    usual_code, usual_out, message = run(line, given)
+    assert (usual_code, message != b"") == (code, code != 0), line
+    for errors in ERRORS:
+        assert run(f"{line} {errors}", given) == (code, usual_out, b""), (line, errors)
+
+# An output that's named as standard error is then the input too.
+for output, errors in product(["/dev/stderr", "/dev/fd/2"], ERRORS):
+    assert run(f"unpack given {output} {errors}", job) == (2, None, b""), (output, errors)
+
+# Any other file gets the message, and so does a socket or a terminal that's also the input.
+refusal = b"lenspack: can't unpack the input: it isn't a packed lens"
+assert run("info given 2> out", b"x") == (1, refusal + b"\n", b"")
+
+ours, theirs = socket.socketpair()
+ours.shutdown(socket.SHUT_WR)
+assert subprocess.run([PROGRAM, "info", "-"], stdin=theirs, stderr=theirs).returncode == 1
+theirs.close()
+assert ours.makefile("rb").read() == refusal + b"\n"
+
+ours, theirs = pty.openpty()
+os.write(ours, b"\x04")
+assert subprocess.run([PROGRAM, "info", "-"], stdin=theirs, stderr=theirs).returncode == 1
+os.close(theirs)
+assert refusal in os.read(ours, 1000)
