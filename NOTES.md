@@ -20,6 +20,7 @@
 8. Nothing outside a surface's oval changes its unit or how it's predicted.
 9. Damage anywhere in a packed job is refused before any of it comes out.
 10. With the same `--unit`, the same surface gives the same grid, however its numbers were spelled.
+11. No command changes its own input, even to report a failure.
 
 ## Other rules
 - "The whole" in rule 3 has its least residual as its base, as every region does, even where
@@ -35,9 +36,9 @@
 - The cutter's pace and its buffer are options. It starts once its buffer is full. A row that's
   ready just as it's wanted is on time.
 - An output file is replaced whole or not at all.
-- No command writes to its own input, whether that's named, linked or redirected by the shell. It
-  exits with 2 instead. A terminal or a socket may be both. It can't see a file behind a pipe, and
-  with `>` the shell has already emptied the file.
+- Rule 11 holds whether the input is named, linked or redirected by the shell. If the output is the
+  input, the command exits with 2. A terminal or a socket may be both. It can't see a file behind a
+  pipe, and with `>` the shell has already emptied the file.
 - A raw file or a job file is refused, with exit code 2, if its size or modification time changes
   while it's being packed, or if two readings of it differ. A raw file's readings are compared by
   their checksums, and by whether each code fits the width that was planned. A job file that changed

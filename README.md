@@ -28,6 +28,11 @@ filler, and up to 5 bytes each otherwise, so if your surface fills the grid, giv
 The exit code is 1 for input that's damaged, faulty, the wrong size or unsuited to `--unit`, 2 for a
 mistake in the command or a file that can't be read or written, and 3 if the cutter waited.
 
+No command writes to its own input. If standard error is the input file, the messages are dropped,
+and the exit code is the same. But a command line that can't be understood has no known input, so
+its complaint goes to standard error, whatever file that is. So may the runtime's, if the limit on
+open files is too low for the command to run.
+
 ## Job files
     lenspack pack-job job.txt job.lens
     lenspack unpack job.lens job.txt
@@ -193,6 +198,6 @@ base before it becomes a height.
 - That with `--unit` a whole surface, with its outside points, gives what its text says, however
   it's spelled, and which spellings of a unit are accepted.
 - What `--surface` chooses, and what `info` prints.
-- That no command writes to its own input.
+- That no command writes to its own input, through its output or through standard error.
 - That a forged file with a right checksum doesn't crash the unpacker.
 - The cutter's simulation, and that the built program stays ahead of it.

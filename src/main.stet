@@ -2,9 +2,11 @@
 import cli
 import clock { FineClock }
 import cores
+import exec { Exec }
 import file_changes
 import io
 import system
+import tasks
 import ./archive { BadSurface }
 import ./container { Damaged, Sections }
 import ./cutter { BufferRows, Cutter, RowTime }
@@ -87,6 +89,7 @@ const min_parallel_points = 1 << 19
 fn main() -> u8 {
   command = cli.read<Command>("lenspack") catch e { return cli.report(e) }
   run(command) catch failure {
+    command.keep_messages_out_of_input()  // It may have failed before opening that.
     return match failure {
       Damaged(reason) => io.report(1, "lenspack: can't unpack the input: {reason.message}")
       WrongSize(reason) => io.report(1, "lenspack: {reason}")
@@ -144,10 +147,14 @@ fn pack(input: Path?, output: Path?, oval: Oval) {
 type Raw = file(io.File, checked: io.Stat) | memory(List<u8>)
 
 fn Raw.open(input: Path?, oval: Oval) -> Raw {
-  file = open_regular(input) else return :memory(read_stream(input, oval))
-  checked = file.stat()
-  if checked.size != grid.raw_size(oval) { fail WrongSize { oval } }
-  :file(file, checked)
+  match take Input.open(input) {
+    :file(file) => {
+      checked = file.stat()
+      if checked.size != grid.raw_size(oval) { fail WrongSize { oval } }
+      :file(file, checked)
+    }
+    :stream(reader) => :memory(read_stream(reader, oval))
+  }
 }
 
 fn Raw.read(self, at: Size, edit into: [u8]) {
@@ -184,10 +191,9 @@ fn pack_job(input: Path?, output: Path?, size: OvalSize) {
   // Nothing is written until the whole job has been accepted.
   claim before io.save_or_print(_, _) { job_packer.pack returned _ }
 
-  packed = if open_regular(input) is some(file) {
-    pack_job_file(file, size)
-  } else {
-    job_packer.pack(io.reader_or_stdin(input).read_all(), size.oval_width, size.oval_height)
+  packed = match take Input.open(input) {
+    :file(file) => pack_job_file(file, size)
+    :stream(reader) => job_packer.pack(reader.read_all(), size.oval_width, size.oval_height)
   }
 
   io.save_or_print(output, add => add(packed))
@@ -298,6 +304,27 @@ fn Command.writes_to_its_input(self) -> Bool {
   }
 }
 
+fn Command.keep_messages_out_of_input(self) {
+  match self {
+    :pack(input, _, _) | :pack_job(input, _, _) | :unpack(input, _, _) =>
+      keep_messages_out_of(input.path())
+    :cut(input, _) | :info(input, _) => keep_messages_out_of(input.path())
+    :sample(_, _, _) => {}
+  }
+}
+
+// If standard error is the input, this closes it, and /dev/null takes its place. That also stops
+// the runtime's own messages, such as for running out of memory.
+fn keep_messages_out_of(input: Path?) {
+  // Any trouble with the input's path is the command's to report.
+  is_shared = are_one_file(input, "/dev/stderr") catch io.Error(_) { false }
+  if not is_shared { return }
+
+  // If it can't be closed, there's nowhere to say so.
+  :ok(stream) = Exec.standard_stream(:error) else tasks.quit(2)
+  _ = stream.into_owner()
+}
+
 // The shell may have redirected either stream. A terminal or a socket can be both without harm.
 fn are_one_file(input: Path?, output: Path?) -> Bool {
   from = io.stat(input else "/dev/stdin") else return false
@@ -305,8 +332,26 @@ fn are_one_file(input: Path?, output: Path?) -> Bool {
   from.is_same_file(to) and not (from.kind is :char_device | :socket)
 }
 
+// Every command opens its input as one of these. A stream can only be read once.
+type Input = file(io.File) | stream(io.Reader)
+
+fn Input.open(path: Path?) -> Input {
+  input: Input = if open_regular(path) is some(file) {
+    :file(file)
+  } else {
+    :stream(io.reader_or_stdin(path))
+  }
+
+  // This can't come sooner, since the path may be /dev/stderr itself.
+  keep_messages_out_of(path)
+  input
+}
+
 fn read_packed(input: Path?) -> List<u8> {
-  if input is some(path) { io.open(path).read_all() } else { io.stdin().read_all() }
+  match take Input.open(input) {
+    :file(file) => file.read_all()
+    :stream(reader) => reader.read_all()
+  }
 }
 
 // Returns none for an input that can only be read once, such as a pipe.
@@ -321,9 +366,8 @@ fn is_file_or_free(path: Path) -> Bool {
   found?.kind is none | some(:file)
 }
 
-fn read_stream(input: Path?, oval: Oval) -> List<u8> {
-  raw = io.reader_or_stdin(input)
-      .read_all(grid.raw_size(oval)) catch io.Error { reason: :too_large, .. } {
+fn read_stream(take reader: io.Reader, oval: Oval) -> List<u8> {
+  raw = reader.read_all(grid.raw_size(oval)) catch io.Error { reason: :too_large, .. } {
     fail WrongSize { oval }
   }
 

@@ -72,9 +72,16 @@ for (command, given, code), (operand, redirection) in product(ENDINGS, INPUTS):
     for errors in ERRORS:
         assert run(f"{line} {errors}", given) == (code, usual_out, b""), (line, errors)
 
-# An output that's named as standard error is then the input too.
-for output, errors in product(["/dev/stderr", "/dev/fd/2"], ERRORS):
-    assert run(f"unpack given {output} {errors}", job) == (2, None, b""), (output, errors)
+# An operand that names standard error still means the file that it was redirected to.
+for name, errors in product(["/dev/stderr", "/dev/fd/2"], ERRORS):
+    for line, given, expected in [
+        (f"unpack given {name}", job, (2, None)),
+        (f"unpack {name} out", job, (0, text)),
+        (f"unpack {name} out", job[:-1], (1, None)),
+        (f"pack-job {name} out", text, (0, job)),
+        (f"pack {name} dangling {SHAPE}", raw, (2, None)),
+    ]:
+        assert run(f"{line} {errors}", given) == (*expected, b""), (line, errors)
 
 # Any other file gets the message, and so does a socket or a terminal that's also the input.
 refusal = b"lenspack: can't unpack the input: it isn't a packed lens"
