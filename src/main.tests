@@ -433,3 +433,45 @@ test "with --unit too, damage is found before anything else" with scenarios {
       == refusal(1, "can't unpack the input: it's damaged or cut short")
   })
 }
+
+test "an option that takes a value is refused if it's given twice" with scenarios {
+  oval = ["--oval-width 20", "--oval-height 12"].list()
+  shape = ["--columns 20", "--rows 12"].list() + oval
+  (command, options) = each(
+    ("pack bowl.raw out", shape),
+    ("sample toric out", shape),
+    ("pack-job pair.txt out", oval),
+    ("unpack pair.lens out", ["--surface LB", "--unit 0.001"].list()),
+    ("cut pair.lens", ["--surface LB", "--row-time 1s", "--buffer-rows 2"].list()),
+    ("info pair.lens", ["--surface LB"].list()),
+  )
+
+  line = "{command} {options.join(" ")}"
+  with_job(() => {
+    for option in options {
+      for again in ["{option}", option.replace(" ", "=")] {
+        expect run_command("{line} {again}")
+          == refusal(2, "{option.cut(' ').0} was given twice (see --help)")
+      }
+    }
+
+    expect read_file_bytes("out") is none
+    expect run_command(line).exit_code == 0
+  })
+}
+
+test "a second --surface or --unit never wins" with scenarios {
+  with_job(() => {
+    expect run_command("unpack pair.lens - --surface RB --surface LB")
+      == refusal(2, "--surface was given twice (see --help)")
+    expect run_command("unpack pair.lens - --surface LB --unit 0.01 --unit 0.001")
+      == refusal(2, "--unit was given twice (see --help)")
+  })
+}
+
+test "a flag may be given twice" with scenarios {
+  with_tool(() => {
+    expect run_command("info bowl.lens --regions --regions")
+      == run_command("info bowl.lens --regions")
+  })
+}
