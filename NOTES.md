@@ -59,4 +59,5 @@
 - `info --surface` gives the size that the surface has as a packed raw grid, without its text.
 - A packed file is checked for damage before `--surface` is looked up, so a damaged one always
   exits with 1. A misspelled `--unit` exits with 2 before the file is read.
+- A command line whose only mistake is a repeated option still has a known input, for rule 11.
 - `--unit` needs `--surface` even if the job has just one surface.

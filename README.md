@@ -16,7 +16,8 @@ row at a time with running sums. [FORMAT.md](FORMAT.md) describes the packed fil
     lenspack cut packed.lens --row-time 1ms --buffer-rows 64
 
 A raw grid is signed 32-bit little-endian numbers, row by row, with up to 65,535 on a side. A file
-named `-` is standard input or output.
+named `-` is standard input or output. An option that takes a value is refused if it's given twice,
+even if the values agree.
 
 The oval is centered, and touches the grid's sides unless you give `--oval-width` and
 `--oval-height`. The points outside it come back too. They cost almost nothing if they all hold one

@@ -87,7 +87,12 @@ const reread_size = 1 << 16
 const min_parallel_points = 1 << 19
 
 fn main() -> u8 {
-  command = cli.read<Command>("lenspack") catch e { return cli.report(e) }
+  command = cli.read<Command>("lenspack", reject_repeats: true) catch mistake {
+    // A repeated option leaves no doubt about the input, and `given` reads past it.
+    cli.given<Command>().keep_messages_out_of_input() catch cli.Error(_) {}
+    return cli.report(mistake)
+  }
+
   run(command) catch failure {
     command.keep_messages_out_of_input()  // It may have failed before opening that.
     return match failure {

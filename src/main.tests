@@ -435,7 +435,7 @@ test "with --unit too, damage is found before anything else" with scenarios {
 }
 
 test "an option that takes a value is refused if it's given twice" with scenarios {
-  oval = ["--oval-width 20", "--oval-height 12"].list()
+  oval = ["--oval-width 4", "--oval-height 4"].list()
   shape = ["--columns 20", "--rows 12"].list() + oval
   (command, options) = each(
     ("pack bowl.raw out", shape),

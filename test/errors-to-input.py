@@ -53,6 +53,7 @@ ENDINGS = [
     ("unpack {} out", job[:-1], 1),
     ("unpack {} out --surface RB --unit 1", job, 1),
     ("unpack {} out --surface LB", job, 2),
+    ("unpack {} out --surface RB --surface RB", job, 2),
     ("cut {} --row-time 1us --buffer-rows 1", wide, 3),
 ]
 for command, given in [(f"pack {SHAPE}", raw), ("pack-job", text), ("unpack", job)]:
