@@ -475,3 +475,25 @@ test "a flag may be given twice" with scenarios {
       == run_command("info bowl.lens --regions")
   })
 }
+
+test "an oval that holds no point of a surface is refused, and nothing is written" with scenarios {
+  flat = "SURFMT=1;L;B;4;4;3;3\n{"ZZ=1.5;1.5;1.5;1.5\n".repeat(4)}"
+  text = each(flat, "SURFMT=1;R;B;3;1;2;1\nZZ=1.5;1.5;1.5\n{flat}")
+  files = each("- -", "flat.txt pair.lens")
+  with_job(() => {
+    write_file("flat.txt", text)
+    expect run_command("pack-job {files} --oval-width 1 --oval-height 1", input: text)
+      == refusal(2, "the oval holds no point of surface LB")
+    expect read_file_bytes("pair.lens") == packed_pair()
+  })
+}
+
+test "pack and sample take an oval that holds no point" with scenarios {
+  shape = "--columns 4 --rows 4 --oval-width 1 --oval-height 1"
+  with_tool(() => {
+    expect run_command("sample toric in {shape}") == CommandResult {}
+    expect run_command("pack in packed {shape}") == CommandResult {}
+    expect run_command("unpack packed out") == CommandResult {}
+    expect read_file_bytes("out") == read_file_bytes("in")
+  })
+}
