@@ -11,6 +11,9 @@ pub data Converted { raw: List<u8>, style: Style, inside: List<u8>, outside: Lis
 
 pub fn convert(rows: [Line], oval: Oval) -> Converted fails Fault {
   require rows.size == oval.rows
+
+  // With no height to take the unit from, every point with a fraction would become 0.
+  proved require oval.holds_a_point()
   claim if succeeds { result.style.unit == unit_of(rows, oval) }
 
   // This comes first, so that no memory is taken for points that the text doesn't have.

@@ -46,6 +46,12 @@ pub spec fn Oval.encloses(self, x: Int, y: Int) -> Bool {
   across * across * (@height * @height) <= @width * @width * (@height * @height - down * down)
 }
 
+pub spec fn Oval.holds_a_point(self) -> Bool {
+  any y in 0..@rows {
+    any x in 0..@columns { @encloses(x, y) }
+  }
+}
+
 // Returns the columns of row y that are inside the ellipse, or on it.
 pub fn Oval.inside(self, y: Coordinate) -> Span {
   claim every x in 0..@columns { result.has(x) == @encloses(x, y) }
