@@ -56,6 +56,7 @@
   and varied outside points may cost extra.
 - Two surfaces of 2801 by 2401 pack or unpack in a few seconds at most. With `--unit`, one comes
   out in under a second.
+- A job that's already packed with an oval that holds no point still opens, and its unit is 1 mm.
 - `info --surface` gives the size that the surface has as a packed raw grid, without its text.
 - A packed file is checked for damage before `--surface` is looked up, so a damaged one always
   exits with 1. A misspelled `--unit` exits with 2 before the file is read.

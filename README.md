@@ -58,8 +58,10 @@ other lines are kept, and `unpack` gives the whole text back, byte for byte.
 A number is an optional minus, digits, and optionally a point and one to nine digits. A surface's
 unit comes from the most decimals written inside its oval, so three make it 0.001 mm. In that unit,
 each height inside has to fit a signed 32-bit number. A point outside may be any number, or `?`.
-`--oval-width` and `--oval-height` apply to every surface. Text that breaks these rules is refused
-with its line's number, and nothing is written.
+Text that breaks these rules is refused with its line's number, and nothing is written.
+
+`--oval-width` and `--oval-height` apply to every surface. If the oval holds no point of one,
+`pack-job` names it, writes nothing and exits with 2. `pack` and `sample` take any oval.
 
 `unpack --surface` gives one surface as a raw grid, in its unit. There, an outside point is 0 if
 it's `?`, or isn't a whole number of units that fits. `info` lists the first `JOB=` line's value and
@@ -144,6 +146,8 @@ rows. A packed file's *frame* is what surrounds its sections.
   signed 32-bit number.
 - The unit that `pack-job` finds for a surface is the most decimals written inside the oval, and no
   point outside changes it.
+- An oval is found empty just when no point of the grid is in the ellipse, and no surface with such
+  an oval is turned into a grid.
 - `pack-job` writes nothing until the whole job has been accepted.
 
 **`--unit` rounds no height.**

@@ -36,8 +36,7 @@ pub data Surface { heights: model.Surface, unit: Decimals, litter: u16 }
 pub fn Surface.written(self, name: Str, oval: Oval) -> (Text, Grid) {
   var rng = random.new(@heights.seed), litter = random.new(@litter)
   var points = List<i32>(), has_unit = false
-  (source, any_inside) = (@heights.grid(), model.is_inside(oval, oval.columns / 2, oval.rows / 2))
-  unit = if any_inside { @unit } else { 0 }
+  (source, unit) = (@heights.grid(), @unit)
   text = text_of(name, oval, ["\n", "\r\n"][rng.below(2)], (x, y) => {
     if not model.is_inside(oval, x, y) {
       (spelling, point) = outside_point(edit litter, unit)

@@ -9,8 +9,11 @@ import ./packer
 import ./repeats
 import ./window { Changed }
 
+// The oval holds no point of the surface with this name.
+pub data EmptyOval { name: Text }
+
 // Where the oval has no width or height, it has each surface's own.
-pub fn pack(text: [u8], oval_width: Side?, oval_height: Side?) -> List<u8> fails Fault {
+pub fn pack(text: [u8], oval_width: Side?, oval_height: Side?) -> List<u8> fails Fault | EmptyOval {
   // No job is accepted until it has been unpacked, and found to give its text back.
   claim if succeeds { comes_back(_, text) returned true }
 
@@ -29,6 +32,8 @@ pub fn pack(text: [u8], oval_width: Side?, oval_height: Side?) -> List<u8> fails
 }
 
 fn put_surface(edit out: List<u8>, surface: Surface, oval: Oval) {
+  if oval.is_empty() { fail EmptyOval { name: surface.header.name } }
+
   var writer = repeats.Writer()
   writer.add(surface.start.ending)
   for row in surface.rows { writer.add(row.ending) }

@@ -24,17 +24,23 @@ test "a job comes back byte for byte, and each surface is packed as its raw grid
   height: model.SmallSide?,
   after: List<u8>?,
 ) {
+  names = ["LB", "RF", "RB", "LF"]
   var text = List<u8>(), grids = List<Grid>()
   for i, entry in entries {
     model.SmallOval { columns, rows, .. } = entry.surface.heights.shape
     oval = Oval { columns, rows, width: width else columns, height: height else rows }
-    (lines, grid) = entry.surface.written(["LB", "RF", "RB", "LF"][i], oval)
+    (lines, grid) = entry.surface.written(names[i], oval)
     if not entry.other.is_empty() { text.extend(concat([other_lines(entry.other), "\n"])) }
     text.extend(lines)
     grids.push(grid)
   }
 
   text = if after is some(bytes) { text + other_lines(bytes) } else { copy text.trim_end() }
+  if grids.find_where(grid => model.is_empty(grid.oval)) is some(i) {
+    expect pack(text, width, height) fails EmptyOval { name } and name == names[i]
+    return
+  }
+
   packed = pack(text, width, height)
   expect unpacked(packed) == text
   for i, surface in job_container.open(packed).surfaces {
@@ -48,6 +54,7 @@ test "what's outside the oval changes neither the unit nor what's stored for the
   litter: u16,
 ) {
   oval = surface.heights.shape.oval()
+  if model.is_empty(oval) { return }  // Such a job is refused.
   packed = [surface, job_model.Surface { ..surface, litter }].map(version => {
     pack(version.written("RB", oval).0, oval.width, oval.height)
   })
@@ -56,6 +63,19 @@ test "what's outside the oval changes neither the unit nor what's stored for the
   second = job_container.open(packed[1]).surfaces[0]
   expect first.parts.style == second.parts.style and first.parts.inside == second.parts.inside
   expect first.sections.rim == second.sections.rim and first.sections.core == second.sections.core
+}
+
+test "a job is refused just when its oval holds no point, and one is enough" {
+  oval = Oval { columns: each(1..=4), rows: each(1..=4), width: each(1..=3), height: each(1..=3) }
+  text = text_of("LF", oval, "\n", (_, _) => "1.5")
+  if model.is_empty(oval) {
+    expect pack(text, oval.width, oval.height) fails EmptyOval { name: "LF" }
+    return
+  }
+
+  packed = pack(text, oval.width, oval.height)
+  lens = in_memory.pack(Grid.filled_by(oval, (_, _) => 15))
+  expect job_container.open(packed).surfaces[0].parts.lens == lens[..lens.size - 4]
 }
 
 const small_job =

@@ -41,6 +41,7 @@ test "any surface gives what its text says in any unit, or its first misfit is n
   surface: job_model.Surface,
 ) {
   oval = surface.heights.shape.oval()
+  if model.is_empty(oval) { return }  // Such a job is refused.
   (text, _) = surface.written("RB", oval)
   packed = job_packer.pack(text, oval.width, oval.height)
   for unit in 0..=9 {
@@ -55,6 +56,7 @@ test "a surface gives the same grid however its numbers are spelled" (
   seed: u16,
 ) {
   oval = shape.oval()
+  if model.is_empty(oval) { return }  // Such a job is refused.
   var packed = List<List<u8>>(), texts = List<Text>()
   for zeros in 0..=min(9 - decimals, 5) {
     var values = random.new(seed), spellings = random.new(Int(seed) + zeros + 1)

@@ -11,7 +11,7 @@ import ./archive { BadSurface }
 import ./container { Damaged, Sections }
 import ./cutter { BufferRows, Cutter, RowTime }
 import ./grid { Grid, bytes_per_point }
-import ./job_packer
+import ./job_packer { EmptyOval }
 import ./job_rescaler { Misfit }
 import ./job_text { Fault }
 import ./job_unpacker
@@ -101,6 +101,7 @@ fn main() -> u8 {
       Fault(fault) => io.report(1, "lenspack: {system.unquoted_line(fault.message())}")
       Misfit(misfit) => io.report(1, "lenspack: {system.unquoted_line(misfit.message())}")
       BadSurface(reason) => io.report(2, "lenspack: {system.unquoted_line(reason.message())}")
+      EmptyOval(oval) => io.report(2, "lenspack: the oval holds no point of surface {oval.name}")
       OutputIsInput(_) => io.report(2, "lenspack: the output would replace the input")
       io.Error(reason) => io.report(2, "lenspack: {reason}")
       FellBehind(_) => io.report(3, "lenspack: unpacking didn't stay ahead of the cutter")

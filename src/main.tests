@@ -1,4 +1,5 @@
 // These tests run the real main on a simulated machine.
+import codec
 import sim
 import server/scenarios {
   CommandResult, check_all_or_nothing, check_concurrent, read_file_bytes, run_command, write_file,
@@ -495,5 +496,20 @@ test "pack and sample take an oval that holds no point" with scenarios {
     expect run_command("pack in packed {shape}") == CommandResult {}
     expect run_command("unpack packed out") == CommandResult {}
     expect read_file_bytes("out") == read_file_bytes("in")
+  })
+}
+
+// pack-job no longer makes such a file.
+test "a job that was packed with an empty oval still opens" with scenarios {
+  hex = "4c4a4f42010100000014535552464d543d313b523b423b323b323b313b310303010a00070103312e3503"
+    + "00274c454e530102000200010001001401000000000102000000010300000001040000000003000000008f5125f0"
+  with_tool(() => {
+    write_file("old.lens", codec.from_hex(hex) else panic("it's hex"))
+    expect run_command("unpack old.lens -")
+      == CommandResult { stdout: "SURFMT=1;R;B;2;2;1;1\nZZ=1.5;2\nZZ=3;4\n" }
+    expect run_command("unpack old.lens out --surface RB") == CommandResult {}
+    expect read_file_bytes("out") == grid.raw_of([0, 2, 3, 4])
+    expect run_command("unpack old.lens out --surface RB --unit 0.1") == CommandResult {}
+    expect read_file_bytes("out") == grid.raw_of([15, 20, 30, 40])
   })
 }

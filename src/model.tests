@@ -27,6 +27,12 @@ pub fn is_inside(oval: Oval, x: Int, y: Int) -> Bool {
   across * across + down * down <= edge * edge
 }
 
+pub fn is_empty(oval: Oval) -> Bool {
+  every y in 0..oval.rows {
+    every x in 0..oval.columns { not is_inside(oval, x, y) }
+  }
+}
+
 pub fn is_core(oval: Oval, x: Int, y: Int) -> Bool {
   every left in 0..=3 {
     every up in 0..=3 { is_inside(oval, x - left, y - up) }

@@ -77,6 +77,20 @@ pub fn Oval.inside(self, y: Coordinate) -> Span {
   Span { start, end: @columns - start }
 }
 
+pub fn Oval.is_empty(self) -> Bool {
+  claim result == not @holds_a_point()
+
+  for y in 0..@rows {
+    span = @inside(y)
+    if not span.is_empty() {
+      prove @encloses(span.start, y)
+      return false
+    }
+  }
+
+  true
+}
+
 proof fn root_is_the_bound(n: Int, root: Int, limit: Int, scale: Int) {
   require scale > 0, limit >= 0, root >= 0, root * root <= limit / scale < (root + 1) * (root + 1)
   claim (n * n * scale <= limit) == (-root <= n <= root)
