@@ -34,13 +34,25 @@ expect regions_table(archive.open(two_halves()).choose(none)) == """
 
   """
 
-test "a job's number is its first, wherever that is and whatever its bytes" {
+test "a job's first number is at the top, wherever that is and whatever its bytes" {
   surface = "SURFMT=1;L;F;01;1;070;0.50\nZZ=1\n"
   line = "LF: 1 by 1 points, 070 by 0.50 mm, unit 1 mm\n"
   expect job_listing(surface) == line.bytes
   expect job_listing(concat([surface, "JOB=", [0xff], "\r\nJOB=2"]))
-    == concat(["job ", [0xff], "\n", line])
-  expect job_listing("JOB=\n{surface}JOB=2") == "job \n{line}".bytes
+    == concat(["job ", [0xff], "\n", line, "job 2\n"])
+  expect job_listing("JOB=\n{surface}JOB=2") == "job \n{line}job 2\n".bytes
+}
+
+test "two jobs that were run together are each listed with their own eye" {
+  text = "JOB=1\nSURFMT=1;R;B;1;1;1;1\nZZ=1\nJOB=2\nSURFMT=1;L;B;1;1;1;1\nZZ=2\n"
+  expect job_listing(text)
+    == """
+      job 1
+      RB: 1 by 1 points, 1 by 1 mm, unit 1 mm
+      job 2
+      LB: 1 by 1 points, 1 by 1 mm, unit 1 mm
+
+      """.bytes
 }
 
 fn job_listing(text: [u8]) -> List<u8> {
