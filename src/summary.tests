@@ -58,3 +58,40 @@ test "two jobs that were run together are each listed with their own eye" {
 fn job_listing(text: [u8]) -> List<u8> {
   job_overview(job_container.open(job_packer.pack(text, none, none)))
 }
+
+// A job's lines in outline. Its numbers are few and much alike, so that they often repeat.
+type Entry = job(u8, is_crlf: Bool) | surface | other(u8)
+
+const job_numbers: List<Text> = ["1", "2", "01", "1 ", "", "JOB=1"]
+const other_lines: List<Text> = ["", " JOB=3", "job=3", "JOB", "XJOB=3"]
+
+test "info shows each change of a job's number, at its place among the surfaces" (
+  entries: List<Entry>,
+  last: List<Entry>,
+) {
+  var names: List<Text> = ["RB", "LB", "RF", "LF"]
+  var text = "", listing = "", previous: Text? = none
+  for entry in entries + [Entry.surface] + last {
+    match entry {
+      :job(choice, is_crlf) => {
+        number = job_numbers[Int(choice) % job_numbers.size]
+        text.add("JOB={number}{if is_crlf { "\r\n" } else { "\n" }}")
+        if previous is none {
+          listing = "job {number}\n{listing}"
+        } else if previous != number {
+          listing.add("job {number}\n")
+        }
+
+        previous = number
+      }
+      :surface => {
+        name = names.pop() else continue
+        text.add("SURFMT=1;{name[..1]};{name[1..]};1;1;7;8\nZZ=0.5\n")
+        listing.add("{name}: 1 by 1 points, 7 by 8 mm, unit 0.1 mm\n")
+      }
+      :other(choice) => text.add("{other_lines[Int(choice) % other_lines.size]}\n")
+    }
+  }
+
+  expect job_listing(text) == listing.bytes
+}
