@@ -49,7 +49,7 @@
   CR is part of a line's ending only if an LF follows it.
 - A `SURFMT=` line's columns and rows are digits alone, so `007` is accepted and `7.0` isn't. Its
   first field has to be exactly `1`.
-- `info` prints the job number byte for byte, control characters too.
+- `info` prints a job number byte for byte, control characters too.
 - If a job file has several faults, one is named, and it needn't be the first.
 - A surface written with fixed decimals, or with trailing zeros dropped, packs within 5% plus 100
   bytes of its packed raw grid. Other lines, further `SURFMT=` fields, mixed endings, odd spellings

@@ -64,9 +64,12 @@ Text that breaks these rules is refused with its line's number, and nothing is w
 `pack-job` names it, writes nothing and exits with 2. `pack` and `sample` take any oval.
 
 `unpack --surface` gives one surface as a raw grid, in its unit. There, an outside point is 0 if
-it's `?`, or isn't a whole number of units that fits. `info` lists the first `JOB=` line's value and
-the surfaces. With `--surface`, `cut`, `info` and `info --regions` report on that one as on a lens.
-`cut` and `info --regions` need it only if the job has several.
+it's `?`, or isn't a whole number of units that fits. With `--surface`, `cut`, `info` and
+`info --regions` report on that one as on a lens. `cut` and `info --regions` need it only if the job
+has several.
+
+`info` lists the first `JOB=` line's value, and then the surfaces. Each later `JOB=` line whose
+value differs from the previous one's, byte for byte, is listed at its place among them.
 
 `unpack --surface --unit` gives the grid in the unit that you name, in millimeters: `1`, `0.1`,
 `0.01` and so on, down to `0.000000001`. With `0.001`, heights of `0.07` and `0.07000` both come out

@@ -125,11 +125,17 @@ pub fn read(text: [u8]) -> Job fails Fault {
   Job { surfaces, after }
 }
 
-// Returns the value of the first JOB= line.
-pub fn job_number(text: [u8]) -> [u8]? {
-  for line in (Lines { rest: text }) {
-    if line.text.strip_prefix("JOB=") is some(value) { return value }
-  }
+// Gives the value of each JOB= line in turn.
+pub type JobNumbers { lines: Lines }
 
-  none
+pub fn JobNumbers.new(text: [u8]) -> JobNumbers { JobNumbers { lines: Lines { rest: text } } }
+
+pub JobNumbers is Iterator {
+  fn next(edit self) -> [u8]? {
+    while @lines.next() is some(line) {
+      if line.text.strip_prefix("JOB=") is some(value) { return value }
+    }
+
+    none
+  }
 }

@@ -48,9 +48,11 @@ test fault_of {
   "SURFMT=1;R;B;1;1;1;1\nZZ=1\nSURFMT=1;R;B;1;1;1;1" => Fault.at(3, :repeated_name("RB"))
 }
 
-test "the job number is the first one, without its ending" {
-  expect job_number("XJOB=1\nJOB=2;a \r\nJOB=3\n") == "2;a ".bytes
-  expect job_number("JOB=\nJOB=3") == "".bytes
-  expect job_number("JOB=4\r") == "4\r".bytes
-  expect job_number("job=1\n") is none
+fn numbers_in(text: Str) -> List<Text> { JobNumbers(text).map(number => number.utf8_lossy()) }
+
+test "the job numbers come in order, without their endings" {
+  expect numbers_in("XJOB=1\nJOB=2;a \r\nJOB=3\n") == ["2;a ", "3"]
+  expect numbers_in("JOB=\nJOB=3") == ["", "3"]
+  expect numbers_in("JOB=4\r") == ["4\r"]
+  expect numbers_in("job=1\n") == []
 }

@@ -6,20 +6,26 @@ import ./container { Damaged, Sections }
 import ./differences { Order, order_count }
 import ./grid
 import ./job_container { Job }
-import ./job_text { Header }
+import ./job_text { Header, JobNumbers }
 import ./numbers
 import ./oval { RowShape }
 import ./regions { Area, Region, read_tree }
 
+// Lists the first job number at the top, and each change of it at its place among the surfaces.
 // Returns bytes, since a job's number may not be UTF-8.
 pub fn job_overview(job: Job) -> List<u8> {
   var out = List<u8>(), texts = job.surfaces.map(surface => surface.parts.before)
   texts.push(job.after)
-  if texts.filter_map(text => job_text.job_number(text)).first() is some(number) {
-    out.extend(concat(["job ", number, "\n"]))
-  }
+  var previous: [u8]? = none
+  for i, text in texts {
+    for number in JobNumbers(text) {
+      if previous == number { continue }
+      line = concat(["job ", number, "\n"])
+      if previous is none { out = line + out } else { out.extend(line) }
+      previous = number
+    }
 
-  for surface in job.surfaces {
+    surface = job.surfaces.get(i) else break
     Header { name, columns, rows, width, height } = surface.header
     unit = numbers.unit_text(surface.parts.style.unit)
     out.extend("{name}: {columns} by {rows} points, ")
