@@ -4,6 +4,7 @@ import ./in_memory
 import ./job_model { fixed, text_of, trimmed }
 import ./model
 import ./samples { Design }
+import ./summary
 
 fn unpacked(packed: [u8]) -> List<u8> {
   var text = List<u8>()
@@ -89,6 +90,40 @@ test "a job with a few bytes changed is refused, or comes back" (changes: List<(
 
   packed = pack(text, none, none) catch _ { return }
   expect unpacked(packed) == text
+}
+
+const mark = "\u{feff}"
+
+// Whole surfaces, and lines that may make the job faulty.
+const pieces: List<Text> = [
+  "JOB=1\n", "JOB=2\r\n", "JOB=\n", "SURFMT=1;R;B;2;1;7;8\nZZ=1.5;2\n",
+  "SURFMT=1;L;B;1;2;7;8\r\nZZ=3\r\nZZ=4\r\n", "SURFMT=1;L;F;1;1;7;8\n", "ZZ=5\n", "SURFMT=2\n",
+  " JOB=3\n", "\n",
+]
+
+type MarkCount = Int where 0 <= it <= 2
+type MarkedPieces = List<(u8, MarkCount)> where it.size <= 6
+
+// Returns the job's listing and grids, or its fault. One that's accepted has to come back.
+fn meaning_of(text: Str) -> List<u8> {
+  packed = pack(text, none, none) catch Fault(fault) { return copy fault.message().bytes }
+  expect unpacked(packed) == text.bytes
+  job = job_container.open(packed)
+  summary.job_overview(job) + job.surfaces.flat_map(surface => copy surface.parts.lens)
+}
+
+test "one mark before JOB= or SURFMT= changes nothing, and any other is like any other text" (
+  drawn: MarkedPieces,
+) {
+  var marked = "SURFMT=1;R;F;1;1;7;8\nZZ=0\n", plain = copy marked
+  for (choice, count) in drawn {
+    piece = pieces[Int(choice) % pieces.size]
+    is_ignored = count == 1 and (piece.starts_with("JOB=") or piece.starts_with("SURFMT="))
+    marked.add("{mark.repeat(count)}{piece}")
+    plain.add("{if is_ignored { "" } else { "#".repeat(count) }}{piece}")
+  }
+
+  expect meaning_of(marked) == meaning_of(plain)
 }
 
 test "the packer's own check notices any other text" {
