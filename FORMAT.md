@@ -72,8 +72,8 @@ A surface is:
 |-|-|
 | 1 byte | Its unit, as a number of decimals from 0 to 9 |
 | 1 byte | The fewest decimals that a point is printed with, which is no more than that |
-| part | The text since the last surface, or since the start |
-| part | Its `SURFMT=` line, without the ending |
+| part | The text since the last surface, or since the start, up to the `S` of `SURFMT=` |
+| part | Its `SURFMT=` line, without a byte order mark or the ending |
 | part | Runs of line endings: that line's, and then each row's |
 | part | Runs of spellings, one for each point inside the oval |
 | part | Runs of spellings, one for each point outside it |

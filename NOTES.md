@@ -16,7 +16,8 @@
 4. My heights are restored by additions alone.
 5. The cutter never waits: rows come out in order, each without unpacking the ones after it.
 6. A damaged file is refused before any of it reaches the cutter.
-7. Every job file that's accepted comes back byte for byte.
+7. Every job file that's accepted comes back byte for byte, marks too, and files that are already
+   packed still open.
 8. Nothing outside a surface's oval changes its unit or how it's predicted.
 9. Damage anywhere in a packed job is refused before any of it comes out.
 10. With the same `--unit`, the same surface gives the same grid, however its numbers were spelled.
@@ -45,8 +46,9 @@
   gets 2 even if what was read of it has a fault.
 - A file that another program has open for writing is accepted. One that stays half rewritten all
   the while is packed as it stands.
-- In a job file, only a line that begins with exactly `SURFMT=`, `ZZ=` or `JOB=` is of that kind. A
-  CR is part of a line's ending only if an LF follows it.
+- In a job file, only a line that begins with exactly `SURFMT=`, `ZZ=` or `JOB=` is of that kind,
+  apart from the byte order mark that README.md allows. A CR is part of a line's ending only if an
+  LF follows it.
 - A `SURFMT=` line's columns and rows are digits alone, so `007` is accepted and `7.0` isn't. Its
   first field has to be exactly `1`.
 - `info` prints a job number byte for byte, control characters too.

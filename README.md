@@ -53,7 +53,9 @@ last may have no ending.
 A `SURFMT=` line has 1, the eye (R or L), the side (F or B), the columns and rows (1 to 65,535), and
 a positive width and height. The eye and side name the surface, here RB, and no two may share a
 name. A `ZZ=` line for each row follows directly, and any other is a fault. Further fields and all
-other lines are kept, and `unpack` gives the whole text back, byte for byte.
+other lines are kept, and `unpack` gives the whole text back, byte for byte. One byte order mark
+(EF BB BF) at the start of a line, directly before `JOB=` or `SURFMT=`, is kept and otherwise
+ignored. Anywhere else, it's like any other text.
 
 A number is an optional minus, digits, and optionally a point and one to nine digits. A surface's
 unit comes from the most decimals written inside its oval, so three make it 0.001 mm. In that unit,

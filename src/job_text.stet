@@ -2,7 +2,8 @@
 import ./numbers
 import ./oval { Side }
 
-// `number` counts from 1. The ending is LF, CR LF, or nothing at the end of the text.
+// `number` counts from 1. The ending is LF, CR LF, or nothing at the end of the text. A byte order
+// mark that's ignored isn't in `text`, so a surface's is kept with the text before it.
 pub data Line { number: Size, text: [u8], ending: [u8] }
 
 type Lines { rest: [u8], count: Size = 0 } where Size.of(count + rest.size) is not none
@@ -13,10 +14,19 @@ Lines is Iterator {
     var text_end = @rest.find_or_end('\n')
     end = min(text_end + 1, @rest.size)
     if @rest[..end].ends_with("\r\n") { text_end -= 1 }
-    line = Line { number: @count + 1, text: @rest[..text_end], ending: @rest[text_end..end] }
+    text = without_mark(@rest[..text_end])
+    line = Line { number: @count + 1, text, ending: @rest[text_end..end] }
     self = Lines { rest: @rest[end..], count: line.number }
     line
   }
+}
+
+const byte_order_mark = "\u{feff}"
+
+// One mark is ignored, and only directly before JOB= or SURFMT=.
+fn without_mark(line: [u8]) -> [u8] {
+  rest = line.strip_prefix(byte_order_mark) else return line
+  if rest.starts_with(job_prefix) or rest.starts_with(header_prefix) { rest } else { line }
 }
 
 pub type Problem =
@@ -69,6 +79,7 @@ pub fn Line.fault(self, take problem: Problem) -> Fault { :at(@number, problem) 
 // What a SURFMT= line says. The width and height are in millimeters, as they were written.
 pub data Header { name: Text, columns: Side, rows: Side, width: [u8], height: [u8] }
 
+const job_prefix = "JOB="
 pub const header_prefix = "SURFMT="
 pub const row_prefix = "ZZ="
 
@@ -133,7 +144,7 @@ pub fn JobNumbers.new(text: [u8]) -> JobNumbers { JobNumbers { lines: Lines { re
 pub JobNumbers is Iterator {
   fn next(edit self) -> [u8]? {
     while @lines.next() is some(line) {
-      if line.text.strip_prefix("JOB=") is some(value) { return value }
+      if line.text.strip_prefix(job_prefix) is some(value) { return value }
     }
 
     none

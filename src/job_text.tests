@@ -19,6 +19,12 @@ test "surfaces are found among other lines, whatever their endings" {
   expect second.header.name == "LF"
 }
 
+test "a surface's mark goes with the text before it, and a mark within a line is plain text" {
+  surface = read("A\n\u{feff}SURFMT=1;R;B;1;1;1;1\nZZ=1").surfaces[0]
+  expect surface.before == "A\n\u{feff}" and surface.start.text == "SURFMT=1;R;B;1;1;1;1"
+  expect numbers_in("JOB=\u{feff}1\n \u{feff}JOB=2\n\u{feff}") == ["\u{feff}1"]
+}
+
 test "each field of a SURFMT= line is checked" {
   (fields, problem) = each(
     ("", Problem.too_few_fields),
