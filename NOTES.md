@@ -1,13 +1,7 @@
 # Notes
 
 ## Open questions
-- **What should `--unit` do with a height inside the oval that the unit can't hold?** The ticket
-  doesn't say. Rounding 0.0705 to units of 0.001, or capping a height that overflows, would break
-  rule 1. So the surface is refused with exit code 1, and nothing is written, even to a pipe.
-- **May `--unit` read a surface through before its first row comes out?** A packed job doesn't say
-  whether its heights suit another unit, and finding out halfway would leave the cutter with half a
-  lens. So if the unit isn't the surface's own, every height is checked first. Rule 5 is taken to
-  start after that check, as it does after the checksum, though this check does unpack the rows.
+None.
 
 ## Rules that must always hold
 1. I get every height back exactly, even where the differences overflow 32 bits.
@@ -20,7 +14,8 @@
    packed still open.
 8. Nothing outside a surface's oval changes its unit or how it's predicted.
 9. Damage anywhere in a packed job is refused before any of it comes out.
-10. With the same `--unit`, the same surface gives the same grid, however its numbers were spelled.
+10. With the same `--unit`, the same surface in any accepted job gives the same grid, however its
+    numbers were spelled.
 11. No command changes its own input, even to report a failure.
 
 ## Other rules
@@ -29,6 +24,9 @@
 - Rule 4 is about heights, and allows adding a two's complement, as is done at seams and beside the
   oval's edge. It doesn't bind finding the outline, cutting codes out of bytes, the checksum,
   printing digits or putting a restored height in another unit.
+- `--unit` refuses a height inside the oval that it can't hold, with exit code 1. It may check the
+  whole surface before its first row, and rule 5 starts after that.
+- Trailing zeros count toward a surface's own unit, even if that gets the job refused.
 - Damage, in rules 6 and 9, means what the checksum or the frame shows. A file that passes both but
   whose contents are malformed, which lenspack never writes, is refused where the fault is met. Rows
   before that, wrong ones too, may already have gone to a pipe, and `info` may accept it.
@@ -55,7 +53,8 @@
 - If a job file has several faults, one is named, and it needn't be the first.
 - A surface written with fixed decimals, or with trailing zeros dropped, packs within 5% plus 100
   bytes of its packed raw grid. Other lines, further `SURFMT=` fields, mixed endings, odd spellings
-  and varied outside points may cost extra.
+  and varied outside points may cost extra. `-0.000` is an odd spelling, and a long filler may cost
+  its text.
 - Two surfaces of 2801 by 2401 pack or unpack in a few seconds at most. With `--unit`, one comes
   out in under a second.
 - A job that's already packed with an oval that holds no point still opens, and its unit is 1 mm.

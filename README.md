@@ -29,6 +29,8 @@ filler, and up to 5 bytes each otherwise, so if your surface fills the grid, giv
 The exit code is 1 for input that's damaged, faulty, the wrong size or unsuited to `--unit`, 2 for a
 mistake in the command or a file that can't be read or written, and 3 if the cutter waited.
 
+An interrupted run may leave a hidden file beside its output, with `.saving~` in its name.
+
 No command writes to its own input. If standard error is the input file, the messages are dropped,
 and the exit code is the same. But a command line that can't be understood has no known input, so
 its complaint goes to standard error, whatever file that is. So may the runtime's, if the limit on
@@ -60,7 +62,8 @@ ignored. Anywhere else, it's like any other text.
 A number is an optional minus, digits, and optionally a point and one to nine digits. A surface's
 unit comes from the most decimals written inside its oval, so three make it 0.001 mm. In that unit,
 each height inside has to fit a signed 32-bit number. A point outside may be any number, or `?`.
-Text that breaks these rules is refused with its line's number, and nothing is written.
+Text that breaks these rules is refused with its line's number, and nothing is written. But a job
+that's cut short after a surface, or inside its last number, can't be told from a whole one.
 
 `--oval-width` and `--oval-height` apply to every surface. If the oval holds no point of one,
 `pack-job` names it, writes nothing and exits with 2. `pack` and `sample` take any oval.
@@ -207,6 +210,7 @@ base before it becomes a height.
   changes how it's predicted, and that it stays within 5% plus 100 bytes of that.
 - That with `--unit` a whole surface, with its outside points, gives what its text says, however
   it's spelled, and which spellings of a unit are accepted.
+- Where a byte order mark is ignored, and that a repeated option is refused.
 - What `--surface` chooses, and what `info` prints.
 - That no command writes to its own input, through its output or through standard error.
 - That a forged file with a right checksum doesn't crash the unpacker.
