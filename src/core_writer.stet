@@ -87,6 +87,8 @@ pub fn write_band(band: Band, rows: Rows, cores: Cores, edit scratch: List<u8>, 
 
   for row, core in cores {
     invariant old out.count <= out.count == old out.count + bits_above(band, cores, row)
+
+    // The earlier rows' codes all lie before this row's, so writing it leaves them as they are.
     invariant every done in 0..row {
       bits_above(band, cores, done + 1) <= bits_above(band, cores, row)
         and has_row(band, rows, cores, done, out.bytes, old out.count)

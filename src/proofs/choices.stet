@@ -57,10 +57,7 @@ spec fn best_in_group(ranges: Ranges, count: u32, k: Int, size: Int) -> Int {
 
 proof fn grouping_makes_no_difference(ranges: Ranges, count: u32) {
   claim min(best_in_group(ranges, count, 0, 8), best_in_group(ranges, count, 8, 8))
-      == best_of_first(ranges, count, order_count) by {
-    unfold best_of_first(ranges, count, order_count) 16
-    unfold best_in_group(ranges, count, 8, 8) 4
-  }
+    == best_of_first(ranges, count, order_count)
 }
 
 // Whether each group of `size` lanes has the best of those orders, for the areas from i on.
