@@ -154,8 +154,8 @@ rows. A packed file's *frame* is what surrounds its sections.
   signed 32-bit number.
 - The unit that `pack-job` finds for a surface is the most decimals written inside the oval, and no
   point outside changes it.
-- An oval is found empty just when no point of the grid is in the ellipse, and no surface with such
-  an oval is turned into a grid.
+- An oval is found empty just when no point of the grid is in the ellipse, and `pack-job` converts
+  no surface with such an oval. That it names the surface and exits with 2 is only tested.
 - `pack-job` writes nothing until the whole job has been accepted.
 
 **`--unit` rounds no height.**
