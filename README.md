@@ -31,6 +31,9 @@ mistake in the command or a file that can't be read or written, and 3 if the cut
 
 An interrupted run may leave a hidden file beside its output, with `.saving~` in its name.
 
+A file that another program has open for writing is accepted. One that stays half rewritten all the
+while is packed as it stands.
+
 No command writes to its own input. If standard error is the input file, the messages are dropped,
 and the exit code is the same. But a command line that can't be understood has no known input, so
 its complaint goes to standard error, whatever file that is. So may the runtime's, if the limit on
@@ -66,7 +69,8 @@ Text that breaks these rules is refused with its line's number, and nothing is w
 that's cut short after a surface, or inside its last number, can't be told from a whole one.
 
 `--oval-width` and `--oval-height` apply to every surface. If the oval holds no point of one,
-`pack-job` names it, writes nothing and exits with 2. `pack` and `sample` take any oval.
+`pack-job` names it, writes nothing and exits with 2. `pack` and `sample` take any oval. A job
+that an earlier version packed with such an oval has a unit of 1 mm.
 
 `unpack --surface` gives one surface as a raw grid, in its unit. There, an outside point is 0 if
 it's `?`, or isn't a whole number of units that fits. With `--surface`, `cut`, `info` and
@@ -74,7 +78,8 @@ it's `?`, or isn't a whole number of units that fits. With `--surface`, `cut`, `
 has several.
 
 `info` lists the first `JOB=` line's value, and then the surfaces. Each later `JOB=` line whose
-value differs from the previous one's, byte for byte, is listed at its place among them.
+value differs from the previous one's, byte for byte, is listed at its place among them. A value
+is printed as it was written, control characters too.
 
 `unpack --surface --unit` gives the grid in the unit that you name, in millimeters: `1`, `0.1`,
 `0.01` and so on, down to `0.000000001`. With `0.001`, heights of `0.07` and `0.07000` both come out
