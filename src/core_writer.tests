@@ -23,7 +23,7 @@ test "residuals match differences taken one at a time" (surface: model.Surface, 
 // of 0.
 fn write_bump(at: (Int, Int), bump: i32, width: Width, cores: Cores) {
   (all, rows) = (Span { start: 0, end: 24 }, Span { start: 8, end: 16 })
-  grid = Grid.filled_by(Oval.inscribed(24, 16), (x, y) => if (x, y - 8) == at { bump } else { 0 })
+  grid = Grid.filled_by(model.inscribed(24, 16), (x, y) => if (x, y - 8) == at { bump } else { 0 })
   var window = Window(grid.oval, rows), band = Band(24), scratch = List<u8>(), out = BitList {}
   window.move_to(8, (offset, edit raw) => in_memory.read(grid, offset, edit raw))
   band.set(all, Coding { order: Order { across: 0, down: 0 }, width, base: 0 })

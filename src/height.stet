@@ -35,8 +35,6 @@ pub spec fn Heights.at(self, k: Int) -> i32 {
   if 0 <= k < group_size { @lanes[k] } else { 0 }
 }
 
-pub inline fn Heights.get(self, k: Size) -> Height { Height { bits: @lanes[k] } }
-
 pub inline fn Heights.plus(self, other: Heights) -> Heights {
   claim every k in 0..group_size { result.at(k) == @at(k) +% other.at(k) }
 

@@ -1,3 +1,5 @@
+pub fn lane(heights: Heights, k: Size) -> Height { Height { bits: heights.lanes[k] } }
+
 const source: [u8] = embed "height.stet"
 
 // The compiler keeps other modules to this one's operations, so this watches what those are.

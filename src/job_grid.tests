@@ -1,7 +1,9 @@
+import ./model
+
 // In a grid of 4 by 4, just the corners are outside the oval.
 fn converted(rows: [Str]) -> Converted {
   text = "SURFMT=1;R;B;4;4;1;1\n{rows.map(row => "ZZ={row}\n").join("")}"
-  convert(job_text.read(text).surfaces[0].rows, Oval.inscribed(4, 4))
+  convert(job_text.read(text).surfaces[0].rows, model.inscribed(4, 4))
 }
 
 fn with_top(top: Str, others: Str = "1;1;1;1") -> Converted {

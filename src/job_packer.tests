@@ -147,7 +147,7 @@ test "a forged job gives some text or is refused, and never panics" (changes: Li
 
 test "a plainly written surface packs within 5% plus 100 bytes of its raw grid" {
   // With the small oval, the raw grid packs to almost nothing.
-  oval = each(Oval.inscribed(1, 1), Oval.inscribed(61, 47), Oval {
+  oval = each(model.inscribed(1, 1), model.inscribed(61, 47), Oval {
     columns: 9,
     rows: 300,
     width: 2,

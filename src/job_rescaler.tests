@@ -16,7 +16,7 @@ fn outcome_of(packed: [u8], unit: Decimals) -> Outcome {
   :points(grid.from_raw(raw))
 }
 
-// The ticket's rules, worked out from the text alone, by moving each number's point.
+// What --unit should give, worked out from the text alone, by moving each number's point.
 fn plain_outcome(text: Str, oval: Oval, unit: Int) -> Outcome {
   var points = List<i32>()
   for y, line in text.lines()[1..] {
@@ -86,7 +86,7 @@ fn respelled(edit rng: random.Rng, point: Int, decimals: Int, zeros: Int) -> Tex
 
 // In a grid of 4 by 4, just the corners are outside the oval.
 fn with_corner(corner: Str, others: Str) -> List<u8> {
-  text = text_of("RB", Oval.inscribed(4, 4), "\n", (x, y) => {
+  text = text_of("RB", model.inscribed(4, 4), "\n", (x, y) => {
     if x + y == 0 { "{corner}" } else { "{others}" }
   })
 

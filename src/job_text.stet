@@ -80,7 +80,7 @@ pub fn Line.fault(self, take problem: Problem) -> Fault { :at(@number, problem) 
 pub data Header { name: Text, columns: Side, rows: Side, width: [u8], height: [u8] }
 
 const job_prefix = "JOB="
-pub const header_prefix = "SURFMT="
+const header_prefix = "SURFMT="
 pub const row_prefix = "ZZ="
 
 pub fn Header.read(line: [u8]) -> Header fails Problem {

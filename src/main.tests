@@ -12,7 +12,7 @@ fn raw_of(lens: Grid) -> List<u8> {
 }
 
 fn bowl() -> Grid {
-  Grid.filled_by(Oval.inscribed(20, 12), (x, y) => i32(x * x + 3 * y * y))
+  Grid.filled_by(model.inscribed(20, 12), (x, y) => i32(x * x + 3 * y * y))
 }
 
 // Runs a test's commands on a machine that has the bowl, both raw and packed.
@@ -105,7 +105,7 @@ test "a raw file that's rewritten while it's packed is refused, or packed as one
 }
 
 test "a larger lens that's copied over a raw file is never packed in part" with scenarios {
-  larger = Grid.filled_by(Oval.inscribed(30, 16), (x, y) => i32(2 * x * x + y * y))
+  larger = Grid.filled_by(model.inscribed(30, 16), (x, y) => i32(2 * x * x + y * y))
   operation = each(1..=30)
   with_tool(() => {
     (outcome, _) = sim.pause_at_file_operation(
@@ -166,7 +166,7 @@ test "each sample is written, packed and restored" with scenarios {
     expect run_command("sample {design.name} in --columns 250 --rows 150") == CommandResult {}
     expect run_command("pack in packed --columns 250 --rows 150") == CommandResult {}
     expect run_command("unpack packed out") == CommandResult {}
-    expect read_file_bytes("out") == raw_of(samples.lens(design, Oval.inscribed(250, 150)))
+    expect read_file_bytes("out") == raw_of(samples.lens(design, model.inscribed(250, 150)))
   })
 }
 
@@ -297,7 +297,7 @@ test "info lists a job's surfaces" with scenarios {
 
 test "a surface comes out as a raw grid, and is reported on as that grid would be" with scenarios {
   points: List<i32> = [0, 65, 66, 0, 67, 68, 69, 70, 71, 72, 73, 100, 75, 76, 77, 0]
-  left = Grid { oval: Oval.inscribed(4, 4), points }
+  left = Grid { oval: model.inscribed(4, 4), points }
   with_job(() => {
     expect run_command("unpack pair.lens out --surface LB") == CommandResult {}
     expect read_file_bytes("out") == raw_of(left)

@@ -2,7 +2,7 @@
 // types with the real code.
 import random
 import ./grid { Grid }
-import ./oval { Oval }
+import ./oval { Oval, Side }
 import ./regions { Area }
 
 pub type SmallSide = Int where 1 <= it <= 48
@@ -17,6 +17,11 @@ pub fn SmallOval.oval(self) -> Oval {
     width: @width.map(half => 2 * half - 1) else @columns,
     height: @height.map(half => 2 * half) else @rows,
   }
+}
+
+// Returns the oval that touches all four sides of a grid.
+pub fn inscribed(columns: Side, rows: Side) -> Oval {
+  Oval { columns, rows, width: columns, height: rows }
 }
 
 pub fn is_inside(oval: Oval, x: Int, y: Int) -> Bool {
@@ -83,7 +88,7 @@ pub fn Surface.grid(self) -> Grid {
 
 // Returns a surface that's left as plain noise by this order, which therefore suits it best.
 pub fn summed_noise(across: Int, down: Int, noise_bits: NoiseBits) -> Grid {
-  var rng = random.new(1), grid = Grid.filled_by(Oval.inscribed(61, 37), (_, _) => 0)
+  var rng = random.new(1), grid = Grid.filled_by(inscribed(61, 37), (_, _) => 0)
   for y in 3..grid.oval.rows {
     for x in 3..grid.oval.columns {
       height = rng.below(1 << noise_bits) - residual(grid, x, y, across, down)

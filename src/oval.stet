@@ -35,11 +35,6 @@ pub fn Span.overlap(self, other: Span) -> Span {
 // An ellipse of this width and height, centered in a grid. It may be larger than the grid.
 pub data Oval { columns: Side, rows: Side, width: Side, height: Side }
 
-// Returns the oval that touches all four sides of a grid.
-pub fn Oval.inscribed(columns: Side, rows: Side) -> Oval {
-  Oval { columns, rows, width: columns, height: rows }
-}
-
 // The equation of an ellipse, multiplied through so that it needs no division.
 pub spec fn Oval.encloses(self, x: Int, y: Int) -> Bool {
   (across, down) = (2 * x + 1 - @columns, 2 * y + 1 - @rows)

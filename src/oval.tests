@@ -14,7 +14,7 @@ fn drawing(oval: Oval) -> Text {
 }
 
 test "the rim and the core of a small oval" {
-  expect drawing(Oval.inscribed(14, 8)) == """
+  expect drawing(model.inscribed(14, 8)) == """
     ....rrrrrr....
     ..rrrrrrrrrr..
     .rrrrrrrrrrrr.
@@ -50,4 +50,4 @@ test "a row ends in the right place in an oval of any size" (oval: Oval, row: Co
   }
 }
 
-expect Oval.inscribed(max_side, max_side).inside(max_side / 2) == Span { start: 0, end: max_side }
+expect model.inscribed(max_side, max_side).inside(max_side / 2) == Span { start: 0, end: max_side }

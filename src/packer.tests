@@ -54,14 +54,14 @@ test "a plain packer writes the same bytes" (surface: model.Surface) {
 }
 
 test "a plain packer writes the same bytes for lenses, in nanometers and in micrometers" {
-  (lens, unit) = (samples.lens(each(Design.all), Oval.inscribed(101, 75)), each(1, 1000))
+  (lens, unit) = (samples.lens(each(Design.all), model.inscribed(101, 75)), each(1, 1000))
   grid = Grid { ..lens, points: lens.points.map(height => height / i32(unit)) }
   expect in_memory.pack(grid) == plain_writer.pack(grid)
 }
 
 test "a plain packer writes the same bytes for a long, rough lens with litter outside it" {
   set_time_limit(120s)
-  oval = each(Oval.inscribed(299, 30), Oval { columns: 30, rows: 299, width: 25, height: 260 })
+  oval = each(model.inscribed(299, 30), Oval { columns: 30, rows: 299, width: 25, height: 260 })
   var rng = random.new(1)
   grid = Grid.filled_by(oval, (x, y) => {
     noise_bits = if model.is_inside(oval, x, y) {
@@ -82,7 +82,7 @@ test "the size of the jobs makes no difference" (surface: model.Surface) {
 }
 
 test "a grid that's too wide for its window to hold at once" {
-  grid = samples.lens(:bifocal, Oval.inscribed(each(701, 1031), 35))
+  grid = samples.lens(:bifocal, model.inscribed(each(701, 1031), 35))
   expect plain_reader.unpack(in_memory.pack(grid, job_rows: 35)) == grid
 }
 
@@ -108,7 +108,7 @@ fn pack_flickering(grids: [Grid; 2], turns: Size) -> List<u8> {
 }
 
 fn slope(bump: fn(Int, Int) -> Int) -> Grid {
-  Grid.filled_by(Oval.inscribed(40, 24), (x, y) => i32(900 * y + (x * y) % 7 + bump(x, y)))
+  Grid.filled_by(model.inscribed(40, 24), (x, y) => i32(900 * y + (x * y) % 7 + bump(x, y)))
 }
 
 test "a grid that changes between any two reads is refused, or packed as one lens" {

@@ -45,7 +45,7 @@ test "every split pays, and no other tree is smaller" (surface: model.Surface) {
 }
 
 test "a paraboloid is one region, with nothing left of its heights" {
-  bowl = Grid.filled_by(Oval.inscribed(256, 192), (x, y) => i32(5 * x * x + 7 * y * y))
+  bowl = Grid.filled_by(model.inscribed(256, 192), (x, y) => i32(5 * x * x + 7 * y * y))
   expect plan_of(bowl).tree
     == :whole(Coding { order: Order { across: 0, down: 3 }, width: 0, base: 0 })
 }

@@ -33,7 +33,7 @@ test "a tree reads back the same" (small: model.SmallOval, seed: u16) {
 }
 
 test "a tree that splits a single cell is refused" {
-  expect read_tree(Area.of_grid(Oval.inscribed(65_535, 65_535)), [0xff; 100], (_, _) => {}) is none
+  expect read_tree(Area.of_grid(model.inscribed(65_535, 65_535)), [0xff; 100], (_, _) => {}) is none
 }
 
 test "a sweep gives each point to the one region that holds it" (

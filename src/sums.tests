@@ -18,8 +18,8 @@ test "a group is summed as its points would be, one at a time" (
   for residuals in groups {
     values = together.add(times, residuals)
     for k in 0..group_size {
-      singly = singly.add(times, residuals.get(k))
-      expect values.get(k) == singly.value
+      singly = singly.add(times, height.lane(residuals, k))
+      expect height.lane(values, k) == singly.value
     }
   }
 }

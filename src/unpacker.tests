@@ -21,7 +21,7 @@ test "every point comes back" (surface: model.Surface) {
 
 test "heights come back when every difference overflows" {
   (columns, rows) = (each(1, 2, 3, 4, 5, 8, 9, 16, 17, 41), each(1, 2, 3, 4, 5, 8, 9, 16, 17, 41))
-  grid = Grid.filled_by(Oval.inscribed(columns, rows), (x, y) => {
+  grid = Grid.filled_by(model.inscribed(columns, rows), (x, y) => {
     [i32.min_value(), i32.max_value(), -2, 1][(x + y) % 2 + 2 * Int(x * y % 7 == 3)]
   })
 
@@ -29,7 +29,7 @@ test "heights come back when every difference overflows" {
 }
 
 test "a smooth surface that wraps around is still small" {
-  grid = Grid.filled_by(Oval.inscribed(64, 48), (x, y) => i32.wrap(99_999_989 * (x * x + y * y)))
+  grid = Grid.filled_by(model.inscribed(64, 48), (x, y) => i32.wrap(99_999_989 * (x * x + y * y)))
   packed = pack(grid)
   expect container.open(packed).core.size == 3
   expect round_trip(grid) == grid.points
