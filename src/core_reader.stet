@@ -11,6 +11,10 @@ import ./regions { Area, cell_size }
 import ./sums { Above, GroupSums, Sums }
 import ./sweep { Sweep }
 
+// Codes are aligned a whole number of vectors at a time, so that no slower loop has to finish them.
+// The extra bytes fit in `group_padding`, and are never taken as codes.
+const vector_size = 32
+
 pub type CoreReader {
   // The core section, and how many of its bits have been read.
   section: [u8],
@@ -227,7 +231,7 @@ inline fn CoreReader.read_cells(edit self, cells: Span, above: Above, edit row: 
     @curves.is_same_outside(old @curves, start, end)
 
   size = @band.bytes_per_row(cells)
-  edit codes = @aligned[..size.round_up(32)]
+  edit codes = @aligned[..size.round_up(vector_size)]
   coding.align(@section, @position, edit codes)
   proof coding.same_bits_give_same_codes(@aligned, 0, 8 * size, @section, @position)
   proof codes_are_in_order(@band, start, end)

@@ -115,7 +115,7 @@ simd fn write_cells(
   stride: Size,
   edit out: [u8],
 ) -> Bool {
-  require band.has(cells.end), stride < 1 << 20
+  require band.has(cells.end)
   spec start = cells.start * cell_size
   spec end = cells.end * cell_size
   proved require band.has_runs()

@@ -34,7 +34,7 @@ pub inline fn Strips.count(self) -> Size { @cells() + @halves.size }
 // in 16 bits each: from the top, 9 for the base, 4 for the order and 3 for the width or the split.
 type Table = short(List<i16>) | long(heads: List<Head>, bases: List<i32>)
 
-const max_short_width = 5
+const max_short_width = 5  // 6 and 7 stand for the two splits.
 const short_base_limit = 1 << 8
 
 // A band's table, and the same for the two halves of the band, if it has any.
@@ -89,6 +89,9 @@ inline fn shortened(head: Head, base: i32) -> (i16, Bool) {
 
 inline fn lengthened(step: i16) -> (Head, i32) {
   (order, width) = (u16.wrap(step) / 8 % 16, u16.wrap(step) % 8)
+
+  // A split's head ends in one of the two largest widths, 62 or 63. Only its low three bits were
+  // kept, as 6 or 7, so this puts the high three back.
   full_width = if width > max_short_width { width + (head_widths - 8) } else { width }
   (order * head_widths + full_width, step >> 7)
 }
