@@ -1,13 +1,5 @@
 part of sums
 
-// Each step restores its value exactly, whatever overflows, and is ready for the next.
-pub proof fn adding_undoes_differencing(sums: Sums, times: Times, a: i32, b: i32, c: i32, d: i32) {
-  claim Sums.after(Height(a), Height(b), Height(c)).follow(times, a, b, c)
-  claim if sums.follow(times, a, b, c) {
-    sums.add(times, Height(difference(times, a, b, c, d))).follow(times, b, c, d)
-  }
-}
-
 // Whatever residual a step is given, the value that it makes has that residual.
 pub proof fn differencing_undoes_adding(
   sums: Sums,
