@@ -204,7 +204,7 @@ base before it becomes a height.
   - fetching the right rows and cores for each band
   - pairing each area with its real halves, so that no other tree of halves is smaller
   - walking the tree in the same order on both sides, and giving each cell its region's coding
-  - joining the jobs' output, and sealing it with its checksum
+  - joining the shares' output, and sealing it with its checksum
   - starting each reader at its own section, and writing the restored rows out.
 - That changing the points outside the oval changes nothing in a whole file's rim or core, on sides
   of up to 65,535.

@@ -9,12 +9,12 @@ pub fn read(grid: Grid, at: Size, edit raw: [u8]) {
   raw.copy_from(raw_of(grid.points[at / bytes_per_point..][..raw.size / bytes_per_point]))
 }
 
-// The jobs are small, so that even a small grid has several.
-pub fn pack(grid: Grid, job_rows: Size = 24) -> List<u8> {
-  jobs = regions.pieces(Area.of_grid(grid.oval).rows, job_rows)
+// The shares are small, so that even a small grid has several.
+pub fn pack(grid: Grid, share_rows: Size = 24) -> List<u8> {
+  shares = regions.pieces(Area.of_grid(grid.oval).rows, share_rows)
   packer.pack(
     grid.oval,
-    jobs,
+    shares,
     (at, edit raw) => read(grid, at, edit raw),
     List<u8>(),
     (edit out, bytes) => out.extend(bytes),
@@ -24,6 +24,6 @@ pub fn pack(grid: Grid, job_rows: Size = 24) -> List<u8> {
 }
 
 pub fn plan(grid: Grid) -> Plan {
-  jobs = regions.pieces(Area.of_grid(grid.oval).rows, 24)
-  packer.first_pass(grid.oval, jobs, (at, edit raw) => read(grid, at, edit raw)).plan
+  shares = regions.pieces(Area.of_grid(grid.oval).rows, 24)
+  packer.first_pass(grid.oval, shares, (at, edit raw) => read(grid, at, edit raw)).plan
 }

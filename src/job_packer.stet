@@ -55,7 +55,7 @@ fn put_surface(edit out: List<u8>, surface: Surface, oval: Oval) {
 fn pack_grid(raw: [u8], oval: Oval) -> List<u8> {
   packer.pack(
     oval,
-    packer.jobs_for(oval),
+    packer.shares_for(oval),
     (at, edit into) => into.copy_from(raw[at..at + into.size]),
     List<u8>(),
     (edit out, bytes) => out.extend(bytes),

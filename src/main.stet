@@ -1,7 +1,7 @@
 // The lenspack command. Only this module uses files.
 import cli
 import clock { FineClock }
-import cores
+import cores as processors
 import exec { Exec }
 import file_changes
 import io
@@ -135,9 +135,9 @@ fn Shape.oval(self) -> Oval {
 // Here and below, a path of none means standard input or output.
 fn pack(input: Path?, output: Path?, oval: Oval) {
   raw = Raw.open(input, oval)
-  if oval.columns * oval.rows < min_parallel_points { cores.at_most(1) }
+  if oval.columns * oval.rows < min_parallel_points { processors.at_most(1) }
 
-  // Other cores can write to a file as the codes are made, but not to a pipe.
+  // Other processors can write to a file as the codes are made, but not to a pipe.
   if output is some(path) and is_file_or_free(path) {
     file_changes.save_by_writer(path, (edit out) => {
       out = raw.pack(oval, out.take(), (edit writer, bytes) => writer.add(bytes))
@@ -176,10 +176,10 @@ fn Raw.pack<S: Owned>(
   take sink: S,
   add: concurrent fn(edit S, [u8]) fails io.Error,
 ) -> S {
-  jobs = packer.jobs_for(oval)
+  shares = packer.shares_for(oval)
   filled = packer.pack(
     oval,
-    jobs,
+    shares,
     (at, edit into) => @read(at, edit into),
     sink,
     add,

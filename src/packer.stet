@@ -1,9 +1,10 @@
 // Packs a raw grid, which it reads twice: once to plan the regions, and once to write their codes.
-// In each pass the cores share jobs, and each job reads its own rows and the three above them.
+// The rows are divided into *shares*, so that several processors can work at once. In each pass,
+// a share reads its own rows and the three above them.
 //
 // Residuals of one lens, summed from the heights of another, would give heights that neither had.
 // So all the readings of a row have to agree.
-import cores
+import cores as processors  // Elsewhere, a core is part of the oval.
 import cursor/low_bits
 import ./band { Band }
 import ./bit_list { BitList }
@@ -20,26 +21,26 @@ import ./steps { Plan, Strips, Walker }
 import ./sweep { Sweep }
 import ./window { Changed, Fingerprint, Window }
 
-// A job has up to this many points, or this many rows if that's more.
-const job_points = 1 << 18
-const job_rows = 128
+// A share has up to this many points, or this many rows if that's more.
+const share_points = 1 << 18
+const share_rows = 128
 
 const no_core = Span { start: 0, end: 0 }
 
-// Divides a grid's rows into jobs. Any other pieces from halving them give the same packed file.
-pub fn jobs_for(oval: Oval) -> List<Piece> {
-  regions.pieces(Area.of_grid(oval).rows, max(job_points / oval.columns, job_rows))
+// Divides a grid's rows into shares. Any other pieces from halving them give the same packed file.
+pub fn shares_for(oval: Oval) -> List<Piece> {
+  regions.pieces(Area.of_grid(oval).rows, max(share_points / oval.columns, share_rows))
 }
 
 // `read` fills a buffer from an offset in the raw grid, and `add` adds packed bytes to the sink.
 pub fn pack<S: Owned, E: Copy>(
   oval: Oval,
-  jobs: [Piece],
+  shares: [Piece],
   read: concurrent fn(Size, edit [u8]) fails E,
   take sink: S,
   add: concurrent fn(edit S, [u8]) fails E,
 ) -> S {
-  FirstPass { plan, front, fingerprints } = first_pass(oval, jobs, read)
+  FirstPass { plan, front, fingerprints } = first_pass(oval, shares, read)
   for i in 1..fingerprints.size {
     if fingerprints[i].above != fingerprints[i - 1].last { fail Changed {} }
   }
@@ -49,8 +50,8 @@ pub fn pack<S: Owned, E: Copy>(
   add(edit sink, front)
 
   var parts: List<Part> = [:tree]
-  for i, job in jobs { parts.push(:codes(job.span, fingerprints[i])) }
-  var output = cores.fold(
+  for i, share in shares { parts.push(:codes(share.span, fingerprints[i])) }
+  var output = processors.fold(
     parts,
     :in_order,
     Output { sink, seal },
@@ -85,24 +86,24 @@ fn Output.drain<S, E>(edit self, add: fn(edit S, [u8]) fails E) {
   })
 }
 
-// What the first pass finds in one job's rows, and in all the rows so far.
+// What the first pass finds in one share's rows, and in all the rows so far.
 data Finding { band: Solved, joins: u8, runs: outside.Writer, rim: List<u8>, read: Fingerprint }
 data Findings { planner: Planner, runs: outside.Writer, rim: List<u8>, read: List<Fingerprint> }
 
-// `front` is the packed file as far as its core section, and there's a fingerprint for each job.
+// `front` is the packed file as far as its core section, and there's a fingerprint for each share.
 pub data FirstPass { plan: Plan, front: List<u8>, fingerprints: List<Fingerprint> }
 
 pub fn first_pass<E: Copy>(
   oval: Oval,
-  jobs: [Piece],
+  shares: [Piece],
   read: concurrent fn(Size, edit [u8]) fails E,
 ) -> FirstPass {
   strips = Strips(oval.columns)
-  var all = cores.fold(
-    jobs,
+  var all = processors.fold(
+    shares,
     :in_order,
     Findings { planner: Planner(strips), runs: outside.Writer(), rim: [], read: [] },
-    job => examine(oval, job, Planner(strips), read),
+    share => examine(oval, share, Planner(strips), read),
     (edit so_far, take found) => {
       so_far.runs.append(found.runs)
       so_far.rim.extend(found.rim)
@@ -118,13 +119,13 @@ pub fn first_pass<E: Copy>(
 
 fn examine<E>(
   oval: Oval,
-  job: Piece,
+  share: Piece,
   take planner: Planner,
   read: fn(Size, edit [u8]) fails E,
 ) -> Finding {
-  var window = Window(oval, job.span), outline = Outline(oval, job.span.start)
+  var window = Window(oval, share.span), outline = Outline(oval, share.span.start)
   var runs = outside.Writer(), rim_bytes = List<u8>()
-  for band in regions.pieces(job.span, cell_size) {
+  for band in regions.pieces(share.span, cell_size) {
     window.move_to(band.span.start, read)
     rows = window.band(band.span.start)
     var spans = [no_core; cell_size]
@@ -141,7 +142,7 @@ fn examine<E>(
 
   Finding {
     band: planner.finish(),
-    joins: job.joins,
+    joins: share.joins,
     runs,
     rim: rim_bytes,
     read: window.fingerprint(),

@@ -76,14 +76,14 @@ test "a plain packer writes the same bytes for a long, rough lens with litter ou
   expect in_memory.pack(grid) == plain_writer.pack(grid)
 }
 
-test "the size of the jobs makes no difference" (surface: model.Surface) {
+test "the size of the shares makes no difference" (surface: model.Surface) {
   grid = surface.enlarged().grid()
-  expect in_memory.pack(grid, job_rows: each(8, 16, 48)) == in_memory.pack(grid)
+  expect in_memory.pack(grid, share_rows: each(8, 16, 48)) == in_memory.pack(grid)
 }
 
 test "a grid that's too wide for its window to hold at once" {
   grid = samples.lens(:bifocal, model.inscribed(each(701, 1031), 35))
-  expect plain_reader.unpack(in_memory.pack(grid, job_rows: 35)) == grid
+  expect plain_reader.unpack(in_memory.pack(grid, share_rows: 35)) == grid
 }
 
 // A raw file with no modification time. Each bit of `turns` says which of two grids a read finds.
@@ -93,7 +93,7 @@ fn Flicker.next(edit self) -> Size { replace(edit @turns, @turns / 2) % 2 }
 
 shared port Turns = Flicker { next }
 
-// There are three jobs, and each reads once in each pass.
+// There are three shares, and each reads once in each pass.
 fn pack_flickering(grids: [Grid; 2], turns: Size) -> List<u8> {
   oval = grids[0].oval
   with Turns = Flicker { turns } {
@@ -112,7 +112,7 @@ fn slope(bump: fn(Int, Int) -> Int) -> Grid {
 }
 
 test "a grid that changes between any two reads is refused, or packed as one lens" {
-  // A new surface, a new level, and one new point: above a job, within one, and outside the oval.
+  // A new surface, a new level, and one new point: above a share, within one, and outside the oval.
   other = each(
     slope((x, y) => (x * 7 + y).pow(3) % 1009),
     slope((_, _) => 1000),
@@ -130,12 +130,12 @@ test "a grid that changes between any two reads is refused, or packed as one len
   expect grids.any(grid => packed == in_memory.pack(grid))
 }
 
-test "a job that always finds other rows above it than the job before did is refused" {
+test "a share that always finds other rows above it than the share before did is refused" {
   (grid, raised) = (slope((_, _) => 0), slope((_, y) => y * y))
-  jobs = regions.pieces(Area.of_grid(grid.oval).rows, 16)
+  shares = regions.pieces(Area.of_grid(grid.oval).rows, 16)
   expect pack(
     grid.oval,
-    jobs,
+    shares,
     (at, edit raw) => in_memory.read(if at == 0 { grid } else { raised }, at, edit raw),
     List<u8>(),
     (edit out, bytes) => out.extend(bytes),

@@ -121,17 +121,17 @@ pub fn Rows.raw(self, y: Coordinate) -> [u8] { @d.chunk(max_order + y % cell_siz
 pub type Window {
   bytes: List<u8>,
   stride: Stride,
-  // How many rows it can hold, which ones it does, and where its job's rows end.
+  // How many rows it can hold, which ones it does, and where its share's rows end.
   capacity: Size,
   held: Span = Span { start: 0, end: 0 },
   end: Coordinate,
-  // Checksums of the three rows above its job, and of all that it has read.
+  // Checksums of the three rows above its share, and of all that it has read.
   above: u32 = 0,
   all: u32 = 0,
 }
 
-// Tells whether two readings of the same rows agreed. `last` covers a job's last three rows, which
-// are those `above` the next job.
+// Tells whether two readings of the same rows agreed. `last` covers a share's last three rows,
+// which are those `above` the next share.
 pub data Fingerprint { above: u32, all: u32, last: u32 }
 
 // The raw grid wasn't the same each time that it was read.
@@ -165,7 +165,7 @@ pub fn Window.move_to<E>(edit self, y: Coordinate, read: fn(Size, edit [u8]) fai
   @held = Span { start: y, end }
 }
 
-// Call this once the window has moved down all its job's rows.
+// Call this once the window has moved down all its share's rows.
 pub fn Window.fingerprint(self) -> Fingerprint {
   last_rows = @bytes[margin * bytes_per_point + @held.size() * @stride..][..max_order * @stride]
   Fingerprint { above: @above, all: @all, last: crc.crc32(0, last_rows) }

@@ -11,10 +11,10 @@ for case in toric:325677733 progressive:3456355372 bifocal:1055607999; do
   "$PROGRAM" pack in.raw packed.lens $shape
   "$PROGRAM" unpack packed.lens - | cmp - in.raw
 
-  # The bytes are the same from a file or a pipe, and however many cores share the work.
+  # The bytes are the same from a file or a pipe, and however many processors share the work.
   [ "$(cksum < packed.lens | cut -d ' ' -f 1)" = "${case#*:}" ]
-  for cores in 1 7; do
-    cat in.raw | STET_CORES=$cores "$PROGRAM" pack - - $shape | cmp - packed.lens
+  for processors in 1 7; do
+    cat in.raw | STET_CORES=$processors "$PROGRAM" pack - - $shape | cmp - packed.lens
   done
 
   # The raw grid is 24,640,000 bytes.
