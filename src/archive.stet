@@ -1,11 +1,11 @@
 // A packed file of either kind, and the lens in it that a command is about.
 import ./container { Damaged, Sections, checksum_size }
-import ./job_container { Job, Surface }
+import ./job_container { PackedJob, PackedSurface }
 
 // `size` is what it takes as a file of its own.
 pub data Lens { sections: Sections, size: Size }
 
-pub type Archive = lens(Lens) | job(Job)
+pub type Archive = lens(Lens) | job(PackedJob)
 
 pub fn open(packed: [u8]) -> Archive fails Damaged {
   // Only a file whose checksum is right is ever opened.
@@ -39,13 +39,13 @@ pub fn Archive.choose(self, name: Text?) -> Lens fails BadSurface {
 }
 
 // Returns the surface that --unit is for. It has to be named, even if it's the only one.
-pub fn Archive.choose_for_unit(self, name: Text?) -> read Surface fails BadSurface {
+pub fn Archive.choose_for_unit(self, name: Text?) -> read PackedSurface fails BadSurface {
   :job(job) = self else fail :no_unit
   if name is none { fail :needed(names_in(job)) }
   job.surfaces[position_of(name, names_in(job))]
 }
 
-fn names_in(job: Job) -> List<Text> { job.surfaces.map(surface => surface.header.name) }
+fn names_in(job: PackedJob) -> List<Text> { job.surfaces.map(surface => surface.header.name) }
 
 fn position_of(name: Text?, take names: List<Text>) -> Int fails BadSurface {
   if name is some(wanted) { return names.find(wanted) else fail :unknown(names) }

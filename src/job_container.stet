@@ -25,10 +25,10 @@ pub data Parts {
   lens: [u8],
 }
 
-pub data Surface { parts: Parts, header: Header, sections: Sections }
+pub data PackedSurface { parts: Parts, header: Header, sections: Sections }
 
 // `after` has the lines that follow the last surface.
-pub data Job { surfaces: List<Surface>, after: [u8] }
+pub data PackedJob { surfaces: List<PackedSurface>, after: [u8] }
 
 pub fn front(surface_count: u8) -> List<u8> { concat([magic, [version, surface_count]]) }
 
@@ -48,7 +48,7 @@ pub fn finish(edit out: List<u8>, after: [u8]) {
 pub fn is_job(packed: [u8]) -> Bool { packed.starts_with(magic) }
 
 // Checks the checksum and every surface's frame, but unpacks nothing.
-pub fn open(packed: [u8]) -> Job fails Damaged {
+pub fn open(packed: [u8]) -> PackedJob fails Damaged {
   // Only a job whose checksum is right is ever opened.
   claim if succeeds {
     packed.le32(packed.size - 4) == crc.crc32(0, packed[..packed.size - 4])
@@ -60,8 +60,8 @@ pub fn open(packed: [u8]) -> Job fails Damaged {
   read_job(body) catch cursor.Error(_) { fail :malformed }
 }
 
-fn read_job(body: [u8]) -> Job {
-  var input = cursor.new(body), surfaces = List<Surface>()
+fn read_job(body: [u8]) -> PackedJob {
+  var input = cursor.new(body), surfaces = List<PackedSurface>()
   _ = input.bytes(magic.size)
   if input.u8() != version { fail Damaged.unknown_version }
 
@@ -73,10 +73,10 @@ fn read_job(body: [u8]) -> Job {
 
   after = input.length_prefixed()
   if surfaces.is_empty() or not input.is_at_end() { fail Damaged.malformed }
-  Job { surfaces, after }
+  PackedJob { surfaces, after }
 }
 
-fn read_surface(edit input: Cursor) -> Surface {
+fn read_surface(edit input: Cursor) -> PackedSurface {
   unit = Decimals.of(input.u8()) else fail Damaged.malformed
   min_decimals = input.u8()
   if min_decimals > unit { fail Damaged.malformed }
@@ -96,5 +96,5 @@ fn read_surface(edit input: Cursor) -> Surface {
     fail Damaged.malformed
   }
 
-  Surface { parts, header, sections }
+  PackedSurface { parts, header, sections }
 }

@@ -30,10 +30,10 @@ pub fn text_of(name: Str, oval: Oval, ending: Str, height: fn(Int, Int) -> Text)
 }
 
 // `litter` decides only what's outside the oval.
-pub data Surface { heights: model.Surface, unit: Decimals, litter: u16 }
+pub data SpelledSurface { heights: model.Surface, unit: Decimals, litter: u16 }
 
 // Returns a surface's text, in every kind of spelling, and the raw grid that it stands for.
-pub fn Surface.written(self, name: Str, oval: Oval) -> (Text, Grid) {
+pub fn SpelledSurface.written(self, name: Str, oval: Oval) -> (Text, Grid) {
   var rng = random.new(@heights.seed), litter = random.new(@litter)
   var points = List<i32>(), has_unit = false
   (source, unit) = (@heights.grid(), @unit)

@@ -2,7 +2,7 @@
 import ./container { checksum_size }
 import ./job_container { Parts }
 import ./job_grid
-import ./job_text { Fault, Surface }
+import ./job_text { Fault, SurfaceText }
 import ./job_unpacker
 import ./oval { Oval, Side }
 import ./packer
@@ -31,7 +31,7 @@ pub fn pack(text: [u8], oval_width: Side?, oval_height: Side?) -> List<u8> fails
   out
 }
 
-fn put_surface(edit out: List<u8>, surface: Surface, oval: Oval) {
+fn put_surface(edit out: List<u8>, surface: SurfaceText, oval: Oval) {
   if oval.is_empty() { fail EmptyOval { name: surface.header.name } }
 
   var writer = repeats.Writer()

@@ -13,7 +13,7 @@ fn unpacked(packed: [u8]) -> List<u8> {
 }
 
 // The bytes are made into other lines, which come before the surface.
-data Entry { surface: job_model.Surface, other: List<u8> }
+data Entry { surface: job_model.SpelledSurface, other: List<u8> }
 
 type Entries = List<Entry> where 1 <= it.size <= 4
 
@@ -51,12 +51,12 @@ test "a job comes back byte for byte, and each surface is packed as its raw grid
 }
 
 test "what's outside the oval changes neither the unit nor what's stored for the inside" (
-  surface: job_model.Surface,
+  surface: job_model.SpelledSurface,
   litter: u16,
 ) {
   oval = surface.heights.shape.oval()
   if model.is_empty(oval) { return }  // Such a job is refused.
-  packed = [surface, job_model.Surface { ..surface, litter }].map(version => {
+  packed = [surface, job_model.SpelledSurface { ..surface, litter }].map(version => {
     pack(version.written("RB", oval).0, oval.width, oval.height)
   })
 

@@ -1,7 +1,7 @@
 // Gives a job's surface as a raw grid in a chosen unit, a row at a time.
 import ./container { Damaged }
 import ./grid { bytes_per_point, point_at, set_point, stored_point }
-import ./job_container { Surface }
+import ./job_container { PackedSurface }
 import ./job_unpacker { next_of }
 import ./numbers { Decimals, rescale }
 import ./oval { Span }
@@ -18,7 +18,7 @@ pub fn Misfit.message(self) -> Text {
 }
 
 // Fails if `write_raw` would meet a misfit, so that no part of such a lens need be written.
-pub fn check(surface: Surface, unit: Decimals) {
+pub fn check(surface: PackedSurface, unit: Decimals) {
   (own_unit, oval) = (surface.parts.style.unit, surface.sections.oval)
   if unit == own_unit { return }
 
@@ -30,7 +30,7 @@ pub fn check(surface: Surface, unit: Decimals) {
   }
 }
 
-pub fn write_raw<E>(surface: Surface, unit: Decimals, add: fn([u8]) fails E) {
+pub fn write_raw<E>(surface: PackedSurface, unit: Decimals, add: fn([u8]) fails E) {
   (own_unit, oval) = (surface.parts.style.unit, surface.sections.oval)
   var unpacker = Unpacker(surface.sections), outside = repeats.Reader(surface.parts.outside)
   var row = List.filled(oval.columns * bytes_per_point, u8(0))

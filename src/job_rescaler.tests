@@ -38,7 +38,7 @@ fn plain_point(height: Str, unit: Int) -> i32? {
 }
 
 test "any surface gives what its text says in any unit, or its first misfit is named" (
-  surface: job_model.Surface,
+  surface: job_model.SpelledSurface,
 ) {
   oval = surface.heights.shape.oval()
   if model.is_empty(oval) { return }  // Such a job is refused.
@@ -128,6 +128,10 @@ test "too few or too many spellings outside the oval are refused" {
   packed = with_corner("1", "1")
   surface = job_container.open(packed).surfaces[0]
   runs: List<u8> = [each(3, 5), 0]
-  forged = Surface { ..surface, parts: job_container.Parts { ..surface.parts, outside: runs } }
+  forged = PackedSurface {
+    ..surface,
+    parts: job_container.Parts { ..surface.parts, outside: runs },
+  }
+
   expect write_raw(forged, 3, _ => {}) fails Damaged.malformed
 }

@@ -105,13 +105,13 @@ pub fn Header.read(line: [u8]) -> Header fails Problem {
 fn read_side(field: [u8]) -> Side? { Side.of(try field.parse_digits(10)) }
 
 // `before` has the other lines since the last surface, and `start` is the SURFMT= line.
-pub data Surface { before: [u8], start: Line, header: Header, rows: List<Line> }
+pub data SurfaceText { before: [u8], start: Line, header: Header, rows: List<Line> }
 
 // `after` has the lines that follow the last surface.
-pub data Job { surfaces: List<Surface>, after: [u8] }
+pub data JobText { surfaces: List<SurfaceText>, after: [u8] }
 
-pub fn read(text: [u8]) -> Job fails Fault {
-  var lines = Lines { rest: text }, surfaces = List<Surface>(), after = text
+pub fn read(text: [u8]) -> JobText fails Fault {
+  var lines = Lines { rest: text }, surfaces = List<SurfaceText>(), after = text
   while lines.next() is some(line) {
     if line.text.starts_with(row_prefix) { fail line.fault(:stray_row) }
     if not line.text.starts_with(header_prefix) { continue }
@@ -128,12 +128,12 @@ pub fn read(text: [u8]) -> Job fails Fault {
     }
 
     if rows.size < header.rows { fail line.fault(:missing_rows(rows.size, header.rows)) }
-    surfaces.push(Surface { before, start: line, header, rows })
+    surfaces.push(SurfaceText { before, start: line, header, rows })
     after = lines.rest
   }
 
   if surfaces.is_empty() { fail :no_surface }
-  Job { surfaces, after }
+  JobText { surfaces, after }
 }
 
 // Gives the value of each JOB= line in turn.

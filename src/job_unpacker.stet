@@ -1,17 +1,17 @@
 // Gives a packed job's text back, a row at a time.
 import ./container { Damaged }
 import ./grid { point_at }
-import ./job_container { Job, Surface }
+import ./job_container { PackedJob, PackedSurface }
 import ./job_text { row_prefix }
 import ./repeats
 import ./unpacker { Unpacker }
 
-pub fn write_text<E>(job: Job, add: fn([u8]) fails E) {
+pub fn write_text<E>(job: PackedJob, add: fn([u8]) fails E) {
   for surface in job.surfaces { write_surface(surface, add) }
   add(job.after)
 }
 
-fn write_surface<E>(surface: Surface, add: fn([u8]) fails E) {
+fn write_surface<E>(surface: PackedSurface, add: fn([u8]) fails E) {
   (parts, oval) = (surface.parts, surface.sections.oval)
   var unpacker = Unpacker(surface.sections), endings = repeats.Reader(parts.endings)
   var inside = repeats.Reader(parts.inside), outside = repeats.Reader(parts.outside)

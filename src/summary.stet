@@ -5,7 +5,7 @@ import ./coding { Coding }
 import ./container { Damaged, Sections }
 import ./differences { Order, order_count }
 import ./grid
-import ./job_container { Job }
+import ./job_container { PackedJob }
 import ./job_text { Header, JobNumbers }
 import ./numbers
 import ./oval { RowShape }
@@ -13,7 +13,7 @@ import ./regions { Area, Region, read_tree }
 
 // Lists the first job number at the top, and each change of it at its place among the surfaces.
 // Returns bytes, since a job's number may not be UTF-8.
-pub fn job_overview(job: Job) -> List<u8> {
+pub fn job_overview(job: PackedJob) -> List<u8> {
   var out = List<u8>(), texts = job.surfaces.map(surface => surface.parts.before)
   texts.push(job.after)
   var previous: [u8]? = none
