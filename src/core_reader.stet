@@ -2,7 +2,7 @@
 part proofs/core_reader
 
 import cursor/low_bits
-import ./band { Band, cell_is_evenly_spaced, codes_are_in_order }
+import ./band_codings { BandCodings, cell_is_evenly_spaced, codes_are_in_order }
 import ./coding { group_padding, read_narrow, read_one, read_wide }
 import ./grid { bytes_per_point }
 import ./height { Height, Heights, Row }
@@ -20,7 +20,7 @@ pub type CoreReader {
   section: [u8],
   position: Size,
   sweep: Sweep,
-  band: Band,
+  band: BandCodings,
   // The codes of one row's whole cells, shifted so that each cell's begin on a byte.
   aligned: List<u8>,
   // With its height in the row above, these are the sums that run down each column.
@@ -44,7 +44,7 @@ pub fn CoreReader.open(oval: Oval, section: [u8]) -> CoreReader? {
     section,
     position,
     sweep,
-    band: Band(oval.columns),
+    band: BandCodings(oval.columns),
     aligned: List.filled(oval.columns * bytes_per_point + group_padding, 0),
     slopes: Row(oval.columns),
     curves: Row(oval.columns),
@@ -124,7 +124,7 @@ inline fn CoreReader.start_row(edit self, y: Coordinate, core: Span, above: Abov
 
 // Whether the sums down these columns are ready for the row after a, b and c.
 spec fn columns_follow(
-  band: Band,
+  band: BandCodings,
   slopes: Row,
   curves: Row,
   start: Int,
@@ -140,7 +140,7 @@ spec fn columns_follow(
 
 // Whether these columns of a row have the residuals that are stored for them.
 pub spec fn is_restored(
-  band: Band,
+  band: BandCodings,
   codes: [u8],
   origin: Int,
   start: Int,
@@ -241,7 +241,7 @@ inline fn CoreReader.read_cells(edit self, cells: Span, above: Above, edit row: 
 
 // Restores one row of some whole cells, with a point in each lane.
 simd fn restore_cells(
-  band: Band,
+  band: BandCodings,
   cells: Span,
   codes: [u8],
   above: Above,

@@ -1,10 +1,10 @@
-// Writes the codes of the oval's core, a band of cells at a time.
+// Writes the codes of the oval's core, a band at a time.
 //
 // A cell at the oval's edge is coded whole, with zeros for its points that aren't in the core. Then
 // only the codes of core points are copied out.
 part proofs/core_writer
 
-import ./band { Band, cell_is_evenly_spaced, codes_are_in_order }
+import ./band_codings { BandCodings, cell_is_evenly_spaced, codes_are_in_order }
 import ./bit_list { BitList }
 import ./coding { Group, Width, code_at, group_padding, masked, same_bits, same_bytes }
 import ./differences { Order, Times }
@@ -20,12 +20,12 @@ import ./window { Changed, Rows, once_down }
 type Cell = [Group; cell_size]
 
 // A point's residual, by the order of its cell.
-spec fn residual_in(band: Band, rows: Rows, row: Int, x: Int) -> i32 {
+spec fn residual_in(band: BandCodings, rows: Rows, row: Int, x: Int) -> i32 {
   rows.residual(row, x, band.across_at(x / cell_size), band.down_at(x / cell_size))
 }
 
 // Whether the code of each core point from `start` up to `end` fits the width of its cell.
-spec fn all_fit(band: Band, rows: Rows, cores: Cores, start: Int, end: Int) -> Bool {
+spec fn all_fit(band: BandCodings, rows: Rows, cores: Cores, start: Int, end: Int) -> Bool {
   opaque
 
   every row in 0..cell_size {
@@ -37,7 +37,7 @@ spec fn all_fit(band: Band, rows: Rows, cores: Cores, start: Int, end: Int) -> B
 }
 
 // How many bits the codes of a band's first few rows take. Only core points have one.
-spec fn bits_above(band: Band, cores: Cores, row: Int) -> Int {
+spec fn bits_above(band: BandCodings, cores: Cores, row: Int) -> Int {
   if not (0 < row <= cell_size) { return 0 }
   bits_above(band, cores, row - 1)
     + band.bits_before(cores[row - 1].end)
@@ -46,7 +46,7 @@ spec fn bits_above(band: Band, cores: Cores, row: Int) -> Int {
 
 // Whether a row's codes give its core's residuals back, if its band's codes begin at `position`.
 spec fn has_row(
-  band: Band,
+  band: BandCodings,
   rows: Rows,
   cores: Cores,
   row: Int,
@@ -64,8 +64,13 @@ spec fn has_row(
 
 // Fails if a code doesn't fit its width, as then these aren't the rows that were planned for.
 // `scratch` gets the codes of each of the band's rows, where each cell's begin on a byte.
-pub fn write_band(band: Band, rows: Rows, cores: Cores, edit scratch: List<u8>, edit out: BitList)
-    fails Changed {
+pub fn write_band(
+  band: BandCodings,
+  rows: Rows,
+  cores: Cores,
+  edit scratch: List<u8>,
+  edit out: BitList,
+) fails Changed {
   proved require band.has_runs()
 
   // All that's added is a code for each core point, and each gives its residual back.
@@ -108,7 +113,7 @@ pub fn write_band(band: Band, rows: Rows, cores: Cores, edit scratch: List<u8>, 
 
 // Returns whether every code fit its width.
 simd fn write_cells(
-  band: Band,
+  band: BandCodings,
   cells: Span,
   rows: Rows,
   cores: Cores,

@@ -13,7 +13,7 @@ test "residuals match differences taken one at a time" (surface: model.Surface, 
     top = y - y % cell_size
     window.move_to(top, (at, edit raw) => in_memory.read(grid, at, edit raw))
     for x in shape.core.start..shape.core.end {
-      cell = residuals(window.band(top), x - x % cell_size, order.across, order.down)
+      cell = residuals(window.heights_at(top), x - x % cell_size, order.across, order.down)
       expect cell[y - top][x % cell_size] == model.residual(grid, x, y, order.across, order.down)
     }
   }
@@ -24,11 +24,14 @@ test "residuals match differences taken one at a time" (surface: model.Surface, 
 fn write_bump(at: (Int, Int), bump: i32, width: Width, cores: Cores) {
   (all, rows) = (Span { start: 0, end: 24 }, Span { start: 8, end: 16 })
   grid = Grid.filled_by(model.inscribed(24, 16), (x, y) => if (x, y - 8) == at { bump } else { 0 })
-  var window = Window(grid.oval, rows), band = Band(24), scratch = List<u8>(), out = BitList {}
+  var window = Window(grid.oval, rows)
+  var band = BandCodings(24)
+  var scratch = List<u8>()
+  var out = BitList {}
   window.move_to(8, (offset, edit raw) => in_memory.read(grid, offset, edit raw))
   band.set(all, Coding { order: Order { across: 0, down: 0 }, width, base: 0 })
   band.find_runs()
-  write_band(band, window.band(8), cores, edit scratch, edit out)
+  write_band(band, window.heights_at(8), cores, edit scratch, edit out)
 }
 
 test "a code that doesn't fit is refused at each core point, and nowhere else" {

@@ -1,7 +1,7 @@
 // Which points of a grid belong to the lens.
 //
 // The points inside the oval are of two kinds. A point is in the *core* if every point that a
-// difference of any order could read is inside too. The others are the *rim*, a thin band along the
+// difference of any order could read is inside too. The others are the *rim*, a thin edge along the
 // oval's top and left.
 
 // The most times that a region is differenced in each direction. It's also how far a difference

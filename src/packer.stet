@@ -6,7 +6,7 @@
 // So all the readings of a row have to agree.
 import cores as processors  // Elsewhere, a core is part of the oval.
 import cursor/low_bits
-import ./band { Band }
+import ./band_codings { BandCodings }
 import ./bit_list { BitList }
 import ./coding { Coding }
 import ./container { Seal }
@@ -87,7 +87,7 @@ fn Output.drain<S, E>(edit self, add: fn(edit S, [u8]) fails E) {
 }
 
 // What the first pass finds in one share's rows, and in all the rows so far.
-data Finding { band: Solved, joins: u8, runs: outside.Writer, rim: List<u8>, read: Fingerprint }
+data Finding { slab: Solved, joins: u8, runs: outside.Writer, rim: List<u8>, read: Fingerprint }
 data Findings { planner: Planner, runs: outside.Writer, rim: List<u8>, read: List<Fingerprint> }
 
 // `front` is the packed file as far as its core section, and there's a fingerprint for each share.
@@ -108,7 +108,7 @@ pub fn first_pass<E: Copy>(
       so_far.runs.append(found.runs)
       so_far.rim.extend(found.rim)
       so_far.read.push(found.read)
-      so_far.planner.add(take found.band, found.joins)
+      so_far.planner.add(take found.slab, found.joins)
     },
   )
 
@@ -127,7 +127,7 @@ fn examine<E>(
   var runs = outside.Writer(), rim_bytes = List<u8>()
   for band in regions.pieces(share.span, cell_size) {
     window.move_to(band.span.start, read)
-    rows = window.band(band.span.start)
+    rows = window.heights_at(band.span.start)
     var spans = [no_core; cell_size]
     for y in band.span.start..band.span.end {
       (row, shape) = (rows.raw(y), outline.next())
@@ -141,7 +141,7 @@ fn examine<E>(
   }
 
   Finding {
-    band: planner.finish(),
+    slab: planner.finish(),
     joins: share.joins,
     runs,
     rim: rim_bytes,
@@ -185,15 +185,17 @@ fn write_codes<E>(
   var found = Collector { top: rows.start, sweep: Sweep(oval) }
   plan.walk(Area.of_grid(oval), rows, edit found)
 
-  var window = Window(oval, rows), outline = Outline(oval, rows.start), band = Band(oval.columns)
+  var window = Window(oval, rows)
+  var outline = Outline(oval, rows.start)
+  var codings = BandCodings(oval.columns)
   var scratch = List<u8>(), out = BitList {}
   for y in rows.start..rows.end by cell_size {
-    found.sweep.each_starting_at(y, (columns, coding) => band.set(columns, coding))
-    band.find_runs()
+    found.sweep.each_starting_at(y, (columns, coding) => codings.set(columns, coding))
+    codings.find_runs()
     window.move_to(y, read)
     var spans = [no_core; cell_size]
     for row in 0..min(cell_size, rows.end - y) { spans[row] = outline.next().core }
-    core_writer.write_band(band, window.band(y), spans, edit scratch, edit out)
+    core_writer.write_band(codings, window.heights_at(y), spans, edit scratch, edit out)
   }
 
   if window.fingerprint() != planned_for { fail Changed {} }

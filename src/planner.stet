@@ -1,8 +1,8 @@
 // Finds the tree of regions that takes the fewest bits.
 //
-// Halving the rows again and again gives *bands*, and halving the columns gives *strips*. Every
-// area that a tree could have is where one band crosses one strip, and there are only about four
-// of those for each cell. So all of them are solved, from the smallest up.
+// Halving the rows again and again gives *slabs*, down to single bands, and halving the columns
+// gives *strips*. Every area that a tree could have is where one slab crosses one strip, and there
+// are only about four of those for each cell. So all of them are solved, from the smallest up.
 import ./choices { Choice, best_whole, bits_of, head_of, head_widths, or_split, split_of }
 import ./regions { split_mark_bits }
 import ./steps { Steps, Strips }
@@ -10,7 +10,7 @@ import ./survey { Cores, Ranges }
 import ./vectors { lane_count }
 import ./window { Rows }
 
-// A solved band. All but its steps are only kept until the next larger one is solved.
+// A solved slab. All but its steps are only kept until the next larger one is solved.
 pub type Solved {
   steps: Steps,
   // By strip.
@@ -20,11 +20,11 @@ pub type Solved {
   counts: List<u32>,
 }
 
-// Takes bands from the top down, and joins each to the one above as soon as the halving allows.
+// Takes slabs from the top down, and joins each to the one above as soon as the halving allows.
 pub type Planner {
   strips: Strips,
   waiting: List<Solved> = [],
-  // The band that's being solved, by strip. These are padded to whole vectors.
+  // The slab that's being solved, by strip. These are padded to whole vectors.
   ranges: List<Ranges>,
   counts: List<u32>,
   choices: List<Choice>,
@@ -42,22 +42,22 @@ pub fn Planner.new(take strips: Strips) -> Planner {
   }
 }
 
-// Adds a band that's one cell high. `joins` is how many larger bands end with it.
+// Adds a slab that's just one band. `joins` is how many larger slabs end with it.
 pub fn Planner.add_cells(edit self, rows: Rows, cores: Cores, joins: u8) {
   survey.measure(rows, cores, @strips.columns, edit @ranges, edit @counts)
   @climb(@solve([], []), joins)
 }
 
-// Adds a band that another planner has solved.
-pub fn Planner.add(edit self, take band: Solved, joins: u8) {
-  if joins == 0 { return @waiting.push(band) }
-  @ranges[..band.ranges.size].copy_from(band.ranges)
-  @counts[..band.counts.size].copy_from(band.counts)
-  @choices = take band.choices
-  @climb(take band.steps, joins)
+// Adds a slab that another planner has solved.
+pub fn Planner.add(edit self, take slab: Solved, joins: u8) {
+  if joins == 0 { return @waiting.push(slab) }
+  @ranges[..slab.ranges.size].copy_from(slab.ranges)
+  @counts[..slab.counts.size].copy_from(slab.counts)
+  @choices = take slab.choices
+  @climb(take slab.steps, joins)
 }
 
-// Returns the one band that all those added make up.
+// Returns the one slab that all those added make up.
 pub fn Planner.finish(edit self) -> Solved {
   require @waiting.size == 1
 
@@ -84,7 +84,7 @@ simd fn Planner.climb(edit self, take latest: Steps, joins: u8) {
   })
 }
 
-// Solves the band whose bottom half was solved last.
+// Solves the slab whose bottom half was solved last.
 inline fn Planner.join(edit self, take upper: Solved, take lower_steps: Steps) -> Steps {
   claim every cell in 0..@strips.cells() {
     @ranges[cell] == (old @ranges)[cell].joined(upper.ranges[cell])
@@ -170,7 +170,7 @@ spec fn base_of(ranges: Ranges, count: u32) -> i32 {
   }
 }
 
-// Whether a strip of the latest band has its best choice, and these steps record that.
+// Whether a strip of the latest slab has its best choice, and these steps record that.
 spec fn Planner.has_solved(self, strip: Size, by_rows: u64?, steps: Steps) -> Bool {
   strip < min(@choices.size, min(@ranges.size, @counts.size))
     and is_best(
@@ -182,7 +182,7 @@ spec fn Planner.has_solved(self, strip: Size, by_rows: u64?, steps: Steps) -> Bo
     and steps.has(strip, @choices[strip], base_of(@ranges[strip], @counts[strip]))
 }
 
-// Chooses a step for each strip, given the cells' ranges. If the band has halves, `by_rows` has the
+// Chooses a step for each strip, given the cells' ranges. If the slab has halves, `by_rows` has the
 // bits that each strip takes in the two of them.
 simd fn Planner.solve(edit self, by_rows: [u64], take halves: List<Steps>) -> Steps {
   claim every strip in 0..@strips.count() { @has_solved(strip, by_rows.get(strip), result) }

@@ -4,6 +4,7 @@ import ./coding { Coding, a_word_has_the_header, begin_with, put_field }
 import ./oval { Oval, Span }
 
 // The smallest regions are *cells* of this many points each way, and every seam runs between cells.
+// A *band* is one row of cells.
 pub const cell_size = 8
 
 // A whole region is marked by a 0, and a split by a 1 and then its axis.

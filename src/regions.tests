@@ -1,5 +1,5 @@
 import random
-import ./band { Band }
+import ./band_codings { BandCodings }
 import ./differences { Order }
 import ./model
 import ./sweep { Sweep }
@@ -41,7 +41,7 @@ test "a sweep gives each point to the one region that holds it" (
   seed: u16,
 ) {
   oval = small.oval()
-  var rng = random.new(seed), sweep = Sweep(oval), band = Band(oval.columns)
+  var rng = random.new(seed), sweep = Sweep(oval), band = BandCodings(oval.columns)
   regions = random_tree(Area.of_grid(oval), edit rng).regions(Area.of_grid(oval))
   for region in regions {
     sweep.add(region.area.columns, region.area.rows.start, region.coding)

@@ -30,14 +30,14 @@ pub inline fn Strips.cells(self) -> Size { @columns.ceil_div(cell_size) }
 
 pub inline fn Strips.count(self) -> Size { @cells() + @halves.size }
 
-// A band's step for each strip. A step is a head and a base, and on a smooth surface they all fit
+// A slab's step for each strip. A step is a head and a base, and on a smooth surface they all fit
 // in 16 bits each: from the top, 9 for the base, 4 for the order and 3 for the width or the split.
 type Table = short(List<i16>) | long(heads: List<Head>, bases: List<i32>)
 
 const max_short_width = 5  // 6 and 7 stand for the two splits.
 const short_base_limit = 1 << 8
 
-// A band's table, and the same for the two halves of the band, if it has any.
+// A slab's table, and the same for the two halves of the slab, if it has any.
 pub type Steps { table: Table, halves: List<Steps> }
 
 // Whether a strip's step is this choice's, with this base unless it's a split.

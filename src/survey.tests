@@ -16,7 +16,7 @@ test "each cell's ranges are those of its core points' residuals" (
     for row, shape in shapes[top..].first_items(cell_size) { cores[row] = shape.core }
     window.move_to(top, (at, edit raw) => in_memory.read(grid, at, edit raw))
     var measured = [Ranges {}; 6], counts = [u32(99); 6]
-    measure(window.band(top), cores, grid.oval.columns, edit measured, edit counts)
+    measure(window.heights_at(top), cores, grid.oval.columns, edit measured, edit counts)
 
     for left in 0..grid.oval.columns by cell_size {
       cell = Area {

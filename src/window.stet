@@ -12,7 +12,7 @@ const read_size = 1 << 16
 // Vectors may be loaded up to this many points beyond either end of a row.
 const margin = 2 * cell_size
 
-// A band of cells has this many rows, counting those above it that its differences reach.
+// How many rows a band needs, counting those above it that its differences reach.
 pub const band_rows = max_order + cell_size
 
 type Stride = Int where 0 < it <= max_side * bytes_per_point
@@ -171,7 +171,8 @@ pub fn Window.fingerprint(self) -> Fingerprint {
   Fingerprint { above: @above, all: @all, last: crc.crc32(0, last_rows) }
 }
 
-pub fn Window.band(self, y: Coordinate) -> Rows {
+// Returns the heights of the band whose top row is y.
+pub fn Window.heights_at(self, y: Coordinate) -> Rows {
   require @held.has(y)
 
   start = (y - @held.start) * @stride + margin * bytes_per_point

@@ -39,7 +39,7 @@ spec fn rows_begin_alike(a: [u8], b: [u8], stride: Int, size: Int) -> Bool {
 
 // Whether the scratch space has the residual of each core point from `start` up to `end`.
 spec fn is_coded(
-  band: Band,
+  band: BandCodings,
   rows: Rows,
   cores: Cores,
   start: Int,
@@ -65,7 +65,7 @@ spec fn is_clear(excess: [u32; cell_size]) -> Bool {
 
 // Putting a cell's codes in the scratch space keeps those of the cells to its left.
 proof fn one_more_cell(
-  band: Band,
+  band: BandCodings,
   rows: Rows,
   cores: Cores,
   start: Int,
@@ -173,7 +173,7 @@ spec fn has_cell(
 }
 
 proof fn a_row_is_copied(
-  band: Band,
+  band: BandCodings,
   rows: Rows,
   cores: Cores,
   row: Int,
@@ -202,7 +202,7 @@ proof fn a_row_is_copied(
 }
 
 proof fn a_row_is_kept(
-  band: Band,
+  band: BandCodings,
   rows: Rows,
   cores: Cores,
   row: Int,

@@ -1,8 +1,8 @@
-// The codings of one row of cells, laid out for the loops that pack and unpack it.
+// The codings of one band's cells, laid out for the loops that pack and unpack it.
 //
 // Regions are often only a few cells wide, but their neighbors tend to have the same order. So the
 // loops go through *runs* of cells of one *kind*, and look up each cell's width and base.
-part proofs/band
+part proofs/band_codings
 
 import masks
 import ./coding { Coding, Width, max_narrow_width }
@@ -16,7 +16,7 @@ type Kind = u8 where it < 2 * order_count
 // The kinds are compared this many at a time, so their list is longer by that much.
 const block = 32
 
-pub type Band {
+pub type BandCodings {
   kinds: List<Kind>,
   pub readonly widths: List<Width>,
   pub readonly bases: List<i32>,
@@ -24,17 +24,17 @@ pub type Band {
   run_ends: List<u16> = [],
 }
 
-spec fn Band.kind_at(self, cell: Int) -> Kind { @kinds.get(cell) else 0 }
+spec fn BandCodings.kind_at(self, cell: Int) -> Kind { @kinds.get(cell) else 0 }
 
-pub spec fn Band.across_at(self, cell: Int) -> Times { Times(@kind_at(cell) % 16 / 4) }
+pub spec fn BandCodings.across_at(self, cell: Int) -> Times { Times(@kind_at(cell) % 16 / 4) }
 
-pub spec fn Band.down_at(self, cell: Int) -> Times { Times(@kind_at(cell) % 4) }
+pub spec fn BandCodings.down_at(self, cell: Int) -> Times { Times(@kind_at(cell) % 4) }
 
-pub spec fn Band.width_at(self, cell: Int) -> Width { @widths.get(cell) else 0 }
+pub spec fn BandCodings.width_at(self, cell: Int) -> Width { @widths.get(cell) else 0 }
 
-pub spec fn Band.base_at(self, cell: Int) -> i32 { @bases.get(cell) else 0 }
+pub spec fn BandCodings.base_at(self, cell: Int) -> i32 { @bases.get(cell) else 0 }
 
-pub spec fn Band.coding_at(self, cell: Int) -> Coding {
+pub spec fn BandCodings.coding_at(self, cell: Int) -> Coding {
   Coding {
     order: Order { across: @across_at(cell), down: @down_at(cell) },
     width: @width_at(cell),
@@ -43,28 +43,28 @@ pub spec fn Band.coding_at(self, cell: Int) -> Coding {
 }
 
 // How many bits a row's codes would take to the left of column x, if every point had one.
-pub spec fn Band.bits_before(self, x: Int) -> Int {
+pub spec fn BandCodings.bits_before(self, x: Int) -> Int {
   claim result >= 0
 
   if x <= 0 { 0 } else { @bits_before(x - 1) + @width_at((x - 1) / cell_size) }
 }
 
 // The residual that's stored for column x, in a row of codes where column 0's would be at `origin`.
-pub spec fn Band.stored_residual(self, codes: [u8], origin: Int, x: Int) -> i32 {
+pub spec fn BandCodings.stored_residual(self, codes: [u8], origin: Int, x: Int) -> i32 {
   cell = x / cell_size
   @base_at(cell) +% coding.code_at(codes, origin + @bits_before(x), @width_at(cell))
 }
 
 // Whether `find_runs` has been called since the last change.
-pub spec fn Band.has_runs(self) -> Bool {
+pub spec fn BandCodings.has_runs(self) -> Bool {
   opaque
 
   are_runs(@kinds, @run_ends, 0) and run_start(@run_ends, @run_ends.size) == @widths.size
 }
 
-pub fn Band.new(columns: Side) -> Band {
+pub fn BandCodings.new(columns: Side) -> BandCodings {
   cells = columns.ceil_div(cell_size)
-  Band {
+  BandCodings {
     kinds: List.filled(cells + block, 0),
     widths: List.filled(cells, 0),
     bases: List.filled(cells, 0),
@@ -72,7 +72,7 @@ pub fn Band.new(columns: Side) -> Band {
 }
 
 // Gives a region's cells their coding. Call `find_runs` after the last region.
-pub inline fn Band.set(edit self, columns: Span, coding: Coding) {
+pub inline fn BandCodings.set(edit self, columns: Span, coding: Coding) {
   claim every cell: Int {
     if columns.start / cell_size <= cell < columns.end.ceil_div(cell_size) {
       @coding_at(cell) == coding
@@ -91,8 +91,8 @@ pub inline fn Band.set(edit self, columns: Span, coding: Coding) {
   }
 }
 
-pub simd fn Band.find_runs(edit self) {
-  claim @has_runs(), identical(self, Band { ..old self, run_ends: @run_ends })
+pub simd fn BandCodings.find_runs(edit self) {
+  claim @has_runs(), identical(self, BandCodings { ..old self, run_ends: @run_ends })
 
   @run_ends.clear()
   for number in 0..@widths.size.ceil_div(block) {
@@ -115,11 +115,11 @@ pub simd fn Band.find_runs(edit self) {
   @run_ends.push(u16(@widths.size))
 }
 
-pub inline fn Band.has(self, cells: Size) -> Bool {
+pub inline fn BandCodings.has(self, cells: Size) -> Bool {
   cells <= @kinds.size and cells <= @widths.size and cells <= @bases.size
 }
 
-pub inline fn Band.coding(self, cell: Size) -> Coding {
+pub inline fn BandCodings.coding(self, cell: Size) -> Coding {
   claim result == @coding_at(cell)
 
   order = Order.from_number(@kinds[cell] % order_count)
@@ -127,7 +127,7 @@ pub inline fn Band.coding(self, cell: Size) -> Coding {
 }
 
 // A cell's row has eight codes, so it takes as many bytes as one of them takes bits.
-pub inline fn Band.bytes_per_row(self, cells: Span) -> Size {
+pub inline fn BandCodings.bytes_per_row(self, cells: Span) -> Size {
   spec start = @bits_before(cells.start * cell_size)
   claim 8 * result == @bits_before(cells.end * cell_size) - start
 
@@ -138,7 +138,7 @@ pub inline fn Band.bytes_per_row(self, cells: Span) -> Size {
 }
 
 // The same in bits, for a few columns from `start` up to `end`.
-pub fn Band.bits_per_row(self, start: Size, end: Size) -> Size {
+pub fn BandCodings.bits_per_row(self, start: Size, end: Size) -> Size {
   require start <= end
   claim result == @bits_before(end) - @bits_before(start)
 
@@ -154,7 +154,7 @@ pub fn Band.bits_per_row(self, start: Size, end: Size) -> Size {
 }
 
 // Visits the runs in a span of cells.
-pub inline fn Band.each_run(self, cells: Span, visit: fn(Span)) {
+pub inline fn BandCodings.each_run(self, cells: Span, visit: fn(Span)) {
   proved require @has_runs()
 
   var start = cells.start
@@ -174,7 +174,7 @@ pub inline fn Band.each_run(self, cells: Span, visit: fn(Span)) {
 
 // Passes on a cell's order across and down, and whether its codes are narrow. If they are, it
 // passes literals, so that each order gets its own copy of a loop with no branch in it.
-pub inline fn Band.with_kind(self, cell: Size, visit: fn(Times, Times, Bool)) {
+pub inline fn BandCodings.with_kind(self, cell: Size, visit: fn(Times, Times, Bool)) {
   match @kinds[cell] {
     0 => visit(0, 0, true)
     1 => visit(0, 1, true)

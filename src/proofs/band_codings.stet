@@ -1,7 +1,7 @@
-part of band
+part of band_codings
 
 // Within a cell, the codes are evenly spaced from the start of a byte.
-pub proof fn cell_is_evenly_spaced(band: Band, cell: Int) {
+pub proof fn cell_is_evenly_spaced(band: BandCodings, cell: Int) {
   require cell >= 0
 
   spec left = cell * cell_size
@@ -11,7 +11,7 @@ pub proof fn cell_is_evenly_spaced(band: Band, cell: Int) {
 }
 
 // No two columns' codes overlap.
-pub proof fn codes_are_in_order(band: Band, start: Int, end: Int) {
+pub proof fn codes_are_in_order(band: BandCodings, start: Int, end: Int) {
   require 0 <= start <= end
   claim band.bits_before(start) <= band.bits_before(end)
   claim every x in start..end {
