@@ -65,6 +65,17 @@ pub fn Seal.cover(edit self, piece: [u8]) { @checksum = crc.crc32(@checksum, pie
 // Returns the file's last piece.
 pub fn Seal.bytes(self) -> [u8; checksum_size] { @checksum.le_bytes() }
 
+// Returns all of a packed lens or job that comes before its checksum, if that's right.
+pub fn checked_body(packed: [u8]) -> [u8] fails Damaged {
+  require packed.size >= checksum_size
+  claim succeeds == (packed.le32(packed.size - 4) == crc.crc32(0, packed[..packed.size - 4]))
+  claim if succeeds { result == packed[..packed.size - 4] }
+
+  body = packed[..packed.size - checksum_size]
+  if packed.load_le32(body.size) != crc.crc32(0, body) { fail :wrong_checksum }
+  body
+}
+
 pub fn open(packed: [u8]) -> Sections fails Damaged {
   // Only a file whose checksum is right is ever opened.
   claim if succeeds {
@@ -82,8 +93,7 @@ pub fn open(packed: [u8]) -> Sections fails Damaged {
   }
 
   if not packed.starts_with(magic) { fail :not_a_lens }
-  body = packed[..packed.size - checksum_size]
-  if packed.load_le32(body.size) != crc.crc32(0, body) { fail :wrong_checksum }
+  body = checked_body(packed)
   read_sections(body) catch cursor.Error(_) { fail :malformed }
 }
 

@@ -55,8 +55,7 @@ pub fn open(packed: [u8]) -> PackedJob fails Damaged {
   }
 
   if not is_job(packed) { fail :not_a_lens }
-  body = packed[..packed.size - checksum_size]
-  if packed.load_le32(body.size) != crc.crc32(0, body) { fail :wrong_checksum }
+  body = container.checked_body(packed)
   read_job(body) catch cursor.Error(_) { fail :malformed }
 }
 
