@@ -7,7 +7,6 @@ import ./job_unpacker
 import ./oval { Oval, Side }
 import ./packer
 import ./repeats
-import ./window { Changed }
 
 // The oval holds no point of the surface with this name.
 pub data EmptyOval { name: Text }
@@ -20,8 +19,7 @@ pub fn pack(text: [u8], oval_width: Side?, oval_height: Side?) -> List<u8> fails
   job = job_text.read(text)
   var out = job_container.front(u8(job.surfaces.size))
   for surface in job.surfaces {
-    (columns, rows) = (surface.header.columns, surface.header.rows)
-    oval = Oval { columns, rows, width: oval_width else columns, height: oval_height else rows }
+    oval = Oval.in_grid(surface.header.columns, surface.header.rows, oval_width, oval_height)
     put_surface(edit out, surface, oval)
   }
 
@@ -40,7 +38,12 @@ fn put_surface(edit out: List<u8>, surface: SurfaceText, oval: Oval) {
   endings = writer.finish()
 
   converted = job_grid.convert(surface.rows, oval)
-  lens = pack_grid(converted.raw, oval)
+  lens = packer.pack_from_memory(
+    oval,
+    converted.raw,
+    List<u8>(),
+    (edit list, bytes) => list.extend(bytes),
+  )
   job_container.put_surface(edit out, Parts {
     before: surface.before,
     start: surface.start.text,
@@ -50,18 +53,6 @@ fn put_surface(edit out: List<u8>, surface: SurfaceText, oval: Oval) {
     outside: converted.outside,
     lens: lens[..lens.size - checksum_size],
   })
-}
-
-fn pack_grid(raw: [u8], oval: Oval) -> List<u8> {
-  packer.pack(
-    oval,
-    packer.shares_for(oval),
-    (at, edit into) => into.copy_from(raw[at..at + into.size]),
-    List<u8>(),
-    (edit out, bytes) => out.extend(bytes),
-  ) catch Changed(_) {
-    panic("a grid in memory can't change")
-  }
 }
 
 type Differs {}

@@ -123,14 +123,7 @@ fn run(command: Command) {
   }
 }
 
-fn Shape.oval(self) -> Oval {
-  Oval {
-    columns: @columns,
-    rows: @rows,
-    width: @oval_width else @columns,
-    height: @oval_height else @rows,
-  }
-}
+fn Shape.oval(self) -> Oval { Oval.in_grid(@columns, @rows, @oval_width, @oval_height) }
 
 // Here and below, a path of none means standard input or output.
 fn pack(input: Path?, output: Path?, oval: Oval) {
@@ -163,34 +156,31 @@ fn Raw.open(input: Path?, oval: Oval) -> Raw {
   }
 }
 
-fn Raw.read(self, at: Size, edit into: [u8]) {
-  match self {
-    :file(file, _) => if file.read_at(at, edit into) < into.size { fail file.error(:changed) }
-    :memory(bytes) => into.copy_from(bytes[at..at + into.size])
-  }
-}
-
 fn Raw.pack<S: Owned>(
   self,
   oval: Oval,
   take sink: S,
   add: concurrent fn(edit S, [u8]) fails io.Error,
 ) -> S {
-  shares = packer.shares_for(oval)
-  filled = packer.pack(
-    oval,
-    shares,
-    (at, edit into) => @read(at, edit into),
-    sink,
-    add,
-  ) catch Changed(_) {
-    :file(file, _) = self else panic("a grid in memory can't change")
-    fail file.error(:changed)
-  }
+  match self {
+    :memory(bytes) => packer.pack_from_memory(oval, bytes, sink, add)
+    :file(file, checked) => {
+      filled = packer.pack(
+        oval,
+        packer.shares_for(oval),
+        (at, edit into) => if file.read_at(at, edit into) < into.size { fail file.error(:changed) },
+        sink,
+        add,
+      ) catch Changed(_) {
+        fail file.error(:changed)
+      }
 
-  // The packer notices if its readings differ. They don't if a rewrite is waiting halfway through.
-  if self is :file(file, checked) and file.stat() != checked { fail file.error(:changed) }
-  filled
+      // The packer notices if its readings differ. They don't if a rewrite is waiting halfway
+      // through.
+      if file.stat() != checked { fail file.error(:changed) }
+      filled
+    }
+  }
 }
 
 fn pack_job(input: Path?, output: Path?, size: OvalSize) {

@@ -35,6 +35,11 @@ pub fn Span.overlap(self, other: Span) -> Span {
 // An ellipse of this width and height, centered in a grid. It may be larger than the grid.
 pub data Oval { columns: Side, rows: Side, width: Side, height: Side }
 
+// Where it's given no width or no height, the oval touches the grid's sides.
+pub fn Oval.in_grid(columns: Side, rows: Side, width: Side?, height: Side?) -> Oval {
+  Oval { columns, rows, width: width else columns, height: height else rows }
+}
+
 // The equation of an ellipse, multiplied through so that it needs no division.
 pub spec fn Oval.encloses(self, x: Int, y: Int) -> Bool {
   (across, down) = (2 * x + 1 - @columns, 2 * y + 1 - @rows)

@@ -74,6 +74,24 @@ pub fn pack<S: Owned, E: Copy>(
   take output.sink
 }
 
+// Does the same for a raw grid that's in memory.
+pub fn pack_from_memory<S: Owned, E: Copy>(
+  oval: Oval,
+  raw: [u8],
+  take sink: S,
+  add: concurrent fn(edit S, [u8]) fails E,
+) -> S {
+  pack(
+    oval,
+    shares_for(oval),
+    (at, edit into) => into.copy_from(raw[at..at + into.size]),
+    sink,
+    add,
+  ) catch Changed(_) {
+    panic("a grid in memory can't change")
+  }
+}
+
 // A part of the core section.
 type Part = tree | codes(Span, Fingerprint)
 
