@@ -27,28 +27,23 @@ pub fn BadSurface.message(self) -> Text {
   }
 }
 
-// Returns the surface with this name. With no name, there has to be just one lens.
+// Returns the lens that --surface names. If the file has just one, it needs no name.
 pub fn Archive.choose(self, name: Text?) -> Lens fails BadSurface {
   match self {
     :lens(lens) => if name is none { lens } else { fail :not_a_job }
     :job(job) => {
-      surface = job.surfaces[position_of(name, names_in(job))]
-      Lens { sections: surface.sections, size: surface.parts.lens.size + checksum_size }
+      if name is none and job.surfaces is [only] { return lens_of(only) }
+      lens_of(surface_named(job, name))
     }
   }
 }
 
-// Returns the surface that --unit is for. It has to be named, even if it's the only one.
-pub fn Archive.choose_for_unit(self, name: Text?) -> read PackedSurface fails BadSurface {
-  :job(job) = self else fail :no_unit
-  if name is none { fail :needed(names_in(job)) }
-  job.surfaces[position_of(name, names_in(job))]
+pub fn surface_named(job: PackedJob, name: Text?) -> read PackedSurface fails BadSurface {
+  names = job.surfaces.map(surface => surface.header.name)
+  wanted = name else fail :needed(names)
+  job.surfaces[names.find(wanted) else fail :unknown(names)]
 }
 
-fn names_in(job: PackedJob) -> List<Text> { job.surfaces.map(surface => surface.header.name) }
-
-fn position_of(name: Text?, take names: List<Text>) -> Int fails BadSurface {
-  if name is some(wanted) { return names.find(wanted) else fail :unknown(names) }
-  if names.size != 1 { fail :needed(names) }
-  0
+fn lens_of(surface: PackedSurface) -> Lens {
+  Lens { sections: surface.sections, size: surface.parts.lens.size + checksum_size }
 }

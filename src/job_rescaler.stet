@@ -2,7 +2,6 @@
 import ./container { Damaged }
 import ./grid { bytes_per_point, point_at, set_point, stored_point }
 import ./job_container { PackedSurface }
-import ./job_unpacker { next_of }
 import ./numbers { Decimals, rescale }
 import ./oval { Span }
 import ./repeats
@@ -39,7 +38,7 @@ pub fn write_raw<E>(surface: PackedSurface, unit: Decimals, add: fn([u8]) fails 
     (points, span) = (unpacker.row.raw(), oval.inside(y))
     for x in 0..oval.columns {
       if span.has(x) { continue }
-      point = outside_point(next_of(edit outside), point_at(points, x), own_unit, unit)
+      point = outside_point(outside.next(), point_at(points, x), own_unit, unit)
       set_point(edit row, x, point)
     }
 

@@ -17,7 +17,7 @@ fn write_surface<E>(surface: PackedSurface, add: fn([u8]) fails E) {
   var inside = repeats.Reader(parts.inside), outside = repeats.Reader(parts.outside)
   add(parts.before)
   add(parts.start)
-  add(next_of(edit endings))
+  add(endings.next())
 
   var line = List<u8>()
   for y in 0..oval.rows {
@@ -27,7 +27,7 @@ fn write_surface<E>(surface: PackedSurface, add: fn([u8]) fails E) {
     line.extend(row_prefix)
     for x in 0..oval.columns {
       if x > 0 { line.push(';') }
-      spelling = if span.has(x) { next_of(edit inside) } else { next_of(edit outside) }
+      spelling = if span.has(x) { inside.next() } else { outside.next() }
       if spelling.is_empty() {
         parts.style.write(point_at(points, x), edit line)
       } else {
@@ -35,15 +35,11 @@ fn write_surface<E>(surface: PackedSurface, add: fn([u8]) fails E) {
       }
     }
 
-    line.extend(next_of(edit endings))
+    line.extend(endings.next())
     add(line)
   }
 
   if not (endings.is_at_end() and inside.is_at_end() and outside.is_at_end()) {
     fail Damaged.malformed
   }
-}
-
-pub inline fn next_of(edit texts: repeats.Reader) -> [u8] fails Damaged {
-  texts.next() catch _ { fail :malformed }
 }

@@ -229,7 +229,8 @@ fn unpack(input: Path?, output: Path?, choice: Choice) {
   packed = read_packed(input)
   opened = archive.open(packed)
   if choice.unit is some(unit) {
-    surface = opened.choose_for_unit(choice.surface)
+    :job(job) = opened else fail BadSurface.no_unit
+    surface = archive.surface_named(job, choice.surface)
     job_rescaler.check(surface, unit.decimals)
     io.save_or_print(output, add => job_rescaler.write_raw(surface, unit.decimals, add))
   } else if choice.surface is none and opened is :job(job) {

@@ -3,6 +3,7 @@
 // They're stored as runs. A run is a varint count, a varint size, and that many bytes.
 import cursor { Cursor }
 import leb128
+import ./container { Damaged }
 
 pub type Writer { out: List<u8> = [], text: List<u8> = [], count: Size = 0 }
 
@@ -34,10 +35,10 @@ pub type Reader { input: Cursor, text: [u8], count: Size = 0 }
 
 pub fn Reader.new(runs: [u8]) -> Reader { Reader { input: cursor.new(runs), text: runs[..0] } }
 
-pub inline fn Reader.next(edit self) -> [u8] fails cursor.Error {
+pub inline fn Reader.next(edit self) -> [u8] fails Damaged {
   while @count == 0 {
-    @count = @input.varint_size()
-    @text = @input.length_prefixed()
+    @count = @input.varint_size() catch _ { fail :malformed }
+    @text = @input.length_prefixed() catch _ { fail :malformed }
   }
 
   @count -= 1

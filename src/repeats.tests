@@ -17,5 +17,5 @@ test "texts read back in order, and then there are no more" (runs: List<(Text, u
   }
 
   expect reader.is_at_end()
-  expect reader.next() fails cursor.Error { .. }
+  expect reader.next() fails :malformed
 }
