@@ -2,21 +2,31 @@
 import ./numbers
 import ./oval { Side }
 
-// `number` counts from 1. The ending is LF, CR LF, or nothing at the end of the text. A byte order
-// mark that's ignored isn't in `text`, so a surface's is kept with the text before it.
-pub data Line { number: Size, text: [u8], ending: [u8] }
+// `number` counts from 1. `text` begins `offset` bytes into the file, after any byte order mark
+// that's ignored. The ending is LF, CR LF, or nothing at the end of the file.
+pub data Line { number: Size, offset: Size, text: [u8], ending: [u8] }
 
-type Lines { rest: [u8], count: Size = 0 } where Size.of(count + rest.size) is not none
+// `count` lines have been read, and they take the first `offset` bytes.
+type Lines { file: [u8], offset: Size = 0, count: Size = 0 } where count <= offset <= file.size
+
+fn Lines.rest(self) -> [u8] { @file[@offset..] }
 
 Lines is Iterator {
   fn next(edit self) -> Line? {
-    if @rest.is_empty() { return none }
-    var text_end = @rest.find_or_end('\n')
-    end = min(text_end + 1, @rest.size)
-    if @rest[..end].ends_with("\r\n") { text_end -= 1 }
-    text = without_mark(@rest[..text_end])
-    line = Line { number: @count + 1, text, ending: @rest[text_end..end] }
-    self = Lines { rest: @rest[end..], count: line.number }
+    rest = @rest()
+    if rest.is_empty() { return none }
+    var text_end = rest.find_or_end('\n')
+    end = min(text_end + 1, rest.size)
+    if rest[..end].ends_with("\r\n") { text_end -= 1 }
+    text_start = ignored_mark_size(rest[..text_end])
+    line = Line {
+      number: @count + 1,
+      offset: @offset + text_start,
+      text: rest[text_start..text_end],
+      ending: rest[text_end..end],
+    }
+
+    self = Lines { file: @file, offset: @offset + end, count: line.number }
     line
   }
 }
@@ -24,9 +34,13 @@ Lines is Iterator {
 const byte_order_mark = "\u{feff}"
 
 // One mark is ignored, and only directly before JOB= or SURFMT=.
-fn without_mark(line: [u8]) -> [u8] {
-  rest = line.strip_prefix(byte_order_mark) else return line
-  if rest.starts_with(job_prefix) or rest.starts_with(header_prefix) { rest } else { line }
+fn ignored_mark_size(line: [u8]) -> Size {
+  rest = line.strip_prefix(byte_order_mark) else return 0
+  if rest.starts_with(job_prefix) or rest.starts_with(header_prefix) {
+    byte_order_mark.size
+  } else {
+    0
+  }
 }
 
 pub type Problem =
@@ -104,42 +118,42 @@ pub fn Header.read(line: [u8]) -> Header fails Problem {
 
 fn read_side(field: [u8]) -> Side? { Side.of(try field.parse_digits(10)) }
 
-// `before` has the other lines since the last surface, and `start` is the SURFMT= line.
+// `start` is the SURFMT= line, and `before` has all the text between the last surface and that
+// line's S. So if the line has a byte order mark, that's kept at the end of `before`.
 pub data SurfaceText { before: [u8], start: Line, header: Header, rows: List<Line> }
 
 // `after` has the lines that follow the last surface.
 pub data JobText { surfaces: List<SurfaceText>, after: [u8] }
 
 pub fn read(text: [u8]) -> JobText fails Fault {
-  var lines = Lines { rest: text }, surfaces = List<SurfaceText>(), after = text
+  var lines = Lines { file: text }, surfaces = List<SurfaceText>(), last_end: Size = 0
   while lines.next() is some(line) {
     if line.text.starts_with(row_prefix) { fail line.fault(:stray_row) }
     if not line.text.starts_with(header_prefix) { continue }
 
-    before = after[..after.size - lines.rest.size - line.ending.size - line.text.size]
     header = Header.read(line.text) catch problem { fail line.fault(problem) }
     if surfaces.any(other => other.header.name == header.name) {
       fail line.fault(:repeated_name(header.name))
     }
 
     var rows = List<Line>()
-    while rows.size < header.rows and lines.rest.starts_with(row_prefix) {
+    while rows.size < header.rows and lines.rest().starts_with(row_prefix) {
       rows.push(lines.next() else panic("some text is left"))
     }
 
     if rows.size < header.rows { fail line.fault(:missing_rows(rows.size, header.rows)) }
-    surfaces.push(SurfaceText { before, start: line, header, rows })
-    after = lines.rest
+    surfaces.push(SurfaceText { before: text[last_end..line.offset], start: line, header, rows })
+    last_end = lines.offset
   }
 
   if surfaces.is_empty() { fail :no_surface }
-  JobText { surfaces, after }
+  JobText { surfaces, after: text[last_end..] }
 }
 
 // Gives the value of each JOB= line in turn.
 pub type JobNumbers { lines: Lines }
 
-pub fn JobNumbers.new(text: [u8]) -> JobNumbers { JobNumbers { lines: Lines { rest: text } } }
+pub fn JobNumbers.new(text: [u8]) -> JobNumbers { JobNumbers { lines: Lines { file: text } } }
 
 pub JobNumbers is Iterator {
   fn next(edit self) -> [u8]? {

@@ -9,11 +9,12 @@ test "surfaces are found among other lines, whatever their endings" {
   )
   [first, second] = job.surfaces else panic("there are two")
   expect first.before == "A\r\n\n" and second.before == "" and job.after == " ZZ=\r"
-  expect first.start == Line { number: 3, text: "SURFMT=1;R;B;01;2;1.0;0.5;x;", ending: "\r\n" }
+  expect first.start
+    == Line { number: 3, offset: 4, text: "SURFMT=1;R;B;01;2;1.0;0.5;x;", ending: "\r\n" }
   expect first.header == Header { name: "RB", columns: 1, rows: 2, width: "1.0", height: "0.5" }
   expect first.rows == [
-    Line { number: 4, text: "ZZ=1", ending: "\n" },
-    Line { number: 5, text: "ZZ=2", ending: "\r\n" },
+    Line { number: 4, offset: 34, text: "ZZ=1", ending: "\n" },
+    Line { number: 5, offset: 39, text: "ZZ=2", ending: "\r\n" },
   ]
 
   expect second.header.name == "LF"
