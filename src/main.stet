@@ -1,4 +1,6 @@
 // The lenspack command. Only this module uses files.
+part main/same_file
+
 import cli
 import clock { FineClock }
 import cores as processors
@@ -8,6 +10,7 @@ import io
 import system
 import tasks
 import ./archive { BadSurface }
+import ./command_line { Choice, Command, Detail, Files, OvalSize, Pace }
 import ./container { Damaged, Sections }
 import ./cutter { BufferRows, Cutter, RowTime }
 import ./grid { Grid, bytes_per_point }
@@ -23,47 +26,6 @@ import ./summary
 import ./unpacker { Unpacker }
 import ./window { Changed }
 
-// Packs a lens's height map without loss. A raw grid is signed 32-bit little-endian, row by row.
-type Command =
-  | pack(raw: cli.FileOrDash, packed: cli.FileOrDash, Shape)          // pack a raw grid
-  | pack_job(text: cli.FileOrDash, packed: cli.FileOrDash, OvalSize)  // pack a job file
-  // restore a raw grid or a job file
-  | unpack(packed: cli.FileOrDash, output: cli.FileOrDash, Choice)
-  | cut(packed: cli.FileOrDash, Pace)     // time unpacking against a simulated cutter
-  | info(packed: cli.FileOrDash, Detail)  // show how a lens was packed
-  // make up a toric, progressive or bifocal lens
-  | sample(design: Design, raw: cli.FileOrDash, Shape)
-
-data Shape {
-  columns: Side,       // how many points are in a row
-  rows: Side,          // how many rows there are
-  oval_width: Side?,   // the centered oval's width in points, if it isn't the grid's
-  oval_height: Side?,  // its height in points, if it isn't the grid's
-}
-
-data OvalSize {
-  oval_width: Side?,   // every surface's oval's width in points, if it isn't its grid's
-  oval_height: Side?,  // its height in points, if it isn't its grid's
-}
-
-data Choice {
-  surface: Text?,  // give just this surface of a job, such as RB, as a raw grid
-  unit: Unit?,     // give that surface in this unit of millimeters, such as 0.001
-}
-
-data Pace {
-  row_time: RowTime = 1ms,       // how long the cutter spends on a row
-  buffer_rows: BufferRows = 64,  // how many rows it can hold
-  surface: Text?,                // which surface of a job to cut, such as RB
-}
-
-data Detail {
-  regions: Bool,   // list every region instead
-  surface: Text?,  // which surface of a job to show, such as RB
-}
-
-Command is cli.Cli
-
 type WrongSize { oval: Oval }
 
 WrongSize is Shown {
@@ -73,7 +35,6 @@ WrongSize is Shown {
   }
 }
 
-type OutputIsInput {}
 type FellBehind {}
 
 // A save writes once it has this much. Cutting a row there keeps the writes aligned, which is
@@ -87,15 +48,10 @@ const reread_size = 1 << 16
 const min_parallel_points = 1 << 19
 
 fn main() -> u8 {
-  command = cli.read<Command>("lenspack", reject_repeats: true) catch mistake {
-    // A repeated option leaves no doubt about the input, and `given` reads past it.
-    cli.given<Command>().keep_messages_out_of_input() catch cli.Error(_) {}
-    return cli.report(mistake)
-  }
-
-  run(command) catch failure {
-    command.keep_messages_out_of_input()  // It may have failed before opening that.
+  run() catch failure {
+    if given_files() is some(files) { keep_messages_out_of(files.input) }
     return match failure {
+      cli.Error(mistake) => cli.report(mistake)
       Damaged(reason) => io.report(1, "lenspack: can't unpack the input: {reason.message}")
       WrongSize(reason) => io.report(1, "lenspack: {reason}")
       Fault(fault) => io.report(1, "lenspack: {system.unquoted_line(fault.message())}")
@@ -111,8 +67,15 @@ fn main() -> u8 {
   0
 }
 
-fn run(command: Command) {
-  if command.writes_to_its_input() { fail OutputIsInput {} }
+// A repeated option leaves no doubt about the files, so this reads past one. Any other mistake in
+// the command line gives none.
+fn given_files() -> Files? {
+  cli.given<Command>().files() catch cli.Error(_) { none }
+}
+
+fn run() {
+  command = cli.read<Command>("lenspack", reject_repeats: true)
+  if command.files() is some(files) { refuse_output_to_input(files) }
   match command {
     :pack(raw, packed, shape) => pack(raw.path(), packed.path(), shape.oval())
     :pack_job(text, packed, size) => pack_job(text.path(), packed.path(), size)
@@ -122,8 +85,6 @@ fn run(command: Command) {
     :sample(design, raw, shape) => write_grid(raw.path(), samples.lens(design, shape.oval()))
   }
 }
-
-fn Shape.oval(self) -> Oval { Oval.in_grid(@columns, @rows, @oval_width, @oval_height) }
 
 // Here and below, a path of none means standard input or output.
 fn pack(input: Path?, output: Path?, oval: Oval) {
@@ -290,43 +251,6 @@ fn show_info(input: Path?, detail: Detail) {
 
   lens = opened.choose(detail.surface)
   io.write_stdout(if detail.regions { summary.regions_table(lens) } else { summary.overview(lens) })
-}
-
-fn Command.writes_to_its_input(self) -> Bool {
-  match self {
-    :pack(input, output, _) | :pack_job(input, output, _) | :unpack(input, output, _) =>
-      are_one_file(input.path(), output.path())
-    :cut(input, _) | :info(input, _) => are_one_file(input.path(), none)
-    :sample(_, _, _) => false
-  }
-}
-
-fn Command.keep_messages_out_of_input(self) {
-  match self {
-    :pack(input, _, _) | :pack_job(input, _, _) | :unpack(input, _, _) =>
-      keep_messages_out_of(input.path())
-    :cut(input, _) | :info(input, _) => keep_messages_out_of(input.path())
-    :sample(_, _, _) => {}
-  }
-}
-
-// If standard error is the input, this closes it, and /dev/null takes its place. That also stops
-// the runtime's own messages, such as for running out of memory.
-fn keep_messages_out_of(input: Path?) {
-  // Any trouble with the input's path is the command's to report.
-  is_shared = are_one_file(input, "/dev/stderr") catch io.Error(_) { false }
-  if not is_shared { return }
-
-  // If it can't be closed, there's nowhere to say so.
-  :ok(stream) = Exec.standard_stream(:error) else tasks.quit(2)
-  _ = stream.into_owner()
-}
-
-// The shell may have redirected either stream. A terminal or a socket can be both without harm.
-fn are_one_file(input: Path?, output: Path?) -> Bool {
-  from = io.stat(input else "/dev/stdin") else return false
-  to = io.stat(output else "/dev/stdout") else return false
-  from.is_same_file(to) and not (from.kind is :char_device | :socket)
 }
 
 // Every command opens its input as one of these. A stream can only be read once.
