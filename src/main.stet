@@ -1,5 +1,5 @@
 // The lenspack command. Only this module uses files.
-part main/same_file
+part main/input, main/same_file, main/watched_file
 
 import cli
 import clock { FineClock }
@@ -40,9 +40,6 @@ type FellBehind {}
 // A save writes once it has this much. Cutting a row there keeps the writes aligned, which is
 // faster.
 const write_size = 1 << 18
-
-// A job file's second reading is in pieces of this size.
-const reread_size = 1 << 16
 
 // A smaller grid is packed sooner than other threads can start and help.
 const min_parallel_points = 1 << 19
@@ -88,57 +85,59 @@ fn run() {
 
 // Here and below, a path of none means standard input or output.
 fn pack(input: Path?, output: Path?, oval: Oval) {
-  raw = Raw.open(input, oval)
+  raw = open_raw(input, oval)
   if oval.columns * oval.rows < min_parallel_points { processors.at_most(1) }
 
   // Other processors can write to a file as the codes are made, but not to a pipe.
   if output is some(path) and is_file_or_free(path) {
     file_changes.save_by_writer(path, (edit out) => {
-      out = raw.pack(oval, out.take(), (edit writer, bytes) => writer.add(bytes))
+      out = pack_into(raw, oval, out.take(), (edit writer, bytes) => writer.add(bytes))
     })
   } else {
-    packed = raw.pack(oval, List<u8>(), (edit list, bytes) => list.extend(bytes))
+    packed = pack_into(raw, oval, List<u8>(), (edit list, bytes) => list.extend(bytes))
     io.save_or_print(output, add => add(packed))
   }
 }
 
-// A raw grid of the right size. One that can only be read once, as from a pipe, is kept in memory.
-// A file comes with the stat that its size was checked by, and has to keep that to the end.
-type Raw = file(io.File, checked: io.Stat) | memory(List<u8>)
-
-fn Raw.open(input: Path?, oval: Oval) -> Raw {
-  match take Input.open(input) {
-    :file(file) => {
-      checked = file.stat()
-      if checked.size != grid.raw_size(oval) { fail WrongSize { oval } }
-      :file(file, checked)
-    }
-    :stream(reader) => :memory(read_stream(reader, oval))
+fn open_raw(input: Path?, oval: Oval) -> Input {
+  size = grid.raw_size(oval)
+  raw = Input.open(input, max_bytes: size) catch io.Error { reason: :too_large, .. } {
+    fail WrongSize { oval }
   }
+
+  if raw.size() != size { fail WrongSize { oval } }
+  raw
 }
 
-fn Raw.pack<S: Owned>(
-  self,
+// Any trouble with the path is left for the save to report.
+fn is_file_or_free(path: Path) -> Bool {
+  found = io.stat_no_follow(path) catch io.Error(_) { return false }
+  found?.kind is none | some(:file)
+}
+
+fn pack_into<S: Owned>(
+  raw: Input,
   oval: Oval,
   take sink: S,
   add: concurrent fn(edit S, [u8]) fails io.Error,
 ) -> S {
-  match self {
+  match raw {
     :memory(bytes) => packer.pack_from_memory(oval, bytes, sink, add)
-    :file(file, checked) => {
+    :file(watched) => {
+      shares = packer.shares_for(oval)
       filled = packer.pack(
         oval,
-        packer.shares_for(oval),
-        (at, edit into) => if file.read_at(at, edit into) < into.size { fail file.error(:changed) },
+        shares,
+        (at, edit into) => watched.fill(at, edit into),
         sink,
         add,
       ) catch Changed(_) {
-        fail file.error(:changed)
+        fail watched.changed()
       }
 
       // The packer notices if its readings differ. They don't if a rewrite is waiting halfway
       // through.
-      if file.stat() != checked { fail file.error(:changed) }
+      watched.check_stat()
       filled
     }
   }
@@ -149,35 +148,23 @@ fn pack_job(input: Path?, output: Path?, size: OvalSize) {
   claim before io.save_or_print(_, _) { job_packer.pack returned _ }
 
   packed = match take Input.open(input) {
-    :file(file) => pack_job_file(file, size)
-    :stream(reader) => job_packer.pack(reader.read_all(), size.oval_width, size.oval_height)
+    :file(watched) => pack_job_file(watched, size)
+    :memory(text) => job_packer.pack(text, size.oval_width, size.oval_height)
   }
 
   io.save_or_print(output, add => add(packed))
 }
 
-fn pack_job_file(file: io.File, size: OvalSize) -> List<u8> {
-  checked = file.stat()
-  text = file.read_all()
+fn pack_job_file(watched: WatchedFile, size: OvalSize) -> List<u8> {
+  text = watched.file.read_all()
   packed = job_packer.pack(text, size.oval_width, size.oval_height) catch fault {
     // Text that was read in the middle of a rewrite may have a fault that neither version has.
-    check_unchanged(file, checked, text)
+    watched.check_still_holds(text)
     fail fault
   }
 
-  check_unchanged(file, checked, text)
+  watched.check_still_holds(text)
   packed
-}
-
-// A write through a memory map may not change the stat, so this also reads the file again.
-fn check_unchanged(file: io.File, checked: io.Stat, text: [u8]) {
-  var buffer = List.filled(reread_size, u8(0))
-  for at in 0..text.size by reread_size {
-    count = file.read_at(at, edit buffer)
-    if buffer[..count] != text[at..].first_items(reread_size) { fail file.error(:changed) }
-  }
-
-  if file.stat() != checked { fail file.error(:changed) }
 }
 
 fn unpack(input: Path?, output: Path?, choice: Choice) {
@@ -187,7 +174,7 @@ fn unpack(input: Path?, output: Path?, choice: Choice) {
   // With --unit, nothing is written until the surface's heights have been checked either.
   claim before io.save_or_print(_, _) { choice.unit is none or job_rescaler.check returned _ }
 
-  packed = read_packed(input)
+  packed = Input.open(input).read_all()
   opened = archive.open(packed)
   if choice.unit is some(unit) {
     :job(job) = opened else fail BadSurface.no_unit
@@ -220,7 +207,7 @@ fn cut(input: Path?, pace: Pace) {
   // No row reaches the cutter until the whole file has passed its checksum.
   claim before Unpacker.advance(_) { archive.open returned _ }
 
-  packed = read_packed(input)
+  packed = Input.open(input).read_all()
   var previous = micros()
   opened = archive.open(packed)
   var unpacker = Unpacker(opened.choose(pace.surface).sections), work = List<Duration>()
@@ -243,7 +230,7 @@ fn show_info(input: Path?, detail: Detail) {
   // Nothing is printed until the whole file has passed its checksum.
   claim before io.write_stdout(_) { archive.open returned _ }
 
-  packed = read_packed(input)
+  packed = Input.open(input).read_all()
   opened = archive.open(packed)
   if detail.surface is none and not detail.regions and opened is :job(job) {
     return io.write_stdout(summary.job_overview(job))
@@ -251,49 +238,6 @@ fn show_info(input: Path?, detail: Detail) {
 
   lens = opened.choose(detail.surface)
   io.write_stdout(if detail.regions { summary.regions_table(lens) } else { summary.overview(lens) })
-}
-
-// Every command opens its input as one of these. A stream can only be read once.
-type Input = file(io.File) | stream(io.Reader)
-
-fn Input.open(path: Path?) -> Input {
-  input: Input = if open_regular(path) is some(file) {
-    :file(file)
-  } else {
-    :stream(io.reader_or_stdin(path))
-  }
-
-  // This can't come sooner, since the path may be /dev/stderr itself.
-  keep_messages_out_of(path)
-  input
-}
-
-fn read_packed(input: Path?) -> List<u8> {
-  match take Input.open(input) {
-    :file(file) => file.read_all()
-    :stream(reader) => reader.read_all()
-  }
-}
-
-// Returns none for an input that can only be read once, such as a pipe.
-fn open_regular(input: Path?) -> io.File? {
-  path = input else return io.open_stdin()
-  if io.stat(path)?.kind is some(:file) { io.open(path) } else { none }
-}
-
-// Any trouble with the path is left for the save to report.
-fn is_file_or_free(path: Path) -> Bool {
-  found = io.stat_no_follow(path) catch io.Error(_) { return false }
-  found?.kind is none | some(:file)
-}
-
-fn read_stream(take reader: io.Reader, oval: Oval) -> List<u8> {
-  raw = reader.read_all(grid.raw_size(oval)) catch io.Error { reason: :too_large, .. } {
-    fail WrongSize { oval }
-  }
-
-  if raw.size < grid.raw_size(oval) { fail WrongSize { oval } }
-  raw
 }
 
 fn write_grid(output: Path?, lens: Grid) {
