@@ -14,7 +14,7 @@ import ./archive { BadSurface }
 import ./command_line { Choice, Command, Detail, Files, OvalSize, Pace }
 import ./container { Damaged, Sections }
 import ./cutter { Cutter }
-import ./grid { Grid }
+import ./grid
 import ./job_packer { EmptyOval }
 import ./job_rescaler { Misfit }
 import ./job_text { Fault }

@@ -1,0 +1,24 @@
+// An output is replaced whole or not at all, and is never the input.
+import server/scenarios { check_all_or_nothing, check_concurrent }
+import /src/main { with_job, with_tool }
+
+test "whatever fails, an output is whole or absent" with scenarios {
+  command = each("pack bowl.raw out --columns 20 --rows 12", "unpack bowl.lens out")
+  with_tool(() => check_all_or_nothing(command))
+}
+
+test "whatever fails, a job's output is whole or absent" with scenarios {
+  command = each(
+    "pack-job pair.txt out",
+    "unpack pair.lens out",
+    "unpack pair.lens out --surface LB --unit 0.001",
+  )
+
+  with_job(() => check_all_or_nothing(command))
+}
+
+test "a lens can be unpacked while it's packed again" with scenarios {
+  with_tool(() => {
+    check_concurrent("pack bowl.raw bowl.lens --columns 12 --rows 20", "unpack bowl.lens out")
+  })
+}
