@@ -27,7 +27,7 @@ pub fn refusal(exit_code: Int, message: Str) -> CommandResult {
 }
 
 pub const pair: Text = "REQ=SDF\r\nJOB=4711\r\nSURFMT=1;R;B;3;2;1.0;0.5;0\r\n"
-  + "ZZ=1.250;-0.000;1.50\r\nZZ=007;-0.125;2\r\n\nJOB=ignored\nSURFMT=1;L;B;4;4;1.5;1.5\n"
+  + "ZZ=1.250;-0.000;1.50\r\nZZ=007;-0.125;2\r\n\nJOB=4712\nSURFMT=1;L;B;4;4;1.5;1.5\n"
   + "ZZ=?;0.65;0.66;0.001\nZZ=0.67;0.68;0.69;0.7\nZZ=0.71;0.72;0.73;1\n"
   + "ZZ=0.7500;0.76;0.77;99999999\nNOTE=rush"
 

@@ -7,10 +7,6 @@ test "mistakes in a command are reported" with scenarios {
     expect run_command("unpack bowl.raw out")
       == refusal(1, "can't unpack the input: it isn't a packed lens")
     expect run_command("unpack gone out") == refusal(2, "\"gone\": no such file or folder")
-    expect run_command("unpack bowl.lens ./bowl.lens")
-      == refusal(2, "the output would replace the input")
-    expect run_command("pack bowl.raw bowl.raw --columns 20 --rows 12")
-      == refusal(2, "the output would replace the input")
     expect run_command("pack bowl.raw out --columns 0 --rows 12").exit_code == 2
   })
 }

@@ -1,6 +1,6 @@
 // An output is replaced whole or not at all, and is never the input.
-import server/scenarios { check_all_or_nothing, check_concurrent }
-import /src/main { with_job, with_tool }
+import server/scenarios { check_all_or_nothing, check_concurrent, run_command }
+import /src/main { refusal, with_job, with_tool }
 
 test "whatever fails, an output is whole or absent" with scenarios {
   command = each("pack bowl.raw out --columns 20 --rows 12", "unpack bowl.lens out")
@@ -20,5 +20,18 @@ test "whatever fails, a job's output is whole or absent" with scenarios {
 test "a lens can be unpacked while it's packed again" with scenarios {
   with_tool(() => {
     check_concurrent("pack bowl.raw bowl.lens --columns 12 --rows 20", "unpack bowl.lens out")
+  })
+}
+
+// The scripts in test/ try links, redirections and standard error.
+test "an output that's the input is refused" with scenarios {
+  command = each(
+    "pack bowl.raw bowl.raw --columns 20 --rows 12",
+    "pack-job pair.txt ./pair.txt",
+    "unpack bowl.lens ./bowl.lens",
+  )
+
+  with_job(() => {
+    expect run_command(command) == refusal(2, "the output would replace the input")
   })
 }

@@ -19,7 +19,7 @@ test "info lists a job's surfaces" with scenarios {
   listing = """
     job 4711
     RB: 3 by 2 points, 1.0 by 0.5 mm, unit 0.001 mm
-    job ignored
+    job 4712
     LB: 4 by 4 points, 1.5 by 1.5 mm, unit 0.01 mm
 
     """

@@ -6,52 +6,81 @@ import /src/in_memory
 import /src/main { bowl, pair, raw_of, refusal, with_job, with_tool }
 import /src/model
 
-// Returns how the command ended, and the file that it left.
-fn pack_bowl(output: Str) -> (CommandResult, List<u8>?) {
-  (run_command("pack bowl.raw {output} --columns 20 --rows 12"), read_file_bytes(output))
+// A command, without its operands, and the file that it reads.
+data Packing { command: Text, input: Text }
+
+const bowl_packing = Packing { command: "pack --columns 20 --rows 12", input: "bowl.raw" }
+const pair_packing = Packing { command: "pack-job", input: "pair.txt" }
+
+// How a command ended, and the file that it left.
+data Outcome { ended: CommandResult, output: List<u8>? }
+
+fn packed_as(lens: Grid) -> Outcome {
+  Outcome { ended: CommandResult {}, output: in_memory.pack(lens) }
 }
 
-fn pack_pair(output: Str) -> (CommandResult, List<u8>?) {
-  (run_command("pack-job pair.txt {output}"), read_file_bytes(output))
+fn Packing.refused(self) -> Outcome {
+  Outcome { ended: refusal(2, "\"{@input}\": it has changed since it was read"), output: none }
+}
+
+fn Packing.run(self, output: Str) -> Outcome {
+  Outcome { ended: run_command("{@command} {@input} {output}"), output: read_file_bytes(output) }
+}
+
+// No command gets as far as the last of these, so they cover every moment of a run.
+const last_operation = 30
+
+type FileOperation = Int where 1 <= it <= last_operation
+
+fn Packing.run_while_rewritten(
+  self,
+  output: Str,
+  changed: [u8],
+  operation: FileOperation,
+) -> Outcome {
+  (outcome, rewrite) = sim.pause_at_file_operation(
+    operation,
+    1m,
+    () => @run(output),
+    _ => write_file("{@input}", changed),
+  )
+
+  if operation == last_operation { expect rewrite is none }
+  outcome
+}
+
+fn Packing.expect_refused_or_as_before_or_after(
+  self,
+  changed: [u8],
+  operation: FileOperation,
+  is_piped: Bool = false,
+) {
+  outputs = if is_piped { ["-", "-", "-"] } else { ["before", "during", "after"] }
+  before = @run(outputs[0])
+  during = @run_while_rewritten(outputs[1], changed, operation)
+  after = @run(outputs[2])
+  expect [@refused(), before, after].has(during)
 }
 
 test "a raw file that's rewritten while it's packed is refused, or packed as one lens"
     with scenarios {
   other = Grid.filled_by(bowl().oval, (x, y) => i32((x * 7 + y).pow(3) % 1009))
-  operation = each(1..=30)
+  operation = each(1..=last_operation)
   with_tool(() => {
-    (outcome, rewrite) = sim.pause_at_file_operation(
-      operation,
-      1m,
-      () => run_command("pack bowl.raw out --columns 20 --rows 12"),
-      _ => write_file("bowl.raw", raw_of(other)),
-    )
-
-    if operation == 30 { expect rewrite is none }
-    if outcome.exit_code == 0 {
-      expect [bowl(), other].any(lens => read_file_bytes("out") == in_memory.pack(lens))
-    } else {
-      expect outcome == refusal(2, "\"bowl.raw\": it has changed since it was read")
-      expect read_file_bytes("out") is none
-    }
+    outcome = bowl_packing.run_while_rewritten("out", raw_of(other), operation)
+    expect [bowl_packing.refused(), packed_as(bowl()), packed_as(other)].has(outcome)
   })
 }
 
 test "a larger lens that's copied over a raw file is never packed in part" with scenarios {
   larger = Grid.filled_by(model.inscribed(30, 16), (x, y) => i32(2 * x * x + y * y))
-  operation = each(1..=30)
+  operation = each(1..=last_operation)
   with_tool(() => {
-    (outcome, _) = sim.pause_at_file_operation(
-      operation,
-      1m,
-      () => run_command("pack bowl.raw out --columns 20 --rows 12"),
-      _ => write_file("bowl.raw", raw_of(larger)),
-    )
-
-    if outcome.exit_code == 0 {
-      expect read_file_bytes("out") == in_memory.pack(bowl())
+    outcome = bowl_packing.run_while_rewritten("out", raw_of(larger), operation)
+    if outcome.ended.exit_code == 0 {
+      expect outcome == packed_as(bowl())
     } else {
-      expect read_file_bytes("out") is none
+      expect outcome.output is none
     }
   })
 }
@@ -60,7 +89,6 @@ test "a larger lens that's copied over a raw file is never packed in part" with 
 data Rewrite { kept: BowlBytes, size_change: BowlBytes, filler: u8 }
 
 type BowlBytes = Int where 0 <= it <= 960
-type FileOperation = Int where 1 <= it <= 30
 
 test "however and whenever a raw file changes, pack refuses it, or acts as just before or after" (
   rewrite: Rewrite,
@@ -71,40 +99,12 @@ test "however and whenever a raw file changes, pack refuses it, or acts as just 
   size = changed.size + each(-1, 0, 1) * rewrite.size_change
   changed.truncate(min(rewrite.kept, size))
   changed.grow_to(size, rewrite.filler)
-  with_tool(() => {
-    before = pack_bowl(if is_piped { "-" } else { "before" })
-    (during, _) = sim.pause_at_file_operation(
-      operation,
-      1m,
-      () => pack_bowl(if is_piped { "-" } else { "during" }),
-      _ => write_file("bowl.raw", changed),
-    )
-
-    after = pack_bowl(if is_piped { "-" } else { "after" })
-    if during != before and during != after {
-      expect during.0 == refusal(2, "\"bowl.raw\": it has changed since it was read")
-      expect during.1 is none
-    }
-  })
+  with_tool(() => bowl_packing.expect_refused_or_as_before_or_after(changed, operation, is_piped))
 }
 
 test "however and whenever a job file changes, it's refused, or packed as just before or after"
     with scenarios {
   changed = each(pair.replace("0.6", "0.5"), "{pair}\nmore", "{pair[..70]}")
-  operation = each(1..=30)
-  with_job(() => {
-    before = pack_pair("before")
-    (during, rewrite) = sim.pause_at_file_operation(
-      operation,
-      1m,
-      () => pack_pair("during"),
-      _ => write_file("pair.txt", changed),
-    )
-
-    if operation == 30 { expect rewrite is none }
-    if during != before and during != pack_pair("after") {
-      expect during.0 == refusal(2, "\"pair.txt\": it has changed since it was read")
-      expect during.1 is none
-    }
-  })
+  operation = each(1..=last_operation)
+  with_job(() => pair_packing.expect_refused_or_as_before_or_after(changed, operation))
 }

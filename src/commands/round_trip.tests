@@ -1,7 +1,7 @@
 // Everything that's packed comes back exactly.
 import server/scenarios { CommandResult, read_file_bytes, run_command }
 import /src/in_memory
-import /src/main { packed_pair, pair, raw_of, refusal, with_job, with_tool }
+import /src/main { packed_pair, pair, raw_of, with_job, with_tool }
 import /src/model
 import /src/oval { Oval }
 import /src/samples { Design }
@@ -43,7 +43,5 @@ test "a job file comes back byte for byte" with scenarios {
     expect run_command("pack-job {source} packed", input: pair) == CommandResult {}
     expect read_file_bytes("packed") == packed_pair()
     expect run_command("unpack packed -") == CommandResult { stdout: pair }
-    expect run_command("pack-job pair.txt ./pair.txt")
-      == refusal(2, "the output would replace the input")
   })
 }
