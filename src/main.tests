@@ -1,6 +1,6 @@
 // A simulated machine that runs the real main. The tests that use it are in commands/, with a file
 // for each rule.
-import server/scenarios { CommandResult, write_file }
+import server/scenarios { CommandResult, run_command, write_file }
 import ./grid { Grid }
 import ./in_memory
 import ./model
@@ -43,3 +43,17 @@ pub fn with_job(scene: fn()) {
 }
 
 pub const mark = "\u{feff}"
+
+pub fn plane() -> Grid {
+  Grid.filled_by(Oval { columns: 5, rows: 4, width: 9, height: 9 }, (x, y) => i32(58 + x + 2 * y))
+}
+
+// Adds the plane to the machine, raw and as the command packs it.
+pub fn with_plane(scene: fn()) {
+  with_tool(() => {
+    write_file("plane.raw", raw_of(plane()))
+    shape = "--columns 5 --rows 4 --oval-width 9 --oval-height 9"
+    expect run_command("pack plane.raw plane.lens {shape}") == CommandResult {}
+    scene()
+  })
+}

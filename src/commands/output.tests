@@ -1,6 +1,6 @@
 // An output is replaced whole or not at all, and is never the input.
-import server/scenarios { check_all_or_nothing, check_concurrent, run_command }
-import /src/main { refusal, with_job, with_tool }
+import server/scenarios { CommandResult, check_all_or_nothing, check_concurrent, run_command }
+import /src/main { plane, raw_of, refusal, with_job, with_plane, with_tool }
 
 test "whatever fails, an output is whole or absent" with scenarios {
   command = each("pack bowl.raw out --columns 20 --rows 12", "unpack bowl.lens out")
@@ -33,5 +33,14 @@ test "an output that's the input is refused" with scenarios {
 
   with_job(() => {
     expect run_command(command) == refusal(2, "the output would replace the input")
+  })
+}
+
+test "a lens is still whole after it's been refused as an output" with scenarios {
+  with_plane(() => {
+    expect run_command("unpack plane.lens ./plane.lens")
+      == refusal(2, "the output would replace the input")
+    expect run_command("unpack plane.lens -")
+      == CommandResult { stdout: raw_of(plane()).utf8_lossy() }
   })
 }

@@ -2,7 +2,7 @@
 import server/scenarios { CommandResult, run_command }
 import /src/archive
 import /src/in_memory
-import /src/main { bowl, with_job, with_tool }
+import /src/main { bowl, with_job, with_plane, with_tool }
 import /src/summary
 
 test "info prints an overview, or the regions" with scenarios {
@@ -12,6 +12,31 @@ test "info prints an overview, or the regions" with scenarios {
     expect run_command("info bowl.lens") == CommandResult { stdout: summary.overview(lens) }
     expect run_command("info bowl.lens --regions")
       == CommandResult { stdout: summary.regions_table(lens) }
+  })
+}
+
+test "info's reports on a small plane" with scenarios {
+  overview = """
+    grid     5 by 4
+    oval     9 by 9
+    packed   42 bytes, 52.5% of the raw grid
+    outside  0 points in 0 bytes
+    rim      18 points in 19 bytes
+    core     2 points in 3 bytes
+
+    across  down  regions  points
+         0     2        1       2
+
+    """
+  regions = """
+    left  top  columns  rows  across  down  bits  base
+       0    0        5     4       0     2     0     0
+
+    """
+
+  with_plane(() => {
+    expect run_command("info plane.lens") == CommandResult { stdout: overview }
+    expect run_command("info plane.lens --regions") == CommandResult { stdout: regions }
   })
 }
 

@@ -86,3 +86,12 @@ test "a height that the unit can't hold is named, and nothing is written" with s
     expect read_file_bytes("bowl.raw") == raw_of(bowl())
   })
 }
+
+test "one height that's too fine keeps back the rows above it" with scenarios {
+  with_tool(() => {
+    write_file("fine.txt", "SURFMT=1;R;B;2;2;1;1\nZZ=0.065;0.066\nZZ=0.067;0.0705\n")
+    expect run_command("pack-job fine.txt fine.lens") == CommandResult {}
+    expect run_command("unpack fine.lens - --surface RB --unit 0.001")
+      == refusal(1, "row 2: height 2 isn't a whole number in units of 0.001 mm")
+  })
+}
