@@ -1,3 +1,5 @@
+import ./tampering { expect_any_damage_is_noticed, with_checksum }
+
 const sample_oval = Oval { columns: 258, rows: 3, width: 4, height: 5 }
 
 fn Sections.seal(self) -> List<u8> {
@@ -11,8 +13,6 @@ fn sample() -> List<u8> {
   Sections { oval: sample_oval, outside: [7], rim: [], core: [8, 9] }.seal()
 }
 
-fn with_checksum(body: [u8]) -> List<u8> { concat([body, crc.crc32(0, body).le_bytes()]) }
-
 expect sample() == with_checksum(concat(["LENS", [1, 2, 1, 3, 0, 4, 0, 5, 0, 1, 7, 0, 2, 8, 9]]))
 
 test "sections read back the same" (oval: Oval, outside: List<u8>, rim: List<u8>, core: List<u8>) {
@@ -21,20 +21,7 @@ test "sections read back the same" (oval: Oval, outside: List<u8>, rim: List<u8>
 }
 
 test "any flipped bit, and any lost ending, is noticed" {
-  for at in 0..sample().size {
-    expected = if at < 4 { Damaged.not_a_lens } else { :wrong_checksum }
-    expect failure_of(sample()[..at]) == expected
-    for bit in 0..8 {
-      var damaged = sample()
-      damaged[at] ^= u8(1) << bit
-      expect failure_of(damaged) == expected
-    }
-  }
-}
-
-fn failure_of(packed: [u8]) -> Damaged? {
-  _ = open(packed) catch reason { return reason }
-  none
+  expect_any_damage_is_noticed(sample(), bytes => { _ = open(bytes) })
 }
 
 test "a right checksum doesn't excuse a wrong frame" {

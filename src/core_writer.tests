@@ -1,7 +1,6 @@
 import ./coding { Coding }
 import ./differences { Order }
 import ./grid { Grid }
-import ./oval { Oval }
 import ./in_memory
 import ./model
 import ./window { Window }

@@ -3,7 +3,7 @@ must not panic
 
 import crc
 import cursor { Cursor }
-import ./container { Damaged, Sections, checksum_size }
+import ./container { Damaged, Sections }
 import ./job_text { Header }
 import ./numbers { Decimals, Style }
 

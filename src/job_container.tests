@@ -1,3 +1,5 @@
+import ./tampering { expect_any_damage_is_noticed, with_checksum }
+
 // A grid of 2 by 1, whose sections are empty.
 const empty_lens: [u8] = ['L', 'E', 'N', 'S', 1, 2, 0, 1, 0, 2, 0, 1, 0, 0, 0, 0]
 
@@ -23,13 +25,6 @@ fn job_of(surfaces: [Parts]) -> List<u8> {
   out
 }
 
-fn with_checksum(body: [u8]) -> List<u8> { concat([body, crc.crc32(0, body).le_bytes()]) }
-
-fn failure_of(packed: [u8]) -> Damaged? {
-  _ = open(packed) catch reason { return reason }
-  none
-}
-
 expect job_of([parts_for(right)]) == with_checksum(concat([
   "LJOB",
   [1, 1, 3, 1, 2],
@@ -50,33 +45,25 @@ test "a job's parts read back the same" {
 
 test "any flipped bit, and any lost ending, is noticed" {
   packed = job_of([parts_for(right), parts_for(left)])
-  for at in 0..packed.size {
-    expected = if at < 4 { Damaged.not_a_lens } else { :wrong_checksum }
-    expect failure_of(packed[..at]) == expected
-    for bit in 0..8 {
-      var damaged = copy packed
-      damaged[at] ^= u8(1) << bit
-      expect failure_of(damaged) == expected
-    }
-  }
+  expect_any_damage_is_noticed(packed, bytes => { _ = open(bytes) })
 }
 
 test "a right checksum doesn't excuse a wrong frame, even in a later surface" {
-  expect failure_of(job_of([])) == :malformed
+  expect open(job_of([])) fails :malformed
   for second in [
     parts_for(right),
     parts_for("SURFMT=1;L;B;3;1;7;8"),
     parts_for("SURFMT=1;L;B"),
     Parts { ..parts_for(left), lens: empty_lens[..15] },
   ] {
-    expect failure_of(job_of([parts_for(right), second])) == :malformed
+    expect open(job_of([parts_for(right), second])) fails :malformed
   }
 
   packed = job_of([parts_for(right)])
   body = packed[..packed.size - 4]
-  expect failure_of(with_checksum(concat(["LJOB", [2]]))) == :unknown_version
-  expect failure_of(with_checksum(concat([body, [0]]))) == :malformed
+  expect open(with_checksum(concat(["LJOB", [2]]))) fails :unknown_version
+  expect open(with_checksum(concat([body, [0]]))) fails :malformed
   for style in [[u8(10), 0], [3, 4]] {
-    expect failure_of(with_checksum(concat([body[..6], style, body[8..]]))) == :malformed
+    expect open(with_checksum(concat([body[..6], style, body[8..]]))) fails :malformed
   }
 }

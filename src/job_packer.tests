@@ -1,10 +1,10 @@
-import crc
 import ./grid { Grid }
 import ./in_memory
 import ./job_model { fixed, text_of, trimmed }
 import ./model
 import ./samples { Design }
 import ./summary
+import ./tampering
 
 fn unpacked(packed: [u8]) -> List<u8> {
   var text = List<u8>()
@@ -133,10 +133,7 @@ test "the packer's own check notices any other text" {
 }
 
 test "a forged job gives some text or is refused, and never panics" (changes: List<(u8, u8)>) {
-  var packed = pack(small_job, none, none)
-  packed.truncate(packed.size - 4)
-  for (at, byte) in changes.first_items(3) { packed[5 + Int(at) % (packed.size - 5)] = byte }
-  packed.put_le32(crc.crc32(0, packed))
+  packed = tampering.forged(pack(small_job, none, none), changes)
   text = unpacked(packed) catch reason {
     expect reason is :malformed | :unknown_version
     return

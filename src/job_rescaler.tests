@@ -1,10 +1,10 @@
-import crc
 import random
 import ./job_container
 import ./job_model { fixed, text_of, trimmed }
 import ./job_packer
 import ./model
 import ./oval { Oval }
+import ./tampering
 
 type Outcome = points(List<i32>) | misfit(row: Int, column: Int)
 
@@ -112,10 +112,7 @@ test "a forged job gives a whole grid or is refused, and never panics" (
   changes: List<(u8, u8)>,
   unit: Decimals,
 ) {
-  var packed = with_corner("0.001", "1.00")
-  packed.truncate(packed.size - 4)
-  for (at, byte) in changes.first_items(3) { packed[5 + Int(at) % (packed.size - 5)] = byte }
-  packed.put_le32(crc.crc32(0, packed))
+  packed = tampering.forged(with_corner("0.001", "1.00"), changes)
   outcome = outcome_of(packed, unit) catch Damaged(reason) {
     expect reason is :malformed | :unknown_version
     return

@@ -2,7 +2,7 @@
 part proofs/sums
 
 import ./coding { group_size }
-import ./differences { Times, delta, difference }
+import ./differences { Times, delta }
 import ./height { Height, Heights, Row }
 import ./oval { Coordinate, max_order }
 
