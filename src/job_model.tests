@@ -32,6 +32,10 @@ pub fn text_of(name: Str, oval: Oval, ending: Str, height: fn(Int, Int) -> Text)
 // `litter` decides only what's outside the oval.
 pub data SpelledSurface { heights: model.Surface, unit: Decimals, litter: u16 }
 
+// pack-job refuses an oval that holds no point, so tests of what it makes draw these.
+pub type PackableOval = model.SmallOval where not model.is_empty(it.oval())
+pub type PackableSurface = SpelledSurface where not model.is_empty(it.heights.shape.oval())
+
 // Returns a surface's text, in every kind of spelling, and the raw grid that it stands for.
 pub fn SpelledSurface.written(self, name: Str, oval: Oval) -> (Text, Grid) {
   var rng = random.new(@heights.seed), litter = random.new(@litter)

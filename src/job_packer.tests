@@ -51,11 +51,10 @@ test "a job comes back byte for byte, and each surface is packed as its raw grid
 }
 
 test "what's outside the oval changes neither the unit nor what's stored for the inside" (
-  surface: job_model.SpelledSurface,
+  surface: job_model.PackableSurface,
   litter: u16,
 ) {
   oval = surface.heights.shape.oval()
-  if model.is_empty(oval) { return }  // Such a job is refused.
   packed = [surface, job_model.SpelledSurface { ..surface, litter }].map(version => {
     pack(version.written("RB", oval).0, oval.width, oval.height)
   })

@@ -38,10 +38,9 @@ fn plain_point(height: Str, unit: Int) -> i32? {
 }
 
 test "any surface gives what its text says in any unit, or its first misfit is named" (
-  surface: job_model.SpelledSurface,
+  surface: job_model.PackableSurface,
 ) {
   oval = surface.heights.shape.oval()
-  if model.is_empty(oval) { return }  // Such a job is refused.
   (text, _) = surface.written("RB", oval)
   packed = job_packer.pack(text, oval.width, oval.height)
   for unit in 0..=9 {
@@ -51,12 +50,11 @@ test "any surface gives what its text says in any unit, or its first misfit is n
 
 // Most of the surfaces above suit only their own unit. These have small heights, which suit many.
 test "a surface gives the same grid however its numbers are spelled" (
-  shape: model.SmallOval,
+  shape: job_model.PackableOval,
   decimals: Decimals,
   seed: u16,
 ) {
   oval = shape.oval()
-  if model.is_empty(oval) { return }  // Such a job is refused.
   var packed = List<List<u8>>(), texts = List<Text>()
   for zeros in 0..=min(9 - decimals, 5) {
     var values = random.new(seed), spellings = random.new(Int(seed) + zeros + 1)
