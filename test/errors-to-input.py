@@ -6,39 +6,29 @@ The input is unchanged, and the exit code and the output are what they'd otherwi
 import os
 import pty
 import socket
-import subprocess
 from itertools import product
 from pathlib import Path
 
-PROGRAM = os.environ["PROGRAM"]
+from helpers import make_linked, names_of, output_of, run, ways_to_read
+
 SHAPE = "--columns 30 --rows 20"
 
 # No machine unpacks one of these rows in a microsecond.
 WIDE = "--columns 65535 --rows 20"
 
-# The ways to reach a file: an operand, and what the shell redirects.
-INPUTS = [("given", ""), ("symlink", ""), ("hardlink", "")]
-INPUTS += product(["-", "/dev/stdin"], ["< given", "<> given"])
-ERRORS = ["2>> given", "2<> given", "2>> symlink", "2>> hardlink", "3>> given 2>&3"]
+ERRORS = [f"2>> {name}" for name in names_of("given")] + ["2<> given", "3>> given 2>&3"]
 
 
-def output_of(line, given=None):
-    return subprocess.check_output(f'"$PROGRAM" {line}', shell=True, input=given)
-
-
-def run(line, given):
+def ending_of(line, given):
     """Returns the exit code, the output file and the messages."""
-    Path("given").write_bytes(given)
+    make_linked("given", given)
     out = Path("out")
     out.unlink(missing_ok=True)
-    ended = subprocess.run(f'"$PROGRAM" {line}', shell=True, capture_output=True)
+    ended = run(line)
     assert Path("given").read_bytes() == given, ("the input was changed", line)
     return ended.returncode, out.read_bytes() if out.exists() else None, ended.stderr
 
 
-Path("given").touch()
-os.link("given", "hardlink")
-os.symlink("given", "symlink")
 os.symlink("loop", "loop")
 os.symlink("missing/out", "dangling")
 
@@ -66,12 +56,17 @@ for command in ["info {}", "cut {} --row-time 1s"]:
     for mistake in [">> given", "> /dev/full", "--surface LB"]:
         ENDINGS.append((f"{command} {mistake}", job, 2))
 
-for (command, given, code), (operand, redirection) in product(ENDINGS, INPUTS):
+for (command, given, code), (operand, redirection) in product(ENDINGS, ways_to_read("given")):
     line = f"{command.format(operand)} {redirection}"
-    usual_code, usual_out, message = run(line, given)
+    usual_code, usual_out, message = ending_of(line, given)
     assert (usual_code, message != b"") == (code, code != 0), line
     for errors in ERRORS:
-        assert run(f"{line} {errors}", given) == (code, usual_out, b""), (line, errors)
+        assert ending_of(f"{line} {errors}", given) == (code, usual_out, b""), (line, errors)
+
+# The refusal of an output that's the input, and a fault in a job's first line.
+lens = output_of(f"pack - - {SHAPE}", raw)
+assert ending_of("info given >> given 2>&1", lens) == (2, None, b"")
+assert ending_of("pack-job given out 2>> given", b"ZZ=1\n") == (1, None, b"")
 
 # An operand that names standard error still means the file that it was redirected to.
 for name, errors in product(["/dev/stderr", "/dev/fd/2"], ERRORS):
@@ -82,20 +77,20 @@ for name, errors in product(["/dev/stderr", "/dev/fd/2"], ERRORS):
         (f"pack-job {name} out", text, (0, job)),
         (f"pack {name} dangling {SHAPE}", raw, (2, None)),
     ]:
-        assert run(f"{line} {errors}", given) == (*expected, b""), (line, errors)
+        assert ending_of(f"{line} {errors}", given) == (*expected, b""), (line, errors)
 
 # Any other file gets the message, and so does a socket or a terminal that's also the input.
 refusal = b"lenspack: can't unpack the input: it isn't a packed lens"
-assert run("info given 2> out", b"x") == (1, refusal + b"\n", b"")
+assert ending_of("info given 2> out", b"x") == (1, refusal + b"\n", b"")
 
 ours, theirs = socket.socketpair()
 ours.shutdown(socket.SHUT_WR)
-assert subprocess.run([PROGRAM, "info", "-"], stdin=theirs, stderr=theirs).returncode == 1
+assert run("info -", stdin=theirs, stderr=theirs).returncode == 1
 theirs.close()
 assert ours.makefile("rb").read() == refusal + b"\n"
 
 ours, theirs = pty.openpty()
 os.write(ours, b"\x04")
-assert subprocess.run([PROGRAM, "info", "-"], stdin=theirs, stderr=theirs).returncode == 1
+assert run("info -", stdin=theirs, stderr=theirs).returncode == 1
 os.close(theirs)
 assert refusal in os.read(ours, 1000)

@@ -1,25 +1,19 @@
 #!/usr/bin/env python3
 """Runs full-size job files through the built program, and checks their size and speed."""
 import array
-import os
 import resource
-import subprocess
 from pathlib import Path
 
-PROGRAM = os.environ["PROGRAM"]
+from helpers import output_of, run
 
 
-def run(*arguments, given=None):
-    return subprocess.check_output([PROGRAM, *arguments], input=given)
-
-
-def run_quickly(*arguments, limit=5):
+def run_quickly(line, limit=5):
     """Counts processor time, which a busy test machine doesn't stretch much."""
     before = resource.getrusage(resource.RUSAGE_CHILDREN)
-    run(*arguments)
+    output_of(line)
     after = resource.getrusage(resource.RUSAGE_CHILDREN)
     seconds = after.ru_utime + after.ru_stime - before.ru_utime - before.ru_stime
-    assert seconds < limit, (arguments, seconds)
+    assert seconds < limit, (line, seconds)
 
 
 def fixed(nanometers):
@@ -32,13 +26,13 @@ def trimmed(nanometers):
 
 def surface(name, design, columns, rows, spell):
     """Returns a sample's text, its raw grid, and that grid packed."""
-    shape = ["--columns", str(columns), "--rows", str(rows)]
-    raw = run("sample", design, "-", *shape)
+    shape = f"--columns {columns} --rows {rows}"
+    raw = output_of(f"sample {design} - {shape}")
     points = array.array("i", raw)
     lines = [f"SURFMT=1;{name[0]};{name[1]};{columns};{rows};70;60"]
     for at in range(0, len(points), columns):
         lines.append("ZZ=" + ";".join(map(spell, points[at : at + columns])))
-    return "\r\n".join(lines + [""]).encode(), raw, run("pack", "-", "-", *shape, given=raw)
+    return "\r\n".join(lines + [""]).encode(), raw, output_of(f"pack - - {shape}", raw)
 
 
 def ten_times(raw):
@@ -49,20 +43,20 @@ def check(*specifications):
     surfaces = {name: surface(name, *rest) for name, *rest in specifications}
     job = b"".join(text for text, _, _ in surfaces.values())
     Path("job.txt").write_bytes(job)
-    run_quickly("pack-job", "job.txt", "job.lens")
-    run_quickly("unpack", "job.lens", "restored.txt")
+    run_quickly("pack-job job.txt job.lens")
+    run_quickly("unpack job.lens restored.txt")
     assert Path("restored.txt").read_bytes() == job
 
     for name, (text, raw, packed) in surfaces.items():
-        assert run("unpack", "job.lens", "-", "--surface", name) == raw
-        assert run("info", "job.lens", "--surface", name) == run("info", "-", given=packed)
-        assert len(run("pack-job", "-", "-", given=text)) <= len(packed) * 1.05 + 100
+        assert output_of(f"unpack job.lens - --surface {name}") == raw
+        assert output_of(f"info job.lens --surface {name}") == output_of("info -", packed)
+        assert len(output_of("pack-job - -", text)) <= len(packed) * 1.05 + 100
 
-        run_quickly("unpack", "job.lens", "out", "--surface", name, "--unit", "0.0000001", limit=1)
+        run_quickly(f"unpack job.lens out --surface {name} --unit 0.0000001", limit=1)
         assert Path("out").read_bytes() == ten_times(raw)
 
         # The large buffer rides out the pauses of a busy test machine.
-        run("cut", "job.lens", "--surface", name, "--buffer-rows", "1000")
+        output_of(f"cut job.lens --surface {name} --buffer-rows 1000")
 
 
 check(("RB", "bifocal", 2801, 2401, fixed), ("LB", "progressive", 2801, 2401, trimmed))
@@ -78,9 +72,5 @@ check(
 # A misfit in the last row keeps back all the others, though they'd overflow any buffer.
 row = "ZZ=" + ";".join(["0.07"] * 2801) + "\n"
 job = "SURFMT=1;R;B;2801;2401;70;60\n" + row * 2400 + row.replace("0.07", "0.0705")
-refused = subprocess.run(
-    [PROGRAM, "unpack", "-", "-", "--surface", "RB", "--unit", "0.001"],
-    input=run("pack-job", "-", "-", given=job.encode()),
-    capture_output=True,
-)
+refused = run("unpack - - --surface RB --unit 0.001", output_of("pack-job - -", job.encode()))
 assert (refused.returncode, refused.stdout) == (1, b"") and b"row 2401" in refused.stderr

@@ -5,9 +5,9 @@ The other tests run vector code a lane at a time, and the samples are too smooth
 """
 import array
 import math
-import os
 import random
-import subprocess
+
+from helpers import output_of
 
 # The grid's columns and rows, and the oval's width and height.
 SHAPES = [
@@ -19,10 +19,6 @@ SHAPES = [
 ]
 
 rng = random.Random(1)
-
-
-def run(given, *arguments):
-    return subprocess.check_output([os.environ["PROGRAM"], *map(str, arguments)], input=given)
 
 
 def sections(packed):
@@ -53,12 +49,12 @@ for columns, rows, oval_width, oval_height in SHAPES:
         clean += bytes(left) + heights + bytes(right)
         littered += rng.randbytes(left) + heights + rng.randbytes(right)
 
-    shape = ["--columns", columns, "--rows", rows]
-    shape += ["--oval-width", oval_width, "--oval-height", oval_height]
+    shape = f"--columns {columns} --rows {rows}"
+    shape += f" --oval-width {oval_width} --oval-height {oval_height}"
     stored = []
     for raw in [clean, littered]:
-        packed = run(raw, "pack", "-", "-", *shape)
-        assert run(packed, "unpack", "-", "-") == raw, ("a height was lost", shape)
+        packed = output_of(f"pack - - {shape}", raw)
+        assert output_of("unpack - -", packed) == raw, ("a height was lost", shape)
         stored.append(sections(packed))
 
     assert stored[0][0] != stored[1][0], ("there was no litter", shape)
