@@ -31,10 +31,10 @@ None.
 
 ### Files
 - An output file is replaced whole or not at all.
-- Rule 8 holds whether the input is named, linked or redirected by the shell, and even if the command
-  line repeats an option. If the output is the input, the command exits with 2. A terminal or a
-  socket may be both. The program can't see a file behind a pipe, and with `>` the shell has already
-  emptied the file.
+- Rule 8 holds whether the input is named, linked or redirected by the shell, and even if the
+  command line repeats an option. If the output is the input, the command exits with 2. A terminal
+  or a socket may be both. The program can't see a file behind a pipe, and with `>` the shell has
+  already emptied the file.
 - A raw file or a job file is refused, with exit code 2, if its size or modification time changes
   while it's being packed, or if two readings of it differ. That comes before any fault in a job.
 

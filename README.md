@@ -149,105 +149,60 @@ prints a row at a time.
 With `--unit`, a surface of 2801 by 2401 comes out in 0.1 s. Unless the unit is the surface's own,
 it's unpacked twice, a row at a time: first to check its heights, and then to write them.
 
-## What's proved
-Each proof covers one stage of the code that really runs, and holds whenever that stage finishes.
-No proof joins the stages into a whole file's round trip, or shows that each is handed the right
+## What's proved, and what's only tested
+The proofs are about the code that really runs. Each covers one stage of the work, and holds
+whenever that stage finishes. No proof joins the stages, or shows that each is handed the right
 rows, oval and units. That's only tested.
 
-Inside the oval, the *rim* is a thin strip along the edge, and the *core* is the rest. A *residual*
-is what's left of a height after its differences. In the core, it's stored as a *code*: how far it
-lies above its region's *base*. A region's *coding* is that base, the width of its codes and its
-order of differencing. A *cell* is 8 by 8 points, and a *band* is a row of cells, or several such
-rows. A packed file's *frame* is what surrounds its sections.
+**Every height comes back, whatever overflows.** It's proved that the differences that the packer
+stores read back as they were, and so do the points outside the oval and each region's header. It's
+also proved that a row that the unpacker accepts is exactly the one that was stored next, given the
+right headers and the three rows above it. A whole file's round trip is only tested, against a
+separate, plain packer and reader.
 
-**Every height comes back, whatever overflows.**
-- Given eight rows and their cells' codings, the packer stores one code for each core point, and
-  each code gives that point's residual back. It refuses those rows just when a code wouldn't fit
-  its width.
-- The rim, the points outside, the mark for each split, each region's header and a lens's frame read
-  back as they were written. A job's frame has no such proof, but `pack-job` checks every job.
-- Given its cells' codings and the three rows above it, a row that the unpacker accepts is exactly
-  the one that was stored next in the file, across seams too.
+**Points outside the oval influence nothing.** It's proved that the points taken as inside are
+exactly those in the ellipse, that their heights are predicted from inside points alone, and that no
+other point is measured to choose the regions. That a whole file stores the same for its inside,
+whatever lies outside, is only tested.
 
-**Points outside the oval influence nothing.**
-- A row's inside points are exactly those in the ellipse. A point is in the core only if its
-  neighbors, up to three to the left and three above, are all inside, and its residual depends on
-  no others.
-- Only a cell's core points count toward its measurements and its codes. The rim depends only on
-  points inside.
+**A region is split only if that's smaller.** Given the sizes of its pieces, it's proved that a
+region is split just when they and their headers are smaller than the whole. The whole is counted as
+NOTES.md says, and it's proved that no other order of differencing would make it smaller. That each
+region is paired with its real pieces is only tested.
 
-**A region is split only if that's smaller.**
-- An area's size as a whole is that of its mark, its header and a code for each point counted, with
-  its least residual as the base. No other order of differencing is smaller, though another base can
-  be. Marks, headers and codes are written in just those numbers of bits.
-- Given the sizes of an area's pieces, it's split only if they and the mark come to strictly less
-  than that, and no smaller split is passed up. Its measurements are joined from its pieces', and
-  its choice is recorded without loss.
+**Damage is found first.** It's proved that `unpack` and `info` start their output, and `cut` its
+first row, only after the file's checksum has been found right, and that no input can crash the step
+that divides a file into its sections. That a forged file with a right checksum can't crash the
+unpacker is only tested.
 
-**A job's heights.**
-- Text is read as a number just when it's an optional minus, digits, and optionally a point and one
-  to nine digits. It becomes a number of units just when it's exactly that many, and they fit a
-  signed 32-bit number.
-- The unit that `pack-job` finds for a surface is the most decimals written inside the oval, and no
-  point outside changes it.
-- An oval is found empty just when no point of the grid is in the ellipse, and `pack-job` converts
-  no surface with such an oval. That it names the surface and exits with 2 is only tested.
-- `pack-job` writes nothing until the whole job has been accepted.
+**The cutter never waits.** It's proved that the unpacker restores one row at a time, in order. Its
+speed, and the simulated cutter, are only tested.
 
-**`--unit` rounds no height.**
-- Two spellings of one length, such as `0.07` and `0.07000`, give the same number in any unit. But
-  trailing zeros make a surface's own unit finer, so `pack-job` refuses `3.000000000` inside the
-  oval as too large, though it accepts `3`.
-- Given a row and two units, each height inside the oval is converted exactly. The row is refused
-  just when the new unit can't hold one of them. That those units are the surface's own and the one
-  that you typed is only tested, and so are the points outside.
-- Nothing is written until the check of the heights has passed. That it finds every height that the
-  unit can't hold is only tested.
+**A job's heights are read exactly.** It's proved that just the numbers described above are read,
+that each is converted exactly or not at all, and that a surface's unit comes from inside its oval
+alone. It's also proved that `pack-job` converts no surface whose oval holds no point, and writes
+nothing until the whole job has been accepted. The other rules for a job file, the messages and the
+packed size are only tested.
 
-**Damage and order.**
-- `unpack` and `info` start their output, and `cut` its first row, only after the file's checksum
-  has been found right. A job's checksum covers all its surfaces and its text.
-- No input can crash the reading of a lens's frame or a job's.
-- Rows are restored one at a time, in order.
+**`--unit` rounds no height.** It's proved that two spellings of one length give the same number in
+any unit, and that a row's heights inside the oval are converted exactly, or the row is refused
+because one can't be. It's also proved that nothing is written until the heights have passed a
+check. That the check finds every such height, and what the outside points become, are only tested.
 
-## What the compiler checks
-Heights are restored by additions alone, and the compiler keeps part of that rule. The unpacker
-holds them in types whose numbers are private to src/height.stet, and restoring a row can't call the
-one function that gives the numbers out.
+**Heights are restored by additions alone.** The compiler keeps part of this rule: the code that
+restores a row can only work on heights through src/height.stet. A test looks through that file for
+other arithmetic. Nothing checks the helpers that it calls, or what's done to a stored number before
+it becomes a height.
 
-That module only adds heights, adds their complement and moves them. A test looks through its text
-for other arithmetic. Nothing checks the helpers that it calls, or what's done to a stored code or
-base before it becomes a height.
+**Some things are checked on every run instead.** `pack-job` unpacks each job and compares it with
+the text before writing it. The packer checks that each difference fits the bits that were planned
+for it, and that their total is as planned. Unless it's piped, a job file is read twice and
+compared. A raw file's readings are compared by their CRC-32, so a change has about one chance in
+four billion of getting past, unless it's made to. Any index that isn't proved safe is checked too.
 
-## What's checked on every run
-- That every code fits its width.
-- That the core takes exactly the bits that were planned.
-- That all the readings of a raw file's rows have the same CRC-32. A change has about one chance in
-  four billion of getting past that, unless it's made to.
-- That a packed job gives its text back, byte for byte. `pack-job` unpacks it before writing it.
-- That a second reading of a job file is the same as the first.
-- Any index that isn't proved safe.
+Everything else is only tested. That includes refusing a file that's rewritten while it's packed,
+never writing to the input, the options, and what `info` prints.
 
-## What's only tested
-- That a whole file is accepted and comes back exactly, through the unpacker and through a separate
-  plain reader, and that the packer writes the same bytes as a separate plain one, however its work
-  is shared out. These cover what lies between the proved stages:
-  - fetching the right rows and cores for each band
-  - pairing each area with its real halves, so that no other tree of halves is smaller
-  - walking the tree in the same order on both sides, and giving each cell its region's coding
-  - joining the shares' output, and sealing it with its checksum
-  - starting each reader at its own section, and writing the restored rows out.
-- That changing the points outside the oval changes nothing in a whole file's rim or core, on sides
-  of up to 65,535.
-- That a raw file that's rewritten while it's being packed, even through a memory map, is refused,
-  or packed as every reading found it, and never in part.
-- That a job file is accepted just when it follows the rules, and that a fault's line is named.
-- That each of a job's surfaces is packed as its raw grid would be, so that nothing outside its oval
-  changes how it's predicted, and that it stays within 5% plus 100 bytes of that.
-- That with `--unit` a whole surface, with its outside points, gives what its text says, however
-  it's spelled, and which spellings of a unit are accepted.
-- Where a byte order mark is ignored, and that a repeated option is refused.
-- What `--surface` chooses, and what `info` prints.
-- That no command writes to its own input, through its output or through standard error.
-- That a forged file with a right checksum doesn't crash the unpacker.
-- The cutter's simulation, and that the built program stays ahead of it.
+To run the proofs and the tests, use `stet prove --thorough` and then
+`stet test --thorough --scripts`. The scripts' time limits need the optimized build that
+`--thorough` makes.
